@@ -1,0 +1,69 @@
+// Points, segments and boxes on a grid of whole numbers, and the exact distances between them.
+
+pub const max_coordinate = 999_999_999_999_999_999
+
+// Lengths count millionths of the board's unit. In this range, every product below fits an i128.
+pub type Coordinate = Int where -max_coordinate <= it <= max_coordinate
+
+pub data Point { x: Coordinate, y: Coordinate }
+
+// Its ends may be the same point.
+pub data Segment { from: Point, to: Point }
+
+// A filled rectangle whose sides are parallel to the axes.
+pub data Rectangle { low: Point, high: Point } where low.x <= high.x, low.y <= high.y
+
+// A distance d is held as its *separation*, which is (2d)² rounded up. Copper only compares it with
+// the square of a sum of two widths. That's a whole number, so the rounding never changes a result.
+pub type Separation = i128 where 0 <= it <= 32 * max_coordinate * max_coordinate
+
+// The dot product of the vectors from `origin` to `a` and to `b`.
+fn dot(origin: Point, a: Point, b: Point) -> i128 {
+  i128(a.x - origin.x) * (b.x - origin.x) + i128(a.y - origin.y) * (b.y - origin.y)
+}
+
+// The cross product of the same vectors, which is positive if `b` is to the left of the way to `a`.
+fn cross(origin: Point, a: Point, b: Point) -> i128 {
+  i128(a.x - origin.x) * (b.y - origin.y) - i128(a.y - origin.y) * (b.x - origin.x)
+}
+
+pub fn Point.separation(self, other: Point) -> Separation { 4 * dot(self, other, other) }
+
+pub fn Segment.separation(self, point: Point) -> Separation {
+  along = dot(@from, @to, point)
+  length_squared = dot(@from, @to, @to)
+  if along <= 0 { return point.separation(@from) }
+  if along >= length_squared { return point.separation(@to) }
+
+  across = 2 * cross(@from, @to, point)
+  across.mul_div(across, length_squared, :ceiling) else panic("it's nearer than either end")
+}
+
+// Whether each passes from one side of the other to its far side. Segments that meet in any other
+// way have an end of one on the other.
+pub fn Segment.crosses(self, other: Segment) -> Bool { @divides(other) and other.divides(self) }
+
+fn Segment.divides(self, other: Segment) -> Bool {
+  cross(@from, @to, other.from).sign() * cross(@from, @to, other.to).sign() < 0
+}
+
+// The rectangle that has these as opposite corners.
+pub fn Rectangle.between(a: Point, b: Point) -> Rectangle {
+  Rectangle {
+    low: Point { x: min(a.x, b.x), y: min(a.y, b.y) },
+    high: Point { x: max(a.x, b.x), y: max(a.y, b.y) },
+  }
+}
+
+// In order around the rectangle.
+pub fn Rectangle.corners(self) -> [Point; 4] {
+  [@low, Point { x: @high.x, y: @low.y }, @high, Point { x: @low.x, y: @high.y }]
+}
+
+pub fn Rectangle.nearest_to(self, point: Point) -> Point {
+  Point { x: point.x.clamp(@low.x, @high.x), y: point.y.clamp(@low.y, @high.y) }
+}
+
+pub fn Rectangle.separation(self, point: Point) -> Separation {
+  point.separation(@nearest_to(point))
+}
