@@ -1,4 +1,4 @@
-// The outline of a piece of copper, and the exact test of whether two of them touch.
+// The outline of a piece of copper, whether two of them touch, and where they come nearest.
 import ./plane { Point, Rectangle, Segment, Separation }
 
 pub type Width = Int where 0 <= it <= plane.max_coordinate
@@ -25,6 +25,51 @@ pub fn Figure.rectangle(corner: Point, opposite: Point) -> Figure {
 pub fn Figure.touches(self, other: Figure) -> Bool {
   widths = i128(@width + other.width)
   @core.separation(other.core) <= widths * widths
+}
+
+// The distance between their edges, rounded up, so that it's only 0 if they touch.
+pub fn Figure.gap(self, other: Figure) -> Int {
+  doubled_gap = plane.doubled_distance(@core.separation(other.core)) - @width - other.width
+  if doubled_gap <= 0 { 0 } else { doubled_gap.ceil_div(2) }
+}
+
+// The shortest way from this figure's edge to the other's, rounded to the grid. If they touch, both
+// of its ends are the same point, which they share.
+pub fn Figure.way_to(self, other: Figure) -> Segment {
+  way = @core.way_to(other.core)
+  widths = @width + other.width
+  doubled_length = plane.doubled_distance(way.from.separation(way.to))
+  if @touches(other) or doubled_length <= widths {
+    contact = way.point_at(@width, widths)
+    return Segment { from: contact, to: contact }
+  }
+
+  Segment {
+    from: way.point_at(@width, doubled_length),
+    to: way.point_at(doubled_length - other.width, doubled_length),
+  }
+}
+
+fn Core.way_to(self, other: Core) -> Segment {
+  if @crossing(other) is some((ours, theirs)) {
+    point = ours.intersection(theirs)
+    return Segment { from: point, to: point }
+  }
+
+  ours = @nearest_corner(other)
+  theirs = other.nearest_corner(self)
+  if ours.separation <= theirs.separation {
+    Segment { from: ours.point, to: other.nearest_to(ours.point) }
+  } else {
+    Segment { from: @nearest_to(theirs.point), to: theirs.point }
+  }
+}
+
+fn Core.nearest_to(self, point: Point) -> Point {
+  match self {
+    :segment(segment) => segment.nearest_to(point)
+    :rectangle(rectangle) => rectangle.nearest_to(point)
+  }
 }
 
 // Two convex cores that don't cross are nearest at a corner of one of them.

@@ -55,3 +55,39 @@ test "contact matches the model for every thin line near a line or a rectangle" 
     }
   }
 }
+
+test "the way between two figures runs from edge to edge" {
+  pad = Figure.disc(at(0, 0), 200)
+  line = Figure.stroke(at(300, 400), at(900, 400), 100)
+  expect pad.gap(line) == 350
+  expect pad.way_to(line) == Segment { from: at(60, 80), to: at(270, 360) }
+}
+
+test "the way between crossing lines is their intersection" {
+  way = Figure.stroke(at(0, 0), at(40, 0), 2).way_to(Figure.stroke(at(0, -10), at(40, 30), 8))
+  expect way == Segment { from: at(10, 0), to: at(10, 0) }
+}
+
+fn check_gap(a: Figure, b: Figure) {
+  gap = a.gap(b)
+  expect are_within(a, b, gap)
+  expect gap == 0 or not are_within(a, b, gap - 1)
+
+  // The ends are rounded to the grid twice, so each may be two steps out.
+  way = a.way_to(b)
+  from = Figure.disc(way.from, 0)
+  to = Figure.disc(way.to, 0)
+  expect are_within(from, a, 2) and are_within(to, b, 2)
+  expect are_within(from, to, if gap == 0 { 0 } else { gap + 4 })
+}
+
+test "gaps and ways match the model on a small grid" (a: Sketch, b: Sketch) {
+  scale = each(1, 1000)
+  check_gap(a.figure(scale), b.figure(scale))
+}
+
+test "gaps and ways match the model at any size" (a: Figure, b: Figure) { check_gap(a, b) }
+
+test "the widest gap is measured" {
+  check_gap(Figure.disc(at(-far, -far), 1), Figure.disc(at(far, far), 1))
+}

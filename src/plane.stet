@@ -67,3 +67,44 @@ pub fn Rectangle.nearest_to(self, point: Point) -> Point {
 pub fn Rectangle.separation(self, point: Point) -> Separation {
   point.separation(@nearest_to(point))
 }
+
+// Twice the distance, rounded up.
+pub fn doubled_distance(separation: Separation) -> Int {
+  var too_small = -1, enough = 6 * max_coordinate
+  while enough - too_small > 1 {
+    middle = too_small + (enough - too_small) / 2
+    if i128(middle) * middle >= separation { enough = middle } else { too_small = middle }
+  }
+
+  enough
+}
+
+// The rest of this module says where things are. Its answers are rounded to the grid, so they're
+// for showing to people, and never decide whether copper touches.
+
+// The point that's `part` of the `whole` way along.
+pub fn Segment.point_at(self, part: i128, whole: i128) -> Point {
+  require 0 <= part <= whole
+
+  if whole == 0 { return @from }
+  Point { x: interpolate(@from.x, @to.x, part, whole), y: interpolate(@from.y, @to.y, part, whole) }
+}
+
+fn interpolate(from: Coordinate, to: Coordinate, part: i128, whole: i128) -> Coordinate {
+  offset =
+    i128(to - from).mul_div(part, whole, :half_even) else panic("a part fits if the whole does")
+  from + Int(offset)
+}
+
+pub fn Segment.nearest_to(self, point: Point) -> Point {
+  length_squared = dot(@from, @to, @to)
+  @point_at(dot(@from, @to, point).clamp(0, length_squared), length_squared)
+}
+
+pub fn Segment.intersection(self, other: Segment) -> Point {
+  require @crosses(other)
+
+  before = cross(other.from, other.to, @from).abs()
+  after = cross(other.from, other.to, @to).abs()
+  @point_at(before, before + after)
+}
