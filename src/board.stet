@@ -1,0 +1,50 @@
+// A traced board, and the rule for which of its shapes are joined directly.
+import ./figure { Figure }
+
+// Positions in a board's lists. Shapes and nets are in the order that they were first written.
+pub type ShapeId = Size
+pub type NetId = Size
+
+pub type Side = top | bottom
+
+// A pad is a disc or a rectangle that has a name.
+pub type Kind = pad(name: Text, side: Side) | rectangle(Side) | line(Side) | hole
+
+// Where something was written.
+pub data Source { file: Text, line: Int }
+
+pub Source is Shown {
+  fn text(self) -> Text { "{@file}:{@line}" }
+}
+
+pub data Shape {
+  kind: Kind,
+  figure: Figure,
+  source: Source,
+  net: NetId? = none,  // Only a pad that's in the wiring list has one.
+}
+
+// An insulated wire between two pads.
+pub data Wire { from: ShapeId, to: ShapeId, source: Source }
+
+pub data Board { shapes: List<Shape>, wires: List<Wire>, net_names: List<Text> }
+
+// A plated hole has none, since it's on both.
+pub fn Shape.side(self) -> Side? {
+  match @kind {
+    :pad(_, side) | :rectangle(side) | :line(side) => side
+    :hole => none
+  }
+}
+
+pub fn Shape.pad_name(self) -> Str? {
+  if @kind is :pad(name, _) { name } else { none }
+}
+
+pub fn Shape.shares_side(self, other: Shape) -> Bool {
+  @side() is none or other.side() is none or @side() == other.side()
+}
+
+pub fn Shape.touches(self, other: Shape) -> Bool {
+  @shares_side(other) and @figure.touches(other.figure)
+}
