@@ -1,0 +1,37 @@
+// Boxes around figures, which rule out most pairs cheaply.
+import ./figure { Figure }
+import ./plane { Rectangle, max_coordinate }
+
+// A figure reaches beyond its core, and so beyond the range of a coordinate.
+pub type Edge = Int where -2 * max_coordinate <= it <= 2 * max_coordinate
+
+pub data Bounds { left: Edge, bottom: Edge, right: Edge, top: Edge }
+
+pub fn Bounds.of(figure: Figure) -> Bounds {
+  core = match figure.core {
+    :segment(segment) => Rectangle.between(segment.from, segment.to)
+    :rectangle(rectangle) => rectangle
+  }
+
+  margin = figure.width.ceil_div(2)
+  Bounds {
+    left: core.low.x - margin,
+    bottom: core.low.y - margin,
+    right: core.high.x + margin,
+    top: core.high.y + margin,
+  }
+}
+
+pub fn Bounds.union(self, other: Bounds) -> Bounds {
+  Bounds {
+    left: min(@left, other.left),
+    bottom: min(@bottom, other.bottom),
+    right: max(@right, other.right),
+    top: max(@top, other.top),
+  }
+}
+
+// Whether the two share at least one point.
+pub fn Bounds.overlaps(self, other: Bounds) -> Bool {
+  @left <= other.right and other.left <= @right and @bottom <= other.top and other.bottom <= @top
+}
