@@ -66,3 +66,18 @@ pub fn are_joined(board: Board, a: Size, b: Size) -> Bool {
   board.wires.any(wire => (wire.from, wire.to) == (a, b) or (wire.from, wire.to) == (b, a))
     or (are_on_one_side(first, second) and are_within(first.figure, second.figure, 0))
 }
+
+// Whether each shape is connected to each other, by Warshall's algorithm.
+pub fn connections(board: Board) -> List<List<Bool>> {
+  size = board.shapes.size
+  var connected = List.filled_by(size, a => List.filled_by(size, b => are_joined(board, a, b)))
+  for via in 0..size {
+    for a in 0..size {
+      for b in 0..size {
+        if connected[a][via] and connected[via][b] { connected[a][b] = true }
+      }
+    }
+  }
+
+  connected
+}
