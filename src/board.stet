@@ -48,3 +48,12 @@ pub fn Shape.shares_side(self, other: Shape) -> Bool {
 pub fn Shape.touches(self, other: Shape) -> Bool {
   @shares_side(other) and @figure.touches(other.figure)
 }
+
+pub fn Board.pads(self) -> List<ShapeId> {
+  var pads = List<ShapeId>()
+  for id, shape in @shapes {
+    if shape.kind is :pad(_, _) { pads.push(id) }
+  }
+
+  pads
+}
