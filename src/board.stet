@@ -49,6 +49,10 @@ pub fn Shape.touches(self, other: Shape) -> Bool {
   @shares_side(other) and @figure.touches(other.figure)
 }
 
+pub fn Wire.joins(self, a: ShapeId, b: ShapeId) -> Bool {
+  (@from == a and @to == b) or (@from == b and @to == a)
+}
+
 pub fn Board.pads(self) -> List<ShapeId> {
   var pads = List<ShapeId>()
   for id, shape in @shapes {
@@ -56,4 +60,13 @@ pub fn Board.pads(self) -> List<ShapeId> {
   }
 
   pads
+}
+
+// The pads that are in the wiring list.
+pub fn Board.listed_pads(self) -> List<ShapeId> {
+  @pads().filter(pad => @shapes[pad].net is not none)
+}
+
+pub fn Board.net_of(self, pad: ShapeId) -> NetId {
+  @shapes[pad].net else panic("the pad is in the wiring list")
 }

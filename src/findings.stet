@@ -2,12 +2,18 @@
 import ./board { Board, ShapeId }
 import ./groups
 import ./links { Index }
+import ./shorts { Short }
 
-pub data Findings { pad_groups: List<List<ShapeId>> }
+pub data Findings { pad_groups: List<List<ShapeId>>, shorts: List<Short> }
 
 pub fn Findings.of(traced: Board) -> Findings {
   index = Index.of(traced)
   linked = links.find(traced, index)
   group_of = groups.find(linked)
-  Findings { pad_groups: groups.split(group_of, traced.pads()).values() }
+  Findings {
+    pad_groups: groups.split(group_of, traced.pads()).values(),
+    shorts: shorts.find(traced, linked),
+  }
 }
+
+pub fn Findings.has_faults(self) -> Bool { not @shorts.is_empty() }

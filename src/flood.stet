@@ -36,3 +36,14 @@ pub fn Flood.spread(edit self, links: Links, origins: [ShapeId]) {
 pub fn Flood.mark(self, shape: ShapeId) -> Mark {
   @marks[shape] else panic("the flood has reached this shape")
 }
+
+// A shortest chain of linked shapes from `shape` back to its origin, including both.
+pub fn Flood.trail(self, shape: ShapeId) -> List<ShapeId> {
+  var trail: List<ShapeId> = [shape], at = shape
+  while @mark(at).steps > 0 {
+    at = @mark(at).previous
+    trail.push(at)
+  }
+
+  trail
+}

@@ -20,6 +20,7 @@ const name = "coppertrace"
 
 table Outcome | exit_code: u8 {
   no_faults   | 0
+  faults      | 1
   bad_input   | 2
   output_lost | 3
 }
@@ -61,12 +62,12 @@ fn run(options: Options) -> Outcome {
   }
 
   found = Findings.of(traced)
-  io.write_stdout(report.groups_text(traced, found) + report.summary(traced, found)) catch e {
+  io.write_stdout(report.write_up(traced, found)) catch e {
     io.print_error("{name}: the report is incomplete: {e.unquoted()}")
     return :output_lost
   }
 
-  :no_faults
+  if found.has_faults() { :faults } else { :no_faults }
 }
 
 fn main() -> u8 {

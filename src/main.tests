@@ -19,13 +19,55 @@ test "a good board is listed by group, whatever the order of its files" with sce
     Group 1 (N): A B
     Group 2 (no net): C
 
-    3 pads in 2 groups.
+    3 pads in 2 groups, checked against 1 net: 0 shorts.
 
     """
 
   with_tool(() => {
     expect run_command(each("copper nets", "nets copper")) == CommandResult { stdout }
     expect run_command("copper -", input: "\u{feff}net N A B\r\n") == CommandResult { stdout }
+  })
+}
+
+test "a board with no wiring list isn't called faultless" with scenarios {
+  with_tool(() => {
+    expect run_command("copper").stdout.ends_with("2 groups. There is no wiring list to check.\n")
+  })
+}
+
+test "a short is shown shape by shape, through holes and wires" with scenarios {
+  input = """
+    net N A
+    net M D
+    hole 10,0 1
+    rect bottom 10.5,-1 30,1
+    rect E bottom 30,1 31,2
+    pad D top 50,50 1
+    wire D E
+    """
+
+  stdout = """
+    Group 1 (N, M): A B C E D
+
+    Short between N and M:
+      top pad A at 0,0 (copper:1)
+        touches at 0,0
+      top line from 0,0 to 10,0 (copper:4)
+        touches at 10,0
+      plated hole at 10,0 (stdin:3)
+        touches at 10.5,0
+      bottom rectangle from 10.5,-1 to 30,1 (stdin:4)
+        touches at 30,1
+      bottom pad E from 30,1 to 31,2 (stdin:5)
+        wire (stdin:7)
+      top pad D at 50,50 (stdin:6)
+
+    5 pads in 1 group, checked against 2 nets: 1 short.
+
+    """
+
+  with_tool(() => {
+    expect run_command("copper -", input: input) == CommandResult { exit_code: 1, stdout }
   })
 }
 

@@ -1,8 +1,14 @@
 // Puts the findings into words.
-import ./board { Board, ShapeId }
+import ./board { Board, Shape, ShapeId }
 import ./findings { Findings }
+import ./lengths { point_text }
+import ./shorts { Short }
 
-pub fn groups_text(traced: Board, found: Findings) -> Text {
+pub fn write_up(traced: Board, found: Findings) -> Text {
+  groups_text(traced, found) + faults_text(traced, found) + summary(traced, found)
+}
+
+fn groups_text(traced: Board, found: Findings) -> Text {
   var text = ""
   for index, pads in found.pad_groups {
     text.add("Group {index + 1} ({nets_text(traced, pads)}): {pads_text(traced, pads)}\n")
@@ -11,9 +17,60 @@ pub fn groups_text(traced: Board, found: Findings) -> Text {
   text + "\n"
 }
 
-pub fn summary(traced: Board, found: Findings) -> Text {
+fn faults_text(traced: Board, found: Findings) -> Text {
+  found.shorts.map(short => short_text(traced, short)).join("")
+}
+
+fn summary(traced: Board, found: Findings) -> Text {
   pads = traced.pads().size.with_noun("pad")
-  "{pads} in {found.pad_groups.size.with_noun("group")}.\n"
+  contents = "{pads} in {found.pad_groups.size.with_noun("group")}"
+  if traced.net_names.is_empty() { return "{contents}. There is no wiring list to check.\n" }
+
+  nets = traced.net_names.size.with_noun("net")
+  "{contents}, checked against {nets}: {found.shorts.size.with_noun("short")}.\n"
+}
+
+fn short_text(traced: Board, short: Short) -> Text {
+  (from, to) = short.nets
+  var text = "Short between {traced.net_names[from]} and {traced.net_names[to]}:\n"
+  for i, shape in short.chain {
+    if i > 0 {
+      text.add("    {link_text(traced, short.chain[i - 1], shape)}\n")
+    }
+
+    text.add("  {shape_text(traced.shapes[shape])}\n")
+  }
+
+  text + "\n"
+}
+
+fn link_text(traced: Board, from: ShapeId, to: ShapeId) -> Text {
+  first = traced.shapes[from]
+  second = traced.shapes[to]
+  if first.touches(second) {
+    return "touches at {point_text(first.figure.way_to(second.figure).from)}"
+  }
+
+  wire = traced.wires.first_where(wire => wire.joins(from, to))
+    else panic("linked shapes that don't touch are wired")
+  "wire ({wire.source})"
+}
+
+fn shape_text(shape: Shape) -> Text {
+  what = match shape.kind {
+    :pad(name, side) => "{side.name} pad {name}"
+    :rectangle(side) => "{side.name} rectangle"
+    :line(side) => "{side.name} line"
+    :hole => "plated hole"
+  }
+
+  place = match shape.figure.core {
+    :segment(segment) if segment.from == segment.to => "at {point_text(segment.from)}"
+    :segment(segment) => "from {point_text(segment.from)} to {point_text(segment.to)}"
+    :rectangle(rectangle) => "from {point_text(rectangle.low)} to {point_text(rectangle.high)}"
+  }
+
+  "{what} {place} ({shape.source})"
 }
 
 fn nets_text(traced: Board, pads: [ShapeId]) -> Text {

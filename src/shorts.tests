@@ -1,0 +1,72 @@
+import ./links { Index }
+import ./samples { are_joined, connections, load, random_board }
+
+fn shorts_of(traced: Board) -> List<Short> { find(traced, links.find(traced, Index.of(traced))) }
+
+// Shapes 0 to 3 are the pads, and 4 and 5 the rails.
+const rails = """
+  pad A1 top 0,0 1
+  pad A2 top 20,0 1
+  pad B1 top 0,4 1
+  pad B2 top 20,4 1
+  line top 0,0 20,0 1
+  line top 0,4 20,4 1
+  net A A1 A2
+  net B B1 B2
+
+  """
+
+fn chains(text: Str) -> List<List<ShapeId>> { shorts_of(load(text)).map(short => short.chain) }
+
+test "copper that only reaches one net, or an unlisted pad, is no short" {
+  expect chains(rails + "line bottom 9,0 9,4 1\npad X top 5,1 1").is_empty()
+}
+
+test "a short is the chain from one net's pad to the other's" {
+  expect shorts_of(load(rails + "line top 9,0 9,4 1"))
+    == [Short { nets: (0, 1), chain: [0, 4, 6, 5, 2] }]
+  expect chains(rails + "wire B2 A1") == [[0, 3]]
+}
+
+test "separate shorts between the same nets are each reported" {
+  expect chains(rails + "line top 0,0 0,4 1\nline top 20,0 20,4 1") == [[0, 6, 2], [1, 7, 3]]
+}
+
+test "one stray shape is reported once, though it reaches several pads" {
+  expect chains(rails + "rect top 0,0 20,4").size == 1
+}
+
+test "every chain is real, and runs between the nets that it names" (seed: u32) {
+  sample = random_board(seed)
+  for short in shorts_of(sample) {
+    chain = short.chain
+    expect short.nets.0 != short.nets.1
+    expect sample.shapes[chain[0]].net == short.nets.0
+    expect sample.shapes[chain[chain.size - 1]].net == short.nets.1
+    expect chain[1..chain.size - 1].all(id => sample.shapes[id].net is none)
+    expect Set.of(chain).size == chain.size
+    for i in 1..chain.size { expect are_joined(sample, chain[i - 1], chain[i]) }
+  }
+}
+
+test "two shorts between the same nets have no shape in common" (seed: u32) {
+  found = shorts_of(random_board(seed))
+  for i, short in found {
+    for other in found[..i] {
+      expect short.nets != other.nets or not short.chain.any(id => other.chain.has(id))
+    }
+  }
+}
+
+test "a net that's connected to another is named in a short" (seed: u32) {
+  sample = random_board(seed)
+  found = shorts_of(sample)
+  for a, row in connections(sample) {
+    net = sample.shapes[a].net else continue
+    for b, is_connected in row {
+      if is_connected and sample.shapes[b].net is some(other) and other != net {
+        expect found.any(short => short.nets.0 == net or short.nets.1 == net)
+      }
+    }
+  }
+}
