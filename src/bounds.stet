@@ -35,3 +35,12 @@ pub fn Bounds.union(self, other: Bounds) -> Bounds {
 pub fn Bounds.overlaps(self, other: Bounds) -> Bool {
   @left <= other.right and other.left <= @right and @bottom <= other.top and other.bottom <= @top
 }
+
+// Nothing in one box is nearer than this to anything in the other.
+pub fn Bounds.squared_gap(self, other: Bounds) -> i128 {
+  across = i128(max(0, max(@left - other.right, other.left - @right)))
+  up = i128(max(0, max(@bottom - other.top, other.bottom - @top)))
+  across * across + up * up
+}
+
+pub fn Bounds.longer_side(self) -> Int { max(@right - @left, @top - @bottom) }

@@ -58,3 +58,30 @@ pub fn BoxTree.find_overlapping(self, area: Bounds, edit found: List<Size>) {
     }
   }
 }
+
+// Calls `visit` with the ids of an item from each tree, if their boxes are at most `reach` apart.
+// Nearer pairs tend to come first. `visit` returns the reach for the rest of the search, and the
+// last reach is returned.
+pub fn BoxTree.search_pairs(self, other: BoxTree, reach: Int, visit: fn(Size, Size) -> Int) -> Int {
+  if @squared_gap(other) > i128(reach) * reach { return reach }
+  if self is :leaf(ours) and other is :leaf(theirs) { return visit(ours.id, theirs.id) }
+
+  if other is :fork(_, first, second) and (self is :leaf(_) or other.is_larger_than(self)) {
+    (near, far) = @nearer_first(first, second)
+    return @search_pairs(far, @search_pairs(near, reach, visit), visit)
+  }
+
+  :fork(_, first, second) = self else panic("a leaf was handled above")
+  (near, far) = other.nearer_first(first, second)
+  far.search_pairs(other, near.search_pairs(other, reach, visit), visit)
+}
+
+fn BoxTree.squared_gap(self, other: BoxTree) -> i128 { @bounds().squared_gap(other.bounds()) }
+
+fn BoxTree.is_larger_than(self, other: BoxTree) -> Bool {
+  @bounds().longer_side() > other.bounds().longer_side()
+}
+
+fn BoxTree.nearer_first(self, a: BoxTree, b: BoxTree) -> (read BoxTree, read BoxTree) {
+  if @squared_gap(a) <= @squared_gap(b) { (a, b) } else { (b, a) }
+}

@@ -81,3 +81,13 @@ pub fn connections(board: Board) -> List<List<Bool>> {
 
   connected
 }
+
+// Each gap between the two sets of shapes, as its length and whether it goes through the board.
+// Figure.gap has its own tests against the model.
+pub fn all_gaps(board: Board, ours: [Size], theirs: [Size]) -> List<(Int, Bool)> {
+  ours.flat_map(a => theirs.map(b => {
+    first = board.shapes[a]
+    second = board.shapes[b]
+    (first.figure.gap(second.figure), not are_on_one_side(first, second))
+  }))
+}
