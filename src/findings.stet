@@ -1,10 +1,11 @@
 // All that's worked out about a board.
 import ./board { Board, ShapeId }
+import ./breaks { Break }
 import ./groups
 import ./links { Index }
 import ./shorts { Short }
 
-pub data Findings { pad_groups: List<List<ShapeId>>, shorts: List<Short> }
+pub data Findings { pad_groups: List<List<ShapeId>>, shorts: List<Short>, breaks: List<Break> }
 
 pub fn Findings.of(traced: Board) -> Findings {
   index = Index.of(traced)
@@ -13,7 +14,8 @@ pub fn Findings.of(traced: Board) -> Findings {
   Findings {
     pad_groups: groups.split(group_of, traced.pads()).values(),
     shorts: shorts.find(traced, linked),
+    breaks: breaks.find(traced, group_of),
   }
 }
 
-pub fn Findings.has_faults(self) -> Bool { not @shorts.is_empty() }
+pub fn Findings.has_faults(self) -> Bool { @shorts.size > 0 or @breaks.size > 0 }

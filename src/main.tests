@@ -19,7 +19,7 @@ test "a good board is listed by group, whatever the order of its files" with sce
     Group 1 (N): A B
     Group 2 (no net): C
 
-    3 pads in 2 groups, checked against 1 net: 0 shorts.
+    3 pads in 2 groups, checked against 1 net: 0 shorts and 0 breaks.
 
     """
 
@@ -62,7 +62,34 @@ test "a short is shown shape by shape, through holes and wires" with scenarios {
         wire (stdin:7)
       top pad D at 50,50 (stdin:6)
 
-    5 pads in 1 group, checked against 2 nets: 1 short.
+    5 pads in 1 group, checked against 2 nets: 1 short and 0 breaks.
+
+    """
+
+  with_tool(() => {
+    expect run_command("copper -", input: input) == CommandResult { exit_code: 1, stdout }
+  })
+}
+
+test "a break is shown with the nearest place to bridge each piece" with scenarios {
+  input = "pad D top 13,4 2\nnet N A B C D"
+  stdout = """
+    Group 1 (N): A B
+    Group 2 (N): C
+    Group 3 (N): D
+
+    Net N is broken into 3 pieces:
+      Piece 1: A B
+      Piece 2: C
+      Piece 3: D
+      Bridge pieces 1 and 2 through the board, where they overlap:
+        from 10,0 on top pad B at 10,0 (copper:2)
+        to 10,0 on bottom pad C at 10,0 (copper:3)
+      Bridge pieces 1 and 3 on the top, across a gap of 3:
+        from 10.6,0.8 on top pad B at 10,0 (copper:2)
+        to 12.4,3.2 on top pad D at 13,4 (stdin:1)
+
+    4 pads in 3 groups, checked against 1 net: 0 shorts and 2 breaks.
 
     """
 

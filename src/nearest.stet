@@ -11,11 +11,14 @@ pub data Gap {
   is_through_board: Bool,  // They're on opposite sides.
 }
 
-// Of two gaps as long as each other, one on a single side is easier to bridge.
+// Of two gaps as long as each other, one on a single side is easier to bridge. After that, the
+// shapes that were written first win, so that the answer doesn't depend on the order of a search.
 pub fn Gap.is_better_than(self, other: Gap?) -> Bool {
   rival = other else return true
-  (@length, @is_through_board) < (rival.length, rival.is_through_board)
+  @rank() < rival.rank()
 }
+
+fn Gap.rank(self) -> (Int, Bool, ShapeId, ShapeId) { (@length, @is_through_board, @from, @to) }
 
 // How far a search has to look for a gap that could be better than this one.
 pub fn reach_to_beat(best: Gap?) -> Int { best?.length else Int.max_value() }

@@ -1,7 +1,9 @@
 // Puts the findings into words.
 import ./board { Board, Shape, ShapeId }
+import ./breaks { Break }
 import ./findings { Findings }
 import ./lengths { point_text }
+import ./nearest { Gap }
 import ./shorts { Short }
 
 pub fn write_up(traced: Board, found: Findings) -> Text {
@@ -19,6 +21,7 @@ fn groups_text(traced: Board, found: Findings) -> Text {
 
 fn faults_text(traced: Board, found: Findings) -> Text {
   found.shorts.map(short => short_text(traced, short)).join("")
+    + found.breaks.map(fault => break_text(traced, fault)).join("")
 }
 
 fn summary(traced: Board, found: Findings) -> Text {
@@ -27,7 +30,9 @@ fn summary(traced: Board, found: Findings) -> Text {
   if traced.net_names.is_empty() { return "{contents}. There is no wiring list to check.\n" }
 
   nets = traced.net_names.size.with_noun("net")
-  "{contents}, checked against {nets}: {found.shorts.size.with_noun("short")}.\n"
+  short_count = found.shorts.size.with_noun("short")
+  break_count = found.breaks.sum(fault => fault.bridges.size).with_noun("break")
+  "{contents}, checked against {nets}: {short_count} and {break_count}.\n"
 }
 
 fn short_text(traced: Board, short: Short) -> Text {
@@ -54,6 +59,43 @@ fn link_text(traced: Board, from: ShapeId, to: ShapeId) -> Text {
   wire = traced.wires.first_where(wire => wire.joins(from, to))
     else panic("linked shapes that don't touch are wired")
   "wire ({wire.source})"
+}
+
+fn break_text(traced: Board, fault: Break) -> Text {
+  var text = "Net {traced.net_names[fault.net]} is broken into {fault.pieces.size} pieces:\n"
+  for index, piece in fault.pieces {
+    text.add("  Piece {index + 1}: {pads_text(traced, piece.pads)}\n")
+  }
+
+  for bridge in fault.bridges {
+    text.add("  Bridge pieces {bridge.from + 1} and {bridge.to + 1} {gap_text(traced, bridge.gap)}")
+  }
+
+  text + "\n"
+}
+
+fn gap_text(traced: Board, gap: Gap) -> Text {
+  from = traced.shapes[gap.from]
+  to = traced.shapes[gap.to]
+  way = from.figure.way_to(to.figure)
+  route = match from.side() else to.side() {
+    _ if gap.is_through_board => "through the board"
+    some(side) => "on the {side.name}"
+    none => "on either side"
+  }
+
+  size = if gap.length == 0 {
+    "where they overlap"
+  } else {
+    "across a gap of {lengths.text(gap.length)}"
+  }
+
+  """
+    {route}, {size}:
+        from {point_text(way.from)} on {shape_text(from)}
+        to {point_text(way.to)} on {shape_text(to)}
+
+    """
 }
 
 fn shape_text(shape: Shape) -> Text {

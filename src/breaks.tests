@@ -1,0 +1,79 @@
+import ./board { Source, Wire }
+import ./links { Index }
+import ./samples { all_gaps, connections, load, random_board }
+
+fn breaks_of(traced: Board) -> List<Break> {
+  find(traced, groups.find(links.find(traced, Index.of(traced))))
+}
+
+test "a crack is bridged between the ends of the lines, and not between the pads" {
+  [found] = breaks_of(load("""
+    pad A top 0,0 2
+    pad B top 20,0 2
+    line top 0,0 9,0 1
+    line top 11,0 20,0 1
+    net N A B
+    """))
+    else panic("expected one break")
+
+  expect found.pieces.map(piece => piece.pads) == [[0], [1]]
+  expect found.bridges.map(bridge => (bridge.gap.from, bridge.gap.to, bridge.gap.length))
+    == [(2, 3, 1_000_000)]
+}
+
+test "a wire mends a net, and a net of one pad is whole" {
+  text = "pad A top 0,0 1\npad B bottom 9,0 1\npad C top 5,5 1\nnet N A B\nnet M C\n"
+  expect breaks_of(load(text)).size == 1
+  expect breaks_of(load(text + "wire A B")).is_empty()
+}
+
+// For each piece of the net, all the shapes that the model connects to it.
+fn model_pieces(sample: Board, connected: [List<Bool>], net: NetId) -> List<List<Size>> {
+  ids = List.filled_by(sample.shapes.size, id => Size(id))
+  var pieces = List<List<Size>>()
+  for pad in ids.filter(id => sample.shapes[id].net == net) {
+    pieces.push_unique(ids.filter(id => connected[pad][id]))
+  }
+
+  pieces
+}
+
+// Prim's algorithm. Every shortest spanning tree has the same lengths.
+fn model_gaps(sample: Board, take pieces: List<List<Size>>) -> List<(Int, Bool)> {
+  var joined = pieces.remove(0), gaps = List<(Int, Bool)>()
+  while not pieces.is_empty() {
+    best = pieces.map(piece => all_gaps(sample, joined, piece).sorted()[0])
+    next = best.find_min_by(gap => gap) else panic("there are pieces left")
+    gaps.push(best[next])
+    joined.append(pieces.remove(next))
+  }
+
+  gaps.sorted()
+}
+
+test "every broken net is reported, with the shortest bridges" (seed: u32) {
+  sample = random_board(seed)
+  found = breaks_of(sample)
+  connected = connections(sample)
+  for net in 0..sample.net_names.size {
+    pieces = model_pieces(sample, connected, net)
+    expect found.count(fault => fault.net == net) == Int(pieces.size > 1)
+
+    fault = found.first_where(fault => fault.net == net) else continue
+    gaps = fault.bridges.map(bridge => (bridge.gap.length, bridge.gap.is_through_board))
+    expect gaps.sorted() == model_gaps(sample, pieces)
+    for bridge in fault.bridges {
+      expect pieces[bridge.from].has(bridge.gap.from) and pieces[bridge.to].has(bridge.gap.to)
+    }
+  }
+}
+
+test "making the bridges leaves no breaks" (seed: u32) {
+  var sample = random_board(seed)
+  source = Source { file: "repairs", line: 1 }
+  for bridge in breaks_of(sample).flat_map(fault => fault.bridges) {
+    sample.wires.push(Wire { from: bridge.gap.from, to: bridge.gap.to, source })
+  }
+
+  expect breaks_of(sample).is_empty()
+}

@@ -1,0 +1,53 @@
+// Chooses the shortest gaps whose bridging joins all the pieces of a net.
+import graph { UnionFind }
+import ./board { Board }
+import ./box_tree { BoxTree, Item }
+import ./nearest { Copper, Gap, reach_to_beat }
+
+// `from` and `to` are positions in the list of pieces, and `from` is the lower.
+pub data Span { from: Size, to: Size, gap: Gap }
+
+// Returns one span fewer than there are pieces. This is Borůvka's algorithm: in each round, every
+// cluster of joined pieces takes the shortest span that leaves it.
+pub fn shortest_spans(traced: Board, pieces: [read Copper]) -> List<Span> {
+  items = List.filled_by(pieces.size, id => Item { id, bounds: pieces[id].bounds })
+  var joined = UnionFind.new(), spans = List<Span>()
+  while spans.size < pieces.size - 1 {
+    clusters = items.group_by(item => joined.find(item.id)).values().map(tree_of)
+    directory =
+      tree_of(List.filled_by(clusters.size, id => Item { id, bounds: clusters[id].bounds() }))
+    for id in 0..clusters.size {
+      span = shortest_way_out(traced, pieces, clusters, directory, id)
+      if joined.union(span.from, span.to) { spans.push(span) }
+    }
+  }
+
+  spans.sorted_by(span => (span.from, span.to))
+}
+
+fn tree_of(items: List<Item>) -> BoxTree { BoxTree.of(items) else panic("there are pieces") }
+
+// The search narrows from clusters, which `directory` holds, to their pieces, and then to shapes.
+fn shortest_way_out(
+  traced: Board,
+  pieces: [read Copper],
+  clusters: [BoxTree],
+  directory: BoxTree,
+  start: Size,
+) -> Span {
+  var best: Span? = none
+  area = BoxTree.leaf(Item { id: start, bounds: clusters[start].bounds() })
+  _ = area.search_pairs(directory, reach_to_beat(none), (_, other) => {
+    if other == start { return reach_to_beat(best?.gap) }
+
+    clusters[start].search_pairs(clusters[other], reach_to_beat(best?.gap), (ours, theirs) => {
+      from = min(ours, theirs)
+      to = max(ours, theirs)
+      found = pieces[from].nearest(pieces[to], traced, reach_to_beat(best?.gap))
+      if found is some(gap) and gap.is_better_than(best?.gap) { best = Span { from, to, gap } }
+      reach_to_beat(best?.gap)
+    })
+  })
+
+  best else panic("there's another cluster")
+}
