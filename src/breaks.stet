@@ -1,21 +1,48 @@
 // Finds the nets whose pads aren't all connected, and where to bridge them.
 import ./board { Board, NetId, ShapeId }
 import ./groups { GroupId }
+import ./links { Index }
 import ./nearest { Copper }
-import ./spanning { Span }
+import ./routes { Route }
+import ./spanning
 
 // The pads of a net that are in one group.
 pub data Piece { group: GroupId, pads: List<ShapeId> }
 
-pub data Break { net: NetId, pieces: List<Piece>, bridges: List<Span> }
+pub data Bridge {
+  from: Size,  // These are positions in the break's pieces.
+  to: Size,
+  route: Route,
 
-pub fn find(traced: Board, group_of: [GroupId]) -> List<Break> {
+  // Two pieces may cross on opposite sides far from the crack that parted them. So a route through
+  // the board comes with the best one that stays on a side, if there is one.
+  alternative: Route?,
+}
+
+pub data Break { net: NetId, pieces: List<Piece>, bridges: List<Bridge> }
+
+pub fn find(traced: Board, index: Index, group_of: [GroupId]) -> List<Break> {
   broken = broken_nets(traced, group_of)
   copper = copper_of_pieces(traced, group_of, broken)
   broken.map(((net, pieces)) => {
     var coppers = List<read Copper>()
     for piece in pieces { coppers.push(copper[piece.group]) }
-    Break { net, pieces, bridges: spanning.shortest_spans(traced, coppers) }
+    bridges = spanning.shortest_spans(traced, coppers).map(span => {
+      other_gap = if span.gap.is_through_board {
+        coppers[span.from].nearest_on_one_side(coppers[span.to], traced)
+      } else {
+        none
+      }
+
+      Bridge {
+        from: span.from,
+        to: span.to,
+        route: Route.across(span.gap, traced, index, group_of),
+        alternative: other_gap.map(gap => Route.across(gap, traced, index, group_of)),
+      }
+    })
+
+    Break { net, pieces, bridges }
   })
 }
 

@@ -3,7 +3,8 @@ import ./links { Index }
 import ./samples { all_gaps, connections, load, random_board }
 
 fn breaks_of(traced: Board) -> List<Break> {
-  find(traced, groups.find(links.find(traced, Index.of(traced))))
+  index = Index.of(traced)
+  find(traced, index, groups.find(links.find(traced, index)))
 }
 
 test "a crack is bridged between the ends of the lines, and not between the pads" {
@@ -17,8 +18,9 @@ test "a crack is bridged between the ends of the lines, and not between the pads
     else panic("expected one break")
 
   expect found.pieces.map(piece => piece.pads) == [[0], [1]]
-  expect found.bridges.map(bridge => (bridge.gap.from, bridge.gap.to, bridge.gap.length))
-    == [(2, 3, 1_000_000)]
+  expect found.bridges.map(
+    bridge => (bridge.route.gap.from, bridge.route.gap.to, bridge.route.gap.length)
+  ) == [(2, 3, 1_000_000)]
 }
 
 test "a wire mends a net, and a net of one pad is whole" {
@@ -60,10 +62,11 @@ test "every broken net is reported, with the shortest bridges" (seed: u32) {
     expect found.count(fault => fault.net == net) == Int(pieces.size > 1)
 
     fault = found.first_where(fault => fault.net == net) else continue
-    gaps = fault.bridges.map(bridge => (bridge.gap.length, bridge.gap.is_through_board))
+    gaps = fault.bridges.map(bridge => (bridge.route.gap.length, bridge.route.gap.is_through_board))
     expect gaps.sorted() == model_gaps(sample, pieces)
     for bridge in fault.bridges {
-      expect pieces[bridge.from].has(bridge.gap.from) and pieces[bridge.to].has(bridge.gap.to)
+      expect pieces[bridge.from].has(bridge.route.gap.from)
+        and pieces[bridge.to].has(bridge.route.gap.to)
     }
   }
 }
@@ -72,7 +75,7 @@ test "making the bridges leaves no breaks" (seed: u32) {
   var sample = random_board(seed)
   source = Source { file: "repairs", line: 1 }
   for bridge in breaks_of(sample).flat_map(fault => fault.bridges) {
-    sample.wires.push(Wire { from: bridge.gap.from, to: bridge.gap.to, source })
+    sample.wires.push(Wire { from: bridge.route.gap.from, to: bridge.route.gap.to, source })
   }
 
   expect breaks_of(sample).is_empty()

@@ -14,7 +14,7 @@ pub fn Findings.of(traced: Board) -> Findings {
   Findings {
     pad_groups: groups.split(group_of, traced.pads()).values(),
     shorts: shorts.find(traced, linked),
-    breaks: breaks.find(traced, group_of),
+    breaks: breaks.find(traced, index, group_of),
   }
 }
 

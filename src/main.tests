@@ -98,6 +98,36 @@ test "a break is shown with the nearest place to bridge each piece" with scenari
   })
 }
 
+test "a bridge through the board has an alternative, which warns of copper in its way"
+    with scenarios {
+  input = """
+    pad A top 0,0 1
+    pad B top 9,0 1
+    hole 9,0 0.5
+    line bottom 9,0 0,0 1
+    line top 4,-3 4,3 1
+    line top 6,-3 6,3 1
+    net N A B
+    """
+
+  ending = """
+      Bridge pieces 1 and 2 through the board, where they overlap:
+        from 0,0 on top pad A at 0,0 (stdin:1)
+        to 0,0 on bottom line from 9,0 to 0,0 (stdin:4)
+      Or bridge them on the top, across a gap of 8:
+        from 0.5,0 on top pad A at 0,0 (stdin:1)
+        to 8.5,0 on top pad B at 9,0 (stdin:2)
+        Use insulated wire, as it passes over top line from 4,-3 to 4,3 (stdin:5) and 1 other shape
+
+    2 pads in 2 groups, checked against 1 net: 0 shorts and 1 break.
+
+    """
+
+  with_tool(() => {
+    expect run_command("-", input: input).stdout.ends_with(ending)
+  })
+}
+
 test "input with a mistake gets no report" with scenarios {
   with_tool(() => {
     expect run_command("copper gone") == refused("coppertrace: gone: no such file or folder")

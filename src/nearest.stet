@@ -20,6 +20,12 @@ pub fn Gap.is_better_than(self, other: Gap?) -> Bool {
 
 fn Gap.rank(self) -> (Int, Bool, ShapeId, ShapeId) { (@length, @is_through_board, @from, @to) }
 
+// The side to bridge it on, or none if it goes through the board or lies between two plated holes.
+pub fn Gap.side(self, traced: Board) -> Side? {
+  if @is_through_board { return none }
+  traced.shapes[@from].side() else traced.shapes[@to].side()
+}
+
 // How far a search has to look for a gap that could be better than this one.
 pub fn reach_to_beat(best: Gap?) -> Int { best?.length else Int.max_value() }
 
@@ -79,7 +85,7 @@ fn Copper.nearest_between(
   best
 }
 
-fn measure(traced: Board, from: ShapeId, to: ShapeId) -> Gap {
+pub fn measure(traced: Board, from: ShapeId, to: ShapeId) -> Gap {
   first = traced.shapes[from]
   second = traced.shapes[to]
   length = first.figure.gap(second.figure)

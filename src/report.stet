@@ -3,7 +3,7 @@ import ./board { Board, Shape, ShapeId }
 import ./breaks { Break }
 import ./findings { Findings }
 import ./lengths { point_text }
-import ./nearest { Gap }
+import ./routes { Route }
 import ./shorts { Short }
 
 pub fn write_up(traced: Board, found: Findings) -> Text {
@@ -68,19 +68,21 @@ fn break_text(traced: Board, fault: Break) -> Text {
   }
 
   for bridge in fault.bridges {
-    text.add("  Bridge pieces {bridge.from + 1} and {bridge.to + 1} {gap_text(traced, bridge.gap)}")
+    text.add("  Bridge pieces {bridge.from + 1} and {bridge.to + 1} ")
+    text.add(route_text(traced, bridge.route))
+    if bridge.alternative is some(route) {
+      text.add("  Or bridge them {route_text(traced, route)}")
+    }
   }
 
   text + "\n"
 }
 
-fn gap_text(traced: Board, gap: Gap) -> Text {
-  from = traced.shapes[gap.from]
-  to = traced.shapes[gap.to]
-  way = from.figure.way_to(to.figure)
-  route = match from.side() else to.side() {
-    _ if gap.is_through_board => "through the board"
-    some(side) => "on the {side.name}"
+fn route_text(traced: Board, route: Route) -> Text {
+  gap = route.gap
+  side = match gap.side(traced) {
+    some(its_side) => "on the {its_side.name}"
+    none if gap.is_through_board => "through the board"
     none => "on either side"
   }
 
@@ -90,12 +92,16 @@ fn gap_text(traced: Board, gap: Gap) -> Text {
     "across a gap of {lengths.text(gap.length)}"
   }
 
-  """
-    {route}, {size}:
-        from {point_text(way.from)} on {shape_text(from)}
-        to {point_text(way.to)} on {shape_text(to)}
+  var text = "{side}, {size}:\n"
+  text.add("    from {point_text(route.way.from)} on {shape_text(traced.shapes[gap.from])}\n")
+  text.add("    to {point_text(route.way.to)} on {shape_text(traced.shapes[gap.to])}\n")
+  if route.obstacles.first() is some(first) {
+    others = route.obstacles.size - 1
+    more = if others == 0 { "" } else { " and {others.with_noun("other shape")}" }
+    text.add("    Use insulated wire, as it passes over {shape_text(traced.shapes[first])}{more}\n")
+  }
 
-    """
+  text
 }
 
 fn shape_text(shape: Shape) -> Text {

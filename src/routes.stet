@@ -1,0 +1,29 @@
+// Lays a straight bridge across a gap, and finds what it would touch on the way.
+import ./board { Board, Kind, Shape, ShapeId }
+import ./figure { Figure }
+import ./groups { GroupId }
+import ./links { Index }
+import ./nearest { Gap }
+import ./plane { Segment }
+
+pub data Route {
+  gap: Gap,
+  way: Segment,
+  obstacles: List<ShapeId>,  // Copper of other groups, which a bare bridge would connect too.
+}
+
+// The ends of a way are rounded, so a probe this wide is needed to cover the exact one.
+const probe_width = 4
+
+pub fn Route.across(gap: Gap, traced: Board, index: Index, group_of: [GroupId]) -> Route {
+  from = traced.shapes[gap.from]
+  to = traced.shapes[gap.to]
+  way = from.figure.way_to(to.figure)
+
+  // A bridge that has no one side of its own is tried on both, as a plated hole is.
+  kind = if gap.side(traced) is some(side) { Kind.line(side) } else { Kind.hole }
+  probe = Shape { kind, figure: Figure.stroke(way.from, way.to, probe_width), source: from.source }
+  ends = [group_of[gap.from], group_of[gap.to]]
+  obstacles = index.touching(traced, probe).filter(shape => not ends.has(group_of[shape]))
+  Route { gap, way, obstacles: obstacles.sorted() }
+}
