@@ -1,19 +1,26 @@
 // All that's worked out about a board.
 import ./board { Board, ShapeId }
 import ./breaks { Break }
-import ./groups
+import ./groups { GroupId }
 import ./links { Index }
 import ./shorts { Short }
 
-pub data Findings { pad_groups: List<List<ShapeId>>, shorts: List<Short>, breaks: List<Break> }
+pub data Findings {
+  pad_groups: List<List<ShapeId>>,
+  shorts: List<Short>,
+  shorted_groups: Set<GroupId>,
+  breaks: List<Break>,
+}
 
 pub fn Findings.of(traced: Board) -> Findings {
   index = Index.of(traced)
   linked = links.find(traced, index)
   group_of = groups.find(linked)
+  found_shorts = shorts.find(traced, linked)
   Findings {
     pad_groups: groups.split(group_of, traced.pads()).values(),
-    shorts: shorts.find(traced, linked),
+    shorts: found_shorts,
+    shorted_groups: Set.of(found_shorts.map(short => group_of[short.chain[0]])),
     breaks: breaks.find(traced, index, group_of),
   }
 }

@@ -128,6 +128,20 @@ test "a bridge through the board has an alternative, which warns of copper in it
   })
 }
 
+test "a piece that's also shorted is marked" with scenarios {
+  pieces = """
+    Net N is broken into 2 pieces:
+      Piece 1: A
+        Mend its short first, since a bridge to it may land on another net's copper
+      Piece 2: C
+      Bridge
+    """
+
+  with_tool(() => {
+    expect run_command("copper -", input: "net N A C\nnet M B").stdout.contains(pieces)
+  })
+}
+
 test "input with a mistake gets no report" with scenarios {
   with_tool(() => {
     expect run_command("copper gone") == refused("coppertrace: gone: no such file or folder")

@@ -2,6 +2,7 @@
 import ./board { Board, Shape, ShapeId }
 import ./breaks { Break }
 import ./findings { Findings }
+import ./groups { GroupId }
 import ./lengths { point_text }
 import ./routes { Route }
 import ./shorts { Short }
@@ -21,7 +22,7 @@ fn groups_text(traced: Board, found: Findings) -> Text {
 
 fn faults_text(traced: Board, found: Findings) -> Text {
   found.shorts.map(short => short_text(traced, short)).join("")
-    + found.breaks.map(fault => break_text(traced, fault)).join("")
+    + found.breaks.map(fault => break_text(traced, fault, found.shorted_groups)).join("")
 }
 
 fn summary(traced: Board, found: Findings) -> Text {
@@ -61,10 +62,13 @@ fn link_text(traced: Board, from: ShapeId, to: ShapeId) -> Text {
   "wire ({wire.source})"
 }
 
-fn break_text(traced: Board, fault: Break) -> Text {
+fn break_text(traced: Board, fault: Break, shorted_groups: Set<GroupId>) -> Text {
   var text = "Net {traced.net_names[fault.net]} is broken into {fault.pieces.size} pieces:\n"
   for index, piece in fault.pieces {
     text.add("  Piece {index + 1}: {pads_text(traced, piece.pads)}\n")
+    if shorted_groups.has(piece.group) {
+      text.add("    Mend its short first, since a bridge to it may land on another net's copper\n")
+    }
   }
 
   for bridge in fault.bridges {
