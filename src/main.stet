@@ -9,7 +9,8 @@ import ./report
 
 // Works out which pads of a traced circuit board are connected, and finds its shorts and breaks.
 data Options {
-  files: Files,  // the copper, wires and wiring list, in any order, or - for standard input
+  files: Files,       // the copper, wires and wiring list, in any order, or - for standard input
+  faults_only: Bool,  // leave out the list of groups
 }
 
 type Files = List<cli.FileOrDash> where it.size > 0
@@ -62,7 +63,7 @@ fn run(options: Options) -> Outcome {
   }
 
   found = Findings.of(traced)
-  io.write_stdout(report.write_up(traced, found)) catch e {
+  io.write_stdout(report.write_up(traced, found, options.faults_only)) catch e {
     io.print_error("{name}: the report is incomplete: {e.unquoted()}")
     return :output_lost
   }

@@ -29,6 +29,13 @@ test "a good board is listed by group, whatever the order of its files" with sce
   })
 }
 
+test "--faults-only leaves out the groups" with scenarios {
+  stdout = "3 pads in 2 groups, checked against 1 net: 0 shorts and 0 breaks.\n"
+  with_tool(() => {
+    expect run_command("--faults-only copper nets") == CommandResult { stdout }
+  })
+}
+
 test "a board with no wiring list isn't called faultless" with scenarios {
   with_tool(() => {
     expect run_command("copper").stdout.ends_with("2 groups. There is no wiring list to check.\n")

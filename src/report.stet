@@ -7,8 +7,9 @@ import ./lengths { point_text }
 import ./routes { Route }
 import ./shorts { Short }
 
-pub fn write_up(traced: Board, found: Findings) -> Text {
-  groups_text(traced, found) + faults_text(traced, found) + summary(traced, found)
+pub fn write_up(traced: Board, found: Findings, faults_only: Bool) -> Text {
+  listing = if faults_only { "" } else { groups_text(traced, found) }
+  listing + faults_text(traced, found) + summary(traced, found)
 }
 
 fn groups_text(traced: Board, found: Findings) -> Text {
