@@ -1,0 +1,52 @@
+#!/bin/sh
+# Runs boards far larger than any real one through the built program, $PROGRAM.
+set -eu
+
+# Traces the file `board`, and checks the exit code and the report's last line.
+expect_summary() {
+  code=0
+  "$PROGRAM" board > out || code=$?
+  summary=$(tail -n 1 out)
+  if [ "$code" != "$1" ] || [ "$summary" != "$2" ]; then
+    echo "expected $1 and '$2', but got $code and '$summary'"
+    exit 1
+  fi
+}
+
+# 300 nets, each a row of 300 pads whose lines change sides at every pad. Every tenth row has one
+# line missing, and is shorted to the row above.
+awk 'BEGIN {
+  for (y = 0; y < 300; y++) {
+    for (x = 0; x < 300; x++) {
+      printf "pad P%d.%d top %d,%d 1.6\nhole %d,%d 0.8\nnet N%d P%d.%d\n", x, y, 3*x, 3*y, 3*x, 3*y, y, x, y
+      if (x > 0 && !(y % 10 == 0 && x == 150))
+        printf "line %s %d,%d %d,%d 0.4\n", x % 2 ? "top" : "bottom", 3*x - 3, 3*y, 3*x, 3*y
+    }
+    if (y % 10 == 0) printf "line top 30,%d 30,%d 0.1\n", 3*y, 3*y + 3
+  }
+}' > board
+expect_summary 1 '90,000 pads in 300 groups, checked against 300 nets: 30 shorts and 30 breaks.'
+
+# One net with no copper between its pads, which lie in two patches far apart.
+awk 'BEGIN {
+  for (i = 0; i < 50000; i++)
+    printf "pad P%d top %d,%d 1\nnet GND P%d\n", i, i % 2 * 100000 + 2 * int(i / 2 % 200), 2 * int(i / 400), i
+}' > board
+expect_summary 1 '50,000 pads in 50,000 groups, checked against 1 net: 0 shorts and 49,999 breaks.'
+
+# A hatched plane that shorts 2,000 nets, each of which also has a pad that's cut off.
+awk 'BEGIN {
+  for (i = 0; i < 500; i++) printf "line top %d,0 %d,499 0.5\nline top 0,%d 499,%d 0.5\n", i, i, i, i
+  for (i = 0; i < 2000; i++)
+    printf "pad A%d top %d,%d 0.4\npad B%d top %d,-5 0.4\nnet N%d A%d B%d\n", i, i % 500, 100 * int(i / 500), i, i, i, i, i
+}' > board
+"$PROGRAM" board > out || [ $? = 1 ]
+tail -n 1 out | grep -q '^4,000 pads in 2,001 groups, checked against 2,000 nets: .* and 2,000 breaks.$'
+[ "$(sed -n 's/^Short between \(.*\) and \(.*\):$/\1 \2/p' out | tr ' ' '\n' | sort -u | wc -l)" -eq 2000 ]
+
+# A short whose chain has 100,000 shapes.
+awk 'BEGIN {
+  print "pad A top 0,0 1\npad B top 100000,0 1\nnet M A\nnet N B"
+  for (i = 0; i < 100000; i++) printf "line top %d,0 %d,0 0.2\n", i, i + 1
+}' > board
+expect_summary 1 '2 pads in 1 group, checked against 2 nets: 1 short and 0 breaks.'
