@@ -1,5 +1,7 @@
 // Points, segments and boxes on a grid of whole numbers, and the exact distances between them.
 
+part proofs/point_distance
+
 pub const max_coordinate = 999_999_999_999_999_999
 
 // Lengths count millionths of the board's unit. In this range, every product below fits an i128.
@@ -27,9 +29,36 @@ fn cross(origin: Point, a: Point, b: Point) -> i128 {
   i128(a.x - origin.x) * (b.y - origin.y) - i128(a.y - origin.y) * (b.x - origin.x)
 }
 
+// Any fraction from 0 to 1, however fine.
+pub spec data Fraction { part: Int, whole: Int }
+
+pub spec fn Fraction.is_proper(self) -> Bool { 0 <= @part <= @whole and @whole > 0 }
+
+// How far `target` is from the place that's `t` of the way from `from` to `to`, times t's whole.
+pub spec fn offset(from: Int, to: Int, t: Fraction, target: Int) -> Int {
+  from * (t.whole - t.part) + to * t.part - target * t.whole
+}
+
+// Whether (2d)² is at most `limit`, where d is the distance to the point from the place that's `t`
+// of the way along.
+pub spec fn Segment.is_within(self, t: Fraction, point: Point, limit: Int) -> Bool {
+  x = offset(@from.x, @to.x, t, point.x)
+  y = offset(@from.y, @to.y, t, point.y)
+  4 * (x * x + y * y) <= limit * (t.whole * t.whole)
+}
+
+pub spec fn Segment.reaches(self, point: Point, limit: Int) -> Bool {
+  any t: Fraction { t.is_proper() and @is_within(t, point, limit) }
+}
+
 pub fn Point.separation(self, other: Point) -> Separation { 4 * dot(self, other, other) }
 
 pub fn Segment.separation(self, point: Point) -> Separation {
+  // No other point of the segment is nearer, and the rounding decides nothing.
+  claim every limit: i128 { (result <= limit) == @reaches(point, limit) } by {
+    separation_by_cases(self, point, result, limit)
+  }
+
   along = dot(@from, @to, point)
   length_squared = dot(@from, @to, @to)
   if along <= 0 { return point.separation(@from) }
