@@ -23,6 +23,12 @@ pub fn Figure.rectangle(corner: Point, opposite: Point) -> Figure {
 
 // Whether the two share at least one point.
 pub fn Figure.touches(self, other: Figure) -> Bool {
+  // Discs and lines touch just when some point of one's center line is within the sum of their
+  // radii of some point of the other's.
+  claim if @core is :segment(a) and other.core is :segment(b) {
+    result == a.reaches_other(b, (@width + other.width) * (@width + other.width))
+  }
+
   widths = i128(@width + other.width)
   @core.separation(other.core) <= widths * widths
 }
@@ -74,6 +80,14 @@ fn Core.nearest_to(self, point: Point) -> Point {
 
 // Two convex cores that don't cross are nearest at a corner of one of them.
 fn Core.separation(self, other: Core) -> Separation {
+  claim every limit: i128 {
+    if limit >= 0 and self is :segment(a) and other is :segment(b) {
+      (result <= limit) == a.reaches_other(b, limit)
+    }
+  } by {
+    if self is :segment(a) and other is :segment(b) { plane.nearest_at_an_end(a, b, limit) }
+  }
+
   if @crossing(other) is not none { return 0 }
   min(@nearest_corner(other).separation, other.nearest_corner(self).separation)
 }
@@ -82,6 +96,9 @@ data Corner { point: Point, separation: Separation }
 
 // The corner or end of this core that's nearest to the other.
 fn Core.nearest_corner(self, other: Core) -> Corner {
+  claim @corners().has(result.point) and result.separation == other.separation_from(result.point)
+  claim every point in @corners() { result.separation <= other.separation_from(point) }
+
   measured = @corners().map(point => Corner { point, separation: other.separation_from(point) })
   measured.min_by(corner => corner.separation) else panic("every core has corners")
 }
@@ -103,6 +120,10 @@ fn Core.separation_from(self, point: Point) -> Separation {
 // A diagonal of each core, if two of them cross. Cores that overlap with no corner of one in the
 // other always have such a pair.
 fn Core.crossing(self, other: Core) -> (Segment, Segment)? {
+  claim (result is not none) == any ours in @diagonals() {
+    any theirs in other.diagonals() { ours.crosses(theirs) }
+  }
+
   theirs = other.diagonals()
   for ours in @diagonals() {
     if theirs.first_where(diagonal => ours.crosses(diagonal)) is some(diagonal) {

@@ -1,6 +1,6 @@
 // Points, segments and boxes on a grid of whole numbers, and the exact distances between them.
 
-part proofs/point_distance
+part proofs/point_distance, proofs/segment_distance
 
 pub const max_coordinate = 999_999_999_999_999_999
 
@@ -49,6 +49,27 @@ pub spec fn Segment.is_within(self, t: Fraction, point: Point, limit: Int) -> Bo
 
 pub spec fn Segment.reaches(self, point: Point, limit: Int) -> Bool {
   any t: Fraction { t.is_proper() and @is_within(t, point, limit) }
+}
+
+// Like `is_within`, from the place that's `s` along this segment to the one `t` along the other.
+pub spec fn Segment.is_within_other(
+  self,
+  s: Fraction,
+  other: Segment,
+  t: Fraction,
+  limit: Int,
+) -> Bool {
+  x = offset(@from.x, @to.x, s, 0) * t.whole - offset(other.from.x, other.to.x, t, 0) * s.whole
+  y = offset(@from.y, @to.y, s, 0) * t.whole - offset(other.from.y, other.to.y, t, 0) * s.whole
+  4 * (x * x + y * y) <= limit * (s.whole * s.whole * (t.whole * t.whole))
+}
+
+pub spec fn Segment.reaches_other(self, other: Segment, limit: Int) -> Bool {
+  any s: Fraction {
+    any t: Fraction {
+      s.is_proper() and t.is_proper() and @is_within_other(s, other, t, limit)
+    }
+  }
 }
 
 pub fn Point.separation(self, other: Point) -> Separation { 4 * dot(self, other, other) }
