@@ -1,6 +1,6 @@
 // Boxes around figures, which rule out most pairs cheaply.
 import ./figure { Figure }
-import ./plane { Rectangle, max_coordinate }
+import ./plane { max_coordinate }
 
 // A figure reaches beyond its core, and so beyond the range of a coordinate.
 pub type Edge = Int where -2 * max_coordinate <= it <= 2 * max_coordinate
@@ -8,11 +8,7 @@ pub type Edge = Int where -2 * max_coordinate <= it <= 2 * max_coordinate
 pub data Bounds { left: Edge, bottom: Edge, right: Edge, top: Edge }
 
 pub fn Bounds.of(figure: Figure) -> Bounds {
-  core = match figure.core {
-    :segment(segment) => Rectangle.between(segment.from, segment.to)
-    :rectangle(rectangle) => rectangle
-  }
-
+  core = figure.core.box()
   margin = figure.width.ceil_div(2)
   Bounds {
     left: core.low.x - margin,
@@ -31,6 +27,10 @@ pub fn Bounds.union(self, other: Bounds) -> Bounds {
   }
 }
 
+pub spec fn Bounds.contains(self, other: Bounds) -> Bool {
+  @left <= other.left and other.right <= @right and @bottom <= other.bottom and other.top <= @top
+}
+
 // Whether the two share at least one point.
 pub fn Bounds.overlaps(self, other: Bounds) -> Bool {
   @left <= other.right and other.left <= @right and @bottom <= other.top and other.bottom <= @top
@@ -44,3 +44,7 @@ pub fn Bounds.squared_gap(self, other: Bounds) -> i128 {
 }
 
 pub fn Bounds.longer_side(self) -> Int { max(@right - @left, @top - @bottom) }
+
+pub proof fn boxes_hide_no_contact(a: Figure, b: Figure) {
+  claim if a.touches(b) { Bounds.of(a).overlaps(Bounds.of(b)) }
+}

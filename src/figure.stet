@@ -23,11 +23,15 @@ pub fn Figure.rectangle(corner: Point, opposite: Point) -> Figure {
 
 // Whether the two share at least one point.
 pub fn Figure.touches(self, other: Figure) -> Bool {
+  claim never panics
+
   // Discs and lines touch just when some point of one's center line is within the sum of their
   // radii of some point of the other's.
   claim if @core is :segment(a) and other.core is :segment(b) {
     result == a.reaches_other(b, (@width + other.width) * (@width + other.width))
   }
+
+  claim if result { @core.box().is_near(other.core.box(), @width + other.width) }
 
   widths = i128(@width + other.width)
   @core.separation(other.core) <= widths * widths
@@ -88,6 +92,10 @@ fn Core.separation(self, other: Core) -> Separation {
     if self is :segment(a) and other is :segment(b) { plane.nearest_at_an_end(a, b, limit) }
   }
 
+  claim every widths: Int {
+    if widths >= 0 and result <= widths * widths { @box().is_near(other.box(), widths) }
+  }
+
   if @crossing(other) is not none { return 0 }
   min(@nearest_corner(other).separation, other.nearest_corner(self).separation)
 }
@@ -103,6 +111,14 @@ fn Core.nearest_corner(self, other: Core) -> Corner {
   measured.min_by(corner => corner.separation) else panic("every core has corners")
 }
 
+// The smallest rectangle around the core.
+pub fn Core.box(self) -> Rectangle {
+  match self {
+    :segment(segment) => Rectangle.between(segment.from, segment.to)
+    :rectangle(rectangle) => rectangle
+  }
+}
+
 fn Core.corners(self) -> List<Point> {
   match self {
     :segment(segment) => [segment.from, segment.to]
@@ -111,6 +127,17 @@ fn Core.corners(self) -> List<Point> {
 }
 
 fn Core.separation_from(self, point: Point) -> Separation {
+  claim every widths: Int {
+    if widths >= 0 and result <= widths * widths {
+      @box().is_near(Rectangle.between(point, point), widths)
+    }
+  } by {
+    match self {
+      :segment(segment) => plane.point_is_near_segment_box(segment, point, widths)
+      :rectangle(rectangle) => plane.point_is_near_rectangle(rectangle, point, widths)
+    }
+  }
+
   match self {
     :segment(segment) => segment.separation(point)
     :rectangle(rectangle) => rectangle.separation(point)
@@ -122,6 +149,10 @@ fn Core.separation_from(self, point: Point) -> Separation {
 fn Core.crossing(self, other: Core) -> (Segment, Segment)? {
   claim (result is not none) == any ours in @diagonals() {
     any theirs in other.diagonals() { ours.crosses(theirs) }
+  }
+
+  claim if result is not none { @box().is_near(other.box(), 0) } by {
+    if result is some((a, b)) { plane.crossing_boxes_overlap(a, b) }
   }
 
   theirs = other.diagonals()
@@ -144,3 +175,5 @@ fn Core.diagonals(self) -> List<Segment> {
     }
   }
 }
+
+pub proof fn contact_is_mutual(a: Figure, b: Figure) { claim a.touches(b) == b.touches(a) }

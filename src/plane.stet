@@ -1,6 +1,6 @@
 // Points, segments and boxes on a grid of whole numbers, and the exact distances between them.
 
-part proofs/point_distance, proofs/segment_distance
+part proofs/point_distance, proofs/segment_distance, proofs/boxes
 
 pub const max_coordinate = 999_999_999_999_999_999
 
@@ -17,7 +17,9 @@ pub data Rectangle { low: Point, high: Point } where low.x <= high.x, low.y <= h
 
 // A distance d is held as its *separation*, which is (2d)² rounded up. Copper only compares it with
 // the square of a sum of two widths. That's a whole number, so the rounding never changes a result.
-pub type Separation = i128 where 0 <= it <= 32 * max_coordinate * max_coordinate
+pub type Separation = i128 where 0 <= it <= max_separation
+
+const max_separation: i128 = 32 * max_coordinate * max_coordinate
 
 // The dot product of the vectors from `origin` to `a` and to `b`.
 fn dot(origin: Point, a: Point, b: Point) -> i128 {
@@ -75,6 +77,8 @@ pub spec fn Segment.reaches_other(self, other: Segment, limit: Int) -> Bool {
 pub fn Point.separation(self, other: Point) -> Separation { 4 * dot(self, other, other) }
 
 pub fn Segment.separation(self, point: Point) -> Separation {
+  claim never panics
+
   // No other point of the segment is nearer, and the rounding decides nothing.
   claim every limit: i128 { (result <= limit) == @reaches(point, limit) } by {
     separation_by_cases(self, point, result, limit)
@@ -85,8 +89,18 @@ pub fn Segment.separation(self, point: Point) -> Separation {
   if along <= 0 { return point.separation(@from) }
   if along >= length_squared { return point.separation(@to) }
 
-  across = 2 * cross(@from, @to, point)
-  across.mul_div(across, length_squared, :ceiling) else panic("it's nearer than either end")
+  proof foot_is_no_further_than_start(self, point)
+  divide_square((2 * cross(@from, @to, point)).abs(), length_squared)
+}
+
+// Returns n² / divisor, rounded up, though n² may be far too large for an i128.
+fn divide_square(n: i128, divisor: i128) -> Separation {
+  require 0 <= n, 0 < divisor
+  proved require n * n <= max_separation * divisor
+  claim never panics
+  claim (result - 1) * divisor < n * n <= result * divisor
+
+  n / divisor * n + (n.mul_div(n % divisor, divisor, :ceiling) else never)
 }
 
 // Whether each passes from one side of the other to its far side. Segments that meet in any other
@@ -103,6 +117,14 @@ pub fn Rectangle.between(a: Point, b: Point) -> Rectangle {
     low: Point { x: min(a.x, b.x), y: min(a.y, b.y) },
     high: Point { x: max(a.x, b.x), y: max(a.y, b.y) },
   }
+}
+
+// Whether the two are at most half of `widths` apart, along each axis by itself.
+pub spec fn Rectangle.is_near(self, other: Rectangle, widths: Int) -> Bool {
+  2 * (@low.x - other.high.x) <= widths
+    and 2 * (other.low.x - @high.x) <= widths
+    and 2 * (@low.y - other.high.y) <= widths
+    and 2 * (other.low.y - @high.y) <= widths
 }
 
 // In order around the rectangle.

@@ -121,3 +121,14 @@ proof fn separation_by_cases(segment: Segment, point: Point, separation: Int, li
     is_reached_at(segment, foot, point, limit)
   }
 }
+
+proof fn foot_is_no_further_than_start(segment: Segment, point: Point) {
+  spec along = exact_dot(segment.from, segment.to, point)
+  spec length = exact_dot(segment.from, segment.to, segment.to)
+  spec across = exact_cross(segment.from, segment.to, point)
+  spec to_start = exact_dot(point, segment.from, segment.from)
+  claim across * across <= 8 * max_coordinate * max_coordinate * length
+
+  prove across * across + along * along == to_start * length
+  mul_monotonic(to_start, 8 * max_coordinate * max_coordinate, length)
+}
