@@ -41,11 +41,20 @@ pub fn Shape.pad_name(self) -> Str? {
   if @kind is :pad(name, _) { name } else { none }
 }
 
+pub spec fn Shape.is_on(self, side: Side) -> Bool {
+  match @kind {
+    :pad(_, its_side) | :rectangle(its_side) | :line(its_side) => its_side == side
+    :hole => true
+  }
+}
+
 pub fn Shape.shares_side(self, other: Shape) -> Bool {
   @side() is none or other.side() is none or @side() == other.side()
 }
 
 pub fn Shape.touches(self, other: Shape) -> Bool {
+  claim never panics
+
   @shares_side(other) and @figure.touches(other.figure)
 }
 

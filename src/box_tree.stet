@@ -5,14 +5,40 @@ pub data Item { id: Size, bounds: Bounds }
 
 pub type BoxTree = leaf(Item) | fork(Bounds, BoxTree, BoxTree)
 
+pub spec fn BoxTree.holds(self, item: Item) -> Bool {
+  match self {
+    :leaf(held) => held == item
+    :fork(_, first, second) => first.holds(item) or second.holds(item)
+  }
+}
+
+// Every fork's box contains the boxes below it.
+pub spec fn BoxTree.is_nested(self) -> Bool {
+  :fork(bounds, first, second) = self else return true
+  bounds.contains(first.bounds())
+    and bounds.contains(second.bounds())
+    and first.is_nested()
+    and second.is_nested()
+}
+
+proof fn covers_its_items(tree: BoxTree, item: Item) {
+  claim if tree.is_nested() and tree.holds(item) { tree.bounds().contains(item.bounds) }
+}
+
 // Returns none if there are no items.
 pub fn BoxTree.of(take items: List<Item>) -> BoxTree? {
+  claim (result is none) == (old items).is_empty()
+  claim if result is some(tree) {
+    tree.is_nested() and every item in old items { tree.holds(item) }
+  }
+
   if items.is_empty() { none } else { build(items) }
 }
 
 // Each level halves the items, so the tree is shallow whatever their layout.
 fn build(take items: List<Item>) -> BoxTree {
   require items.size > 0
+  claim result.is_nested() and every item in old items { result.holds(item) }
 
   if items.size == 1 { return :leaf(items[0]) }
   if spread(items, doubled_center_x) >= spread(items, doubled_center_y) {
@@ -49,6 +75,14 @@ pub fn BoxTree.bounds(self) -> Bounds {
 
 // Adds the id of each item whose box shares a point with `area`.
 pub fn BoxTree.find_overlapping(self, area: Bounds, edit found: List<Size>) {
+  proved require @is_nested()
+  claim every id in old found { found.has(id) }
+  claim every item: Item {
+    if @holds(item) and item.bounds.overlaps(area) { found.has(item.id) }
+  } by {
+    covers_its_items(self, item)
+  }
+
   if not @bounds().overlaps(area) { return }
   match self {
     :leaf(item) => found.push(item.id)

@@ -22,6 +22,8 @@ pub data Bridge {
 pub data Break { net: NetId, pieces: List<Piece>, bridges: List<Bridge> }
 
 pub fn find(traced: Board, index: Index, group_of: [GroupId]) -> List<Break> {
+  proved require index.covers(traced)
+
   broken = broken_nets(traced, group_of)
   copper = copper_of_pieces(traced, group_of, broken)
   broken.map(((net, pieces)) => {

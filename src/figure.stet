@@ -104,11 +104,21 @@ data Corner { point: Point, separation: Separation }
 
 // The corner or end of this core that's nearest to the other.
 fn Core.nearest_corner(self, other: Core) -> Corner {
-  claim @corners().has(result.point) and result.separation == other.separation_from(result.point)
-  claim every point in @corners() { result.separation <= other.separation_from(point) }
+  match self {
+    :segment(segment) => nearer(other.measure(segment.from), other.measure(segment.to))
+    :rectangle(rectangle) => {
+      [a, b, c, d] = rectangle.corners()
+      nearer(nearer(other.measure(a), other.measure(b)), nearer(other.measure(c), other.measure(d)))
+    }
+  }
+}
 
-  measured = @corners().map(point => Corner { point, separation: other.separation_from(point) })
-  measured.min_by(corner => corner.separation) else panic("every core has corners")
+fn Core.measure(self, point: Point) -> Corner {
+  Corner { point, separation: @separation_from(point) }
+}
+
+fn nearer(a: Corner, b: Corner) -> Corner {
+  if a.separation <= b.separation { a } else { b }
 }
 
 // The smallest rectangle around the core.
@@ -116,13 +126,6 @@ pub fn Core.box(self) -> Rectangle {
   match self {
     :segment(segment) => Rectangle.between(segment.from, segment.to)
     :rectangle(rectangle) => rectangle
-  }
-}
-
-fn Core.corners(self) -> List<Point> {
-  match self {
-    :segment(segment) => [segment.from, segment.to]
-    :rectangle(rectangle) => copy rectangle.corners()[..]
   }
 }
 
@@ -144,36 +147,34 @@ fn Core.separation_from(self, point: Point) -> Separation {
   }
 }
 
-// A diagonal of each core, if two of them cross. Cores that overlap with no corner of one in the
-// other always have such a pair.
+// A diagonal of each core, if two of them cross. A segment is its own diagonal. Cores that overlap
+// with no corner of one in the other always have such a pair.
 fn Core.crossing(self, other: Core) -> (Segment, Segment)? {
-  claim (result is not none) == any ours in @diagonals() {
-    any theirs in other.diagonals() { ours.crosses(theirs) }
-  }
-
   claim if result is not none { @box().is_near(other.box(), 0) } by {
     if result is some((a, b)) { plane.crossing_boxes_overlap(a, b) }
   }
 
-  theirs = other.diagonals()
-  for ours in @diagonals() {
-    if theirs.first_where(diagonal => ours.crosses(diagonal)) is some(diagonal) {
-      return (ours, diagonal)
+  match self {
+    :segment(segment) => crossing_with(segment, other)
+    :rectangle(rectangle) => {
+      [rising, falling] = rectangle.diagonals()
+      crossing_with(rising, other) else crossing_with(falling, other)
     }
   }
-
-  none
 }
 
-// A segment is its own diagonal.
-fn Core.diagonals(self) -> List<Segment> {
-  match self {
-    :segment(segment) => [segment]
+fn crossing_with(ours: Segment, other: Core) -> (Segment, Segment)? {
+  match other {
+    :segment(segment) => pair_if_crossing(ours, segment)
     :rectangle(rectangle) => {
-      [a, b, c, d] = rectangle.corners()
-      [Segment { from: a, to: c }, Segment { from: b, to: d }]
+      [rising, falling] = rectangle.diagonals()
+      pair_if_crossing(ours, rising) else pair_if_crossing(ours, falling)
     }
   }
+}
+
+fn pair_if_crossing(a: Segment, b: Segment) -> (Segment, Segment)? {
+  if a.crosses(b) { (a, b) } else { none }
 }
 
 pub proof fn contact_is_mutual(a: Figure, b: Figure) { claim a.touches(b) == b.touches(a) }

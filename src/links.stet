@@ -2,11 +2,20 @@
 import ./board { Board, Shape, ShapeId }
 import ./bounds { Bounds }
 import ./box_tree { BoxTree, Item }
+import ./figure
 
 // Finds a board's shapes by where they are.
 pub type Index { tree: BoxTree? }
 
+pub spec fn Index.covers(self, board: Board) -> Bool {
+  tree = @tree else return board.shapes.is_empty()
+  tree.is_nested()
+    and every id, shape in board.shapes { tree.holds(Item { id, bounds: Bounds.of(shape.figure) }) }
+}
+
 pub fn Index.of(board: Board) -> Index {
+  claim result.covers(board)
+
   items =
     List.filled_by(board.shapes.size, id => Item { id, bounds: Bounds.of(board.shapes[id].figure) })
 
@@ -15,17 +24,82 @@ pub fn Index.of(board: Board) -> Index {
 
 // The shapes that touch `probe`, which needn't be on the board.
 pub fn Index.touching(self, board: Board, probe: Shape) -> List<ShapeId> {
+  proved require @covers(board)
+  claim every id in result { id < board.shapes.size and probe.touches(board.shapes[id]) }
+  claim every id, shape in board.shapes {
+    if probe.touches(shape) { result.has(id) }
+  }
+
   var nearby = List<ShapeId>()
   if @tree is some(tree) { tree.find_overlapping(Bounds.of(probe.figure), edit nearby) }
+  prove every id in 0..board.shapes.size {
+    if Bounds.of(board.shapes[id].figure).overlaps(Bounds.of(probe.figure)) { nearby.has(id) }
+  }
+
+  prove every id in 0..board.shapes.size {
+    if probe.figure.touches(board.shapes[id].figure) { nearby.has(id) }
+  } by {
+    bounds.boxes_hide_no_contact(probe.figure, board.shapes[id].figure)
+  }
+
   nearby.filter(id => probe.touches(board.shapes[id]))
 }
 
 // For each shape, those that it's joined to. A shape touches itself, so it's among them.
 pub type Links = List<List<ShapeId>>
 
+// Every link leads to a shape that links back.
+pub spec fn is_symmetric(links: Links) -> Bool {
+  every a in 0..links.size {
+    every b in links[a] { b < links.size and links[b].has(a) }
+  }
+}
+
+// The spec's rule for a direct connection.
+pub spec fn are_joined(board: Board, a: ShapeId, b: ShapeId) -> Bool {
+  if a >= board.shapes.size or b >= board.shapes.size { return false }
+  first = board.shapes[a]
+  second = board.shapes[b]
+  is_wired = any wire in board.wires {
+    (wire.from == a and wire.to == b) or (wire.from == b and wire.to == a)
+  }
+
+  is_wired
+    or (first.figure.touches(second.figure)
+      and (first.is_on(:top) and second.is_on(:top)
+        or first.is_on(:bottom) and second.is_on(:bottom)))
+}
+
 pub fn find(board: Board, index: Index) -> Links {
+  proved require index.covers(board)
+  claim result.size == board.shapes.size
+  claim every a in 0..result.size {
+    every b: ShapeId { result[a].has(b) == are_joined(board, a, b) }
+  }
+
+  claim is_symmetric(result) by {
+    prove every a: ShapeId {
+      every b: ShapeId { are_joined(board, a, b) == are_joined(board, b, a) }
+    } by {
+      if a < board.shapes.size and b < board.shapes.size {
+        figure.contact_is_mutual(board.shapes[a].figure, board.shapes[b].figure)
+      }
+    }
+  }
+
   var links = board.shapes.map(shape => index.touching(board, shape))
-  for wire in board.wires {
+  for at, wire in board.wires {
+    invariant links.size == board.shapes.size
+    invariant every done in board.wires[..at] { done.from < links.size and done.to < links.size }
+    invariant every a in 0..links.size {
+      every b: ShapeId {
+        links[a].has(b)
+          == (b < links.size
+            and (board.shapes[a].touches(board.shapes[b])
+              or any done in board.wires[..at] { done.joins(a, b) }))
+      }
+    }
+
     links[wire.from].push(wire.to)
     links[wire.to].push(wire.from)
   }

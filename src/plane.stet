@@ -132,6 +132,11 @@ pub fn Rectangle.corners(self) -> [Point; 4] {
   [@low, Point { x: @high.x, y: @low.y }, @high, Point { x: @low.x, y: @high.y }]
 }
 
+pub fn Rectangle.diagonals(self) -> [Segment; 2] {
+  [a, b, c, d] = @corners()
+  [Segment { from: a, to: c }, Segment { from: b, to: d }]
+}
+
 pub fn Rectangle.nearest_to(self, point: Point) -> Point {
   Point { x: point.x.clamp(@low.x, @high.x), y: point.y.clamp(@low.y, @high.y) }
 }

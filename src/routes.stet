@@ -16,6 +16,8 @@ pub data Route {
 const probe_width = 4
 
 pub fn Route.across(gap: Gap, traced: Board, index: Index, group_of: [GroupId]) -> Route {
+  proved require index.covers(traced)
+
   from = traced.shapes[gap.from]
   to = traced.shapes[gap.to]
   way = from.figure.way_to(to.figure)
