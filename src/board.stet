@@ -63,6 +63,10 @@ pub fn Wire.joins(self, a: ShapeId, b: ShapeId) -> Bool {
 }
 
 pub fn Board.pads(self) -> List<ShapeId> {
+  claim every id: ShapeId {
+    result.has(id) == (id < @shapes.size and @shapes[id].kind is :pad(_, _))
+  }
+
   var pads = List<ShapeId>()
   for id, shape in @shapes {
     if shape.kind is :pad(_, _) { pads.push(id) }

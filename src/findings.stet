@@ -13,6 +13,19 @@ pub data Findings {
 }
 
 pub fn Findings.of(traced: Board) -> Findings {
+  // Every pad is in exactly one group.
+  claim every id, shape in traced.shapes {
+    if shape.kind is :pad(_, _) {
+      any pads in result.pad_groups { pads.has(id) }
+    }
+  }
+
+  claim every i, pads in result.pad_groups {
+    every j in 0..i {
+      every pad in pads { not result.pad_groups[j].has(pad) }
+    }
+  }
+
   index = Index.of(traced)
   linked = links.find(traced, index)
   group_of = groups.find(linked)

@@ -55,6 +55,18 @@ pub spec fn is_symmetric(links: Links) -> Bool {
   }
 }
 
+// Whether following `steps` links from `from` can end at `to`.
+pub spec fn leads(links: Links, from: ShapeId, to: ShapeId, steps: Int) -> Bool {
+  decreases steps
+
+  if steps <= 0 { return from == to }
+  from < links.size and any next in links[from] { leads(links, next, to, steps - 1) }
+}
+
+pub spec fn are_connected(links: Links, a: ShapeId, b: ShapeId) -> Bool {
+  any steps: Size { leads(links, a, b, steps) }
+}
+
 // The spec's rule for a direct connection.
 pub spec fn are_joined(board: Board, a: ShapeId, b: ShapeId) -> Bool {
   if a >= board.shapes.size or b >= board.shapes.size { return false }

@@ -4,7 +4,7 @@
 // to their pads make a chain, which is the shortest through that link.
 import ./board { Board, NetId, ShapeId }
 import ./flood { Flood }
-import ./links { Links }
+import ./links { Links, is_symmetric }
 
 // The chain runs from a pad of one net to a pad of another, with no listed pad in between.
 pub data Short { nets: (NetId, NetId), chain: List<ShapeId> }
@@ -13,6 +13,8 @@ pub data Short { nets: (NetId, NetId), chain: List<ShapeId> }
 data Meeting { from: ShapeId, to: ShapeId, steps: Int }
 
 pub fn find(traced: Board, linked: Links) -> List<Short> {
+  proved require is_symmetric(linked)
+
   var flooded = Flood.new(linked)
   flooded.spread(linked, traced.listed_pads())
 
