@@ -75,8 +75,15 @@ pub fn Board.pads(self) -> List<ShapeId> {
   pads
 }
 
+// The net that the wiring list puts this shape in, if it's a pad.
+pub spec fn Board.listed_net(self, id: ShapeId) -> NetId? {
+  if id < @shapes.size and @shapes[id].kind is :pad(_, _) { @shapes[id].net } else { none }
+}
+
 // The pads that are in the wiring list.
 pub fn Board.listed_pads(self) -> List<ShapeId> {
+  claim every id: ShapeId { result.has(id) == (@listed_net(id) is not none) }
+
   @pads().filter(pad => @shapes[pad].net is not none)
 }
 

@@ -1,6 +1,6 @@
 // Spreads along links, nearest shapes first, and remembers the way back from each.
 import ./board { ShapeId }
-import ./links { Links, are_connected, is_symmetric, leads }
+import ./links { Links, are_connected, is_chain, is_symmetric, leads }
 
 // How a shape was reached: in `steps` links from `origin`, of which the last came from `previous`.
 pub data Mark { origin: ShapeId, previous: ShapeId, steps: Size }
@@ -143,8 +143,21 @@ pub fn Flood.mark(self, shape: ShapeId) -> Mark {
 
 // A shortest chain of linked shapes from `shape` back to its origin, including both.
 pub fn Flood.trail(self, shape: ShapeId) -> List<ShapeId> {
+  require @marks[shape] is not none
+  claim every links: Links {
+    if @follows(links) { is_chain(links, result, shape, @mark(shape).origin) }
+  }
+
   var trail: List<ShapeId> = [shape], at = shape
   while @mark(at).steps > 0 {
+    invariant every links: Links {
+      if @follows(links) {
+        is_chain(links, trail, shape, at)
+          and @has(at)
+          and @marks[at]?.origin == @marks[shape]?.origin
+      }
+    }
+
     at = @mark(at).previous
     trail.push(at)
   }

@@ -67,6 +67,16 @@ pub spec fn are_connected(links: Links, a: ShapeId, b: ShapeId) -> Bool {
   any steps: Size { leads(links, a, b, steps) }
 }
 
+// Whether the shapes run from `from` to `to`, each linked to the next.
+pub spec fn is_chain(links: Links, shapes: [ShapeId], from: ShapeId, to: ShapeId) -> Bool {
+  shapes.size > 0
+    and shapes[0] == from
+    and shapes[shapes.size - 1] == to
+    and every i in 1..shapes.size {
+      shapes[i - 1] < links.size and links[shapes[i - 1]].has(shapes[i])
+    }
+}
+
 // The spec's rule for a direct connection.
 pub spec fn are_joined(board: Board, a: ShapeId, b: ShapeId) -> Bool {
   if a >= board.shapes.size or b >= board.shapes.size { return false }
