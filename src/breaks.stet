@@ -21,41 +21,96 @@ pub data Bridge {
 
 pub data Break { net: NetId, pieces: List<Piece>, bridges: List<Bridge> }
 
+// Whether two of the net's pads are in different groups.
+pub spec fn is_broken(traced: Board, group_of: [GroupId], net: NetId) -> Bool {
+  any a in 0..group_of.size {
+    any b in 0..group_of.size {
+      traced.listed_net(a) == net and traced.listed_net(b) == net and group_of[a] != group_of[b]
+    }
+  }
+}
+
 pub fn find(traced: Board, index: Index, group_of: [GroupId]) -> List<Break> {
-  proved require index.covers(traced)
+  proved require index.covers(traced), group_of.size == traced.shapes.size
+  claim every net: NetId {
+    is_broken(traced, group_of, net) == any fault in result { fault.net == net }
+  }
 
   broken = broken_nets(traced, group_of)
   copper = copper_of_pieces(traced, group_of, broken)
-  broken.map(((net, pieces)) => {
+  var found = List<Break>()
+  for at, (net, pieces) in broken {
+    invariant found.size == at and every i in 0..at { found[i].net == broken[i].0 }
+
     var coppers = List<read Copper>()
     for piece in pieces { coppers.push(copper[piece.group]) }
-    bridges = spanning.shortest_spans(traced, coppers).map(span => {
-      other_gap = if span.gap.is_through_board {
-        coppers[span.from].nearest_on_one_side(coppers[span.to], traced)
-      } else {
-        none
-      }
+    found.push(Break { net, pieces, bridges: bridges_between(coppers, traced, index, group_of) })
+  }
 
-      Bridge {
-        from: span.from,
-        to: span.to,
-        route: Route.across(span.gap, traced, index, group_of),
-        alternative: other_gap.map(gap => Route.across(gap, traced, index, group_of)),
-      }
-    })
+  found
+}
 
-    Break { net, pieces, bridges }
+fn bridges_between(
+  pieces: [read Copper],
+  traced: Board,
+  index: Index,
+  group_of: [GroupId],
+) -> List<Bridge> {
+  proved require index.covers(traced)
+
+  spanning.shortest_spans(traced, pieces).map(span => {
+    other_gap = if span.gap.is_through_board {
+      pieces[span.from].nearest_on_one_side(pieces[span.to], traced)
+    } else {
+      none
+    }
+
+    Bridge {
+      from: span.from,
+      to: span.to,
+      route: Route.across(span.gap, traced, index, group_of),
+      alternative: other_gap.map(gap => Route.across(gap, traced, index, group_of)),
+    }
   })
 }
 
 fn broken_nets(traced: Board, group_of: [GroupId]) -> List<(NetId, List<Piece>)> {
+  proved require group_of.size == traced.shapes.size
+  claim every net: NetId {
+    is_broken(traced, group_of, net) == any entry in result { entry.0 == net }
+  }
+
+  pads_by_net = traced.listed_pads().group_by(pad => traced.net_of(pad))
+  prove every net, pads in pads_by_net {
+    every pad: ShapeId { pads.has(pad) == (traced.listed_net(pad) == net) }
+  }
+
+  prove every pad: ShapeId {
+    if traced.listed_net(pad) is some(net) { pads_by_net.has(net) }
+  }
+
   var broken = List<(NetId, List<Piece>)>()
-  for net, net_pads in traced.listed_pads().group_by(pad => traced.net_of(pad)) {
-    pieces = groups.split(group_of, net_pads).map((group, pads) => Piece { group, pads })
+  for net, pads in pads_by_net {
+    invariant every done: NetId {
+      (pads_by_net.has(done) and not _rest.has(done) and is_broken(traced, group_of, done))
+        == any entry in broken { entry.0 == done }
+    }
+
+    pieces = pieces_of(group_of, pads)
+    prove (pieces.size > 1) == is_broken(traced, group_of, net)
     if pieces.size > 1 { broken.push((net, pieces)) }
   }
 
   broken.sorted_by(((net, _)) => net)
+}
+
+fn pieces_of(group_of: [GroupId], net_pads: [ShapeId]) -> List<Piece> {
+  proved require every pad in net_pads { pad < group_of.size }
+  claim (result.size > 1) == any a in net_pads {
+    any b in net_pads { group_of[a] != group_of[b] }
+  }
+
+  groups.split(group_of, net_pads).map((group, pads) => Piece { group, pads })
 }
 
 // Each group is indexed once, since a shorted plane can be a piece of many nets.
