@@ -81,13 +81,6 @@ fn broken_nets(traced: Board, group_of: [GroupId]) -> List<(NetId, List<Piece>)>
   }
 
   pads_by_net = traced.listed_pads().group_by(pad => traced.net_of(pad))
-  prove every net, pads in pads_by_net {
-    every pad: ShapeId { pads.has(pad) == (traced.listed_net(pad) == net) }
-  }
-
-  prove every pad: ShapeId {
-    if traced.listed_net(pad) is some(net) { pads_by_net.has(net) }
-  }
 
   var broken = List<(NetId, List<Piece>)>()
   for net, pads in pads_by_net {

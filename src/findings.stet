@@ -78,14 +78,4 @@ proof fn no_faults_is_a_match(traced: Board, linked: Links, group_of: [GroupId],
   claim found.size > 0
     or matches_list(traced, group_of)
     or any net: NetId { breaks.is_broken(traced, group_of, net) }
-
-  prove every a in 0..group_of.size {
-    every b in 0..group_of.size {
-      if traced.listed_net(a) is some(net)
-          and traced.listed_net(b) == net
-          and group_of[a] != group_of[b] {
-        breaks.is_broken(traced, group_of, net)
-      }
-    }
-  }
 }

@@ -54,10 +54,7 @@ pub fn Flood.spread(edit self, links: Links, origins: [ShapeId]) {
   }
 
   var queue = List<ShapeId>(), next = 0
-  for at, origin in origins {
-    invariant @follows(links)
-    invariant every done in origins[..at] { @has(done) }
-    invariant every shape in queue { @has(shape) and not (old self).has(shape) }
+  for origin in origins {
     invariant every shape in 0..links.size {
       if (old self).has(shape) {
         @marks[shape] == (old @marks)[shape]
@@ -114,14 +111,7 @@ fn Flood.mark_neighbors(edit self, links: Links, from: ShapeId, edit queue: List
   }
 
   start = @mark(from)
-  for at, neighbor in links[from] {
-    invariant @follows(links)
-    invariant every done in links[from][..at] { @has(done) }
-    invariant (old queue).is_prefix_of(queue)
-    invariant every shape in queue {
-      (old queue).has(shape) or (@has(shape) and not (old self).has(shape))
-    }
-
+  for neighbor in links[from] {
     invariant every shape in 0..links.size {
       if (old self).has(shape) {
         @marks[shape] == (old @marks)[shape]

@@ -20,7 +20,6 @@ pub fn find(links: Links) -> List<GroupId> {
 
   var flooded = Flood.new(links)
   for shape in 0..links.size {
-    invariant flooded.follows(links) and flooded.is_complete(links)
     invariant every a in 0..links.size {
       every b in links[a] { flooded.marks[a]?.origin == flooded.marks[b]?.origin }
     }

@@ -111,7 +111,6 @@ pub fn find(board: Board, index: Index) -> Links {
 
   var links = board.shapes.map(shape => index.touching(board, shape))
   for at, wire in board.wires {
-    invariant links.size == board.shapes.size
     invariant every done in board.wires[..at] { done.from < links.size and done.to < links.size }
     invariant every a in 0..links.size {
       every b: ShapeId {

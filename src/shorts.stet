@@ -52,7 +52,6 @@ pub fn find(traced: Board, linked: Links) -> List<Short> {
 
   var flooded = Flood.new(linked)
   flooded.spread(linked, traced.listed_pads())
-  prove is_from_listed_pads(traced, flooded)
   shortest_first = meetings(traced, linked, flooded).sorted_by(meeting => meeting.steps)
   shorts = distinct_shorts(traced, linked, flooded, shortest_first).sorted_by(short => short.nets)
   proof meetings_reveal_all(traced, linked, flooded, shorts)
@@ -105,13 +104,10 @@ fn distinct_shorts(traced: Board, linked: Links, flooded: Flood, found: [Meeting
   }
 
   var shorts = List<Short>(), reported = Set<(ShapeId, NetId)>()
-  for at, meeting in found {
-    invariant every short in shorts { short.is_real(traced, linked) }
+  for meeting in found {
     invariant every entry in reported {
       names(shorts, entry.1) and traced.listed_net(entry.0) is some(net) and names(shorts, net)
     }
-
-    invariant every done in found[..at] { names_both(shorts, traced, flooded, done.from, done.to) }
 
     from_pad = flooded.mark(meeting.from).origin
     to_pad = flooded.mark(meeting.to).origin

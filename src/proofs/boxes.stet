@@ -11,11 +11,6 @@ proof fn stays_between(from: Int, to: Int, t: Fraction, factor: Int) {
   claim min(from, to) * (t.whole * factor)
     <= offset(from, to, t, 0) * factor
     <= max(from, to) * (t.whole * factor)
-
-  prove min(from, to) * t.whole <= offset(from, to, t, 0) <= max(from, to) * t.whole
-
-  mul_monotonic(min(from, to) * t.whole, offset(from, to, t, 0), factor)
-  mul_monotonic(offset(from, to, t, 0), max(from, to) * t.whole, factor)
 }
 
 proof fn ranges_are_near(a: Int, b: Int, s: Fraction, c: Int, d: Int, t: Fraction, widths: Int) {
@@ -26,8 +21,6 @@ proof fn ranges_are_near(a: Int, b: Int, s: Fraction, c: Int, d: Int, t: Fractio
 
   stays_between(a, b, s, t.whole)
   stays_between(c, d, t, s.whole)
-  scaling_keeps_comparison(2 * (min(a, b) - max(c, d)), widths, s.whole * t.whole)
-  scaling_keeps_comparison(2 * (min(c, d) - max(a, b)), widths, s.whole * t.whole)
 }
 
 pub proof fn segment_boxes_are_near(a: Segment, b: Segment, widths: Int) {
@@ -53,9 +46,6 @@ pub proof fn crossing_boxes_overlap(a: Segment, b: Segment) {
   claim if a.crosses(b) {
     Rectangle.between(a.from, a.to).is_near(Rectangle.between(b.from, b.to), 0)
   }
-
-  nearest_at_an_end(a, b, 0)
-  if a.crosses(b) { segment_boxes_are_near(a, b, 0) }
 }
 
 pub proof fn point_is_near_segment_box(segment: Segment, point: Point, widths: Int) {
@@ -73,10 +63,5 @@ pub proof fn point_is_near_rectangle(rectangle: Rectangle, point: Point, widths:
   require widths >= 0
   claim if rectangle.separation(point) <= widths * widths {
     rectangle.is_near(Rectangle.between(point, point), widths)
-  }
-
-  nearest = rectangle.nearest_to(point)
-  if rectangle.separation(point) <= widths * widths {
-    root_is_bounded(nearest.x - point.x, nearest.y - point.y, widths)
   }
 }

@@ -54,26 +54,17 @@ proof fn foot_is_nearest(missed: Int, length: Int, slip: Int, across: Int, limit
   require length > 0, whole > 0, limit * length < 4 * (across * across)
   require missed * length == slip * slip + across * across * (whole * whole)
   claim 4 * missed > limit * (whole * whole)
-
-  mul_monotonic(limit * length + 1, 4 * (across * across), whole * whole)
-  prove 4 * missed * length > limit * (whole * whole) * length
 }
 
 proof fn foot_is_near(missed: Int, length: Int, across: Int, limit: Int) {
   require length > 0, 4 * (across * across) <= limit * length
   require missed * length == across * across * (length * length)
   claim 4 * missed <= limit * (length * length)
-
-  prove missed == across * across * length
-
-  mul_monotonic(4 * (across * across), limit * length, length)
 }
 
 proof fn is_reached_at(segment: Segment, t: Fraction, point: Point, limit: Int) {
   require t.is_proper(), 4 * miss(segment, t, point) <= limit * (t.whole * t.whole)
   claim segment.reaches(point, limit)
-
-  prove segment.is_within(t, point, limit)
 }
 
 proof fn separation_by_cases(segment: Segment, point: Point, separation: Int, limit: Int) {

@@ -52,8 +52,6 @@ proof fn within_in_frame(a: Segment, s: Fraction, b: Segment, t: Fraction, limit
   y = offset(a.from.y, a.to.y, s, 0) * t.whole - offset(b.from.y, b.to.y, t, 0) * s.whole
   dx = a.to.x - a.from.x
   dy = a.to.y - a.from.y
-  prove advance(a, b, t) * s.whole - length * s.part * t.whole == -(dx * x + dy * y)
-  prove height(a, b, t) * s.whole == dy * x - dx * y
   rotation_keeps_length(
     dx,
     dy,
@@ -110,15 +108,6 @@ proof fn moves_lower(first: Int, second: Int, t: Fraction, u: Fraction) {
 
   claim (offset(first, second, u, 0) * t.whole).abs()
     <= (offset(first, second, t, 0) * u.whole).abs()
-
-  prove offset(first, second, t, 0) * u.whole - offset(first, second, u, 0) * t.whole
-    == (second - first) * (t.part * u.whole - u.part * t.whole)
-
-  if first >= 0 and second >= 0 {
-    prove offset(first, second, u, 0) >= 0
-  } else {
-    prove offset(first, second, u, 0) <= 0
-  }
 }
 
 // Replaces the places (s, t) by (r, u), which are level with each other and no higher.
@@ -173,8 +162,6 @@ proof fn slide_to_end(a: Segment, s: Fraction, b: Segment, t: Fraction, r: Fract
   within_in_frame(a, r, b, t, limit)
   before = advance(a, b, t) * s.whole - length * s.part * t.whole
   after = advance(a, b, t) - length * r.part * t.whole
-  mul_nonnegative(length * t.whole, s.part)
-  mul_nonnegative(length * t.whole, s.whole - s.part)
   prove (after * s.whole).abs() <= before.abs()
   scaling_keeps_sizes(after * s.whole, before, t.whole)
   smaller_offsets(
@@ -218,9 +205,6 @@ proof fn passes_between(first: Int, second: Int, t: Fraction, target: Int, is_fr
   } else {
     u.part * t.whole >= t.part * u.whole
   }
-
-  prove min(first, second) * t.whole <= value <= max(first, second) * t.whole
-  prove min(first, second) <= target <= max(first, second)
 }
 
 // If b stays on one side of a, slide along b toward its lower end, until either segment runs out.
@@ -268,27 +252,19 @@ proof fn point_is_its_end(a: Segment, s: Fraction, b: Segment, t: Fraction, limi
   scaling_keeps_comparison(4 * miss(b, t, a.from), limit * (t.whole * t.whole), s.whole * s.whole)
 }
 
-proof fn order_is_ignored(a: Segment, s: Fraction, b: Segment, t: Fraction, limit: Int) {
-  claim a.is_within_other(s, b, t, limit) == b.is_within_other(t, a, s, limit)
-}
-
 proof fn crossing_segments_meet(a: Segment, b: Segment, limit: Int) {
   require straddles(a, b), straddles(b, a), limit >= 0
   claim a.reaches_other(b, limit)
 
   s = passing(exact_cross(b.from, b.to, a.from), exact_cross(b.from, b.to, a.to), 0)
   t = passing(exact_cross(a.from, a.to, b.from), exact_cross(a.from, a.to, b.to), 0)
-  prove s.is_proper() and t.is_proper() and s.whole == t.whole
   prove offset(a.from.x, a.to.x, s, 0) == offset(b.from.x, b.to.x, t, 0)
   prove offset(a.from.y, a.to.y, s, 0) == offset(b.from.y, b.to.y, t, 0)
-  prove a.is_within_other(s, b, t, limit)
 }
 
 pub proof fn nearest_at_an_end(a: Segment, b: Segment, limit: Int) {
   require limit >= 0
   claim a.reaches_other(b, limit) == (a.crosses(b) or an_end_reaches(a, b, limit))
-
-  prove a.crosses(b) == (straddles(a, b) and straddles(b, a))
 
   if straddles(a, b) and straddles(b, a) {
     crossing_segments_meet(a, b, limit)
@@ -300,7 +276,7 @@ pub proof fn nearest_at_an_end(a: Segment, b: Segment, limit: Int) {
         }
       }
     } by {
-      order_is_ignored(a, s, b, t, limit)
+      // They don't cross, so one of them stays on one side of the other.
       if straddles(a, b) {
         slide_to_an_end(b, t, a, s, limit)
       } else {

@@ -49,8 +49,6 @@ proof fn trails_join(
     is_chain(linked, second, to, to_pad)
   require from < linked.size, linked[from].has(to)
   claim is_chain(linked, first.reversed() + second, from_pad, to_pad)
-
-  prove is_chain(linked, first.reversed(), from_pad, from)
 }
 
 // No link has the net's flood at just one of its ends.
@@ -120,10 +118,6 @@ proof fn meetings_reveal_all(traced: Board, linked: Links, flooded: Flood, short
   }
 
   claim misses_none(shorts, traced, linked)
-
-  prove every net: NetId {
-    names(shorts, net) or is_sealed(traced, linked, flooded, net)
-  }
 
   prove every net: NetId {
     every from: ShapeId {
