@@ -1,3 +1,5 @@
+import ./findings { Findings }
+import ./report
 import ./samples { load }
 
 fn mistakes(text: Str) -> List<Text> {
@@ -38,4 +40,29 @@ test "every bad name is reported" {
     "board:4: no pad is named a",
     "board:5: pad A is already in net M",
   ]
+}
+
+const every_statement = """
+  pad A top 0,0 1.5
+  rect B bottom 4,-1 6,1  # a finger
+  rect top 1,1 2,3
+  line top 0,0 2,0 2,2 0.4
+  hole 2,2 0.8
+  pad C top 9,9 1
+  wire A C
+  net M A B
+  net N C
+  """
+
+test "a damaged file is either refused or traced" (position: u16, new_byte: u8) {
+  var damaged = copy every_statement.bytes
+  damaged[Int(position) % damaged.size] = new_byte
+  var loader = Loader.new()
+  for line in damaged.split('\n') { loader.add_line(line, Source { file: "board", line: 1 }) }
+  loaded = loader.finish() catch rejected {
+    expect rejected.mistakes.size > 0
+    return
+  }
+
+  expect report.write_up(loaded, Findings.of(loaded), false).ends_with(".\n")
 }

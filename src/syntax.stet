@@ -22,6 +22,9 @@ table Keyword | operands: Str {
 
 // Returns none if the line is blank or only has a comment.
 pub fn parse_line(line: [u8]) -> Statement? {
+  // A file whose lines end in CR alone arrives as one line, so one comment would hide all the rest.
+  if line.trim_end().has('\r') { fail BadLine { message: "lines must end in LF or CR LF" } }
+
   words = words_before_comment(line)
   first = try words.first()
   keyword = Keyword.from_name(first) else fail BadLine {

@@ -43,6 +43,7 @@ test "a bad line is explained" {
   expect complaint("hole 0,0 -1") == "expected a size above 0, but found '-1'"
   expect complaint("rect top 0,0 0,5") == "the rectangle has no area"
   expect complaint("wire A \u{1b}[2J") == "the line has a control character"
+  expect complaint("# nets\rnet N A B\r") == "lines must end in LF or CR LF"
   expect complaint([0xff]) == "the line isn't UTF-8"
 }
 
