@@ -5,6 +5,7 @@
 - **What is a "listed wire"?** It's taken to be a real, insulated wire between two pads, listed with the copper. The wiring list only says what's expected, and never connects anything.
 - **How does a plated hole touch copper?** It counts as a solid disc of its diameter on both sides. So a shape that's drawn wholly inside the bore is joined to it, though a drill would have removed that shape.
 - **Is it a short if a net reaches a pad that's in no net?** No, since lists often leave out vias and a pin's second pad. To check that a pin is left unconnected, give it a net of its own.
+- **When are two shorts the same one?** Of the chains between two nets that would end at the same pad, only the shortest is shown, so one stray shape is never reported twice for those nets. A second fault beside the first may then only appear once the first is mended. Where three or more nets are joined, each is named, but not every pair of them.
 - **Can the nearest bridge go through the board?** Yes, since a lost plated hole is a break too. Gaps are measured as seen from above, with no thickness for the board.
 - **How large and how fine can a number be?** The spec doesn't say. Numbers have up to 12 digits before the point and 6 after it. Any other is refused, and never rounded.
 
@@ -15,3 +16,16 @@
 4. No short is missed, and every chain that I'm shown really runs from one net to another.
 5. No break is missed, each is shown at its nearest place, and making the bridges that I'm shown joins the whole net.
 6. A board with a mistake in its files is never passed as good.
+
+## Other rules
+- Names are case-sensitive. No two pads have the same name, and a pad is listed at most once. Repeating a net's name adds pads to that net.
+- Widths and diameters are above 0, a rectangle has some area, and a wire's ends are different pads. Rectangles are parallel to the axes.
+- Files are UTF-8 outside their comments, with LF or CR LF line endings and no other control characters but white space.
+- Mistakes are listed on standard error with their files and lines, and then there's no report. Names in wires and nets are only checked once every line can be read.
+- A board with no pads is refused. One with no wiring list gets its groups and exit code 0, and is told that nothing was checked.
+- Groups and their pads are in the order that the pads were written, and copper that reaches no pad isn't listed. Shorts and breaks are in the order of their nets.
+- A net in N pieces counts as N - 1 breaks, whose bridges have the least total length. A bridge runs straight between two pieces, and doesn't make use of loose copper between them.
+- A gap is rounded up to a millionth of the unit, so only shapes that overlap have none. Printed positions may be two millionths out. Neither rounding affects what's connected.
+- Between gaps of the same length, one on a single side wins over one through the board, and then the shapes that were written first.
+- A bridge through the board also shows the nearest bridge between those pieces on one side, if they have a side in common.
+- A bridge that would pass over another group's copper says to use insulated wire, and a piece that's also shorted says to mend that first.

@@ -167,3 +167,16 @@ test "a report that can't be written isn't a success" with scenarios {
     expect process.wait_for_exit(1m) == 3
   })
 }
+
+const example_copper: [u8] = embed "../example/copper.txt"
+const example_wiring: [u8] = embed "../example/wiring.txt"
+const example_report: [u8] = embed "../example/report.txt"
+
+test "the example gives the report that's kept beside it" with scenarios {
+  with_tool(() => {
+    scenarios.write_file("example/copper.txt", example_copper)
+    scenarios.write_file("example/wiring.txt", example_wiring)
+    expect run_command("example/copper.txt example/wiring.txt")
+      == CommandResult { exit_code: 1, stdout: example_report.utf8_lossy() }
+  })
+}
