@@ -71,6 +71,51 @@ test "every broken net is reported, with the shortest bridges" (seed: u32) {
   }
 }
 
+type RankedGap = (Int, Bool, Size, Size)
+
+// Kruskal's algorithm, with the ties settled as NOTES.md says, so that there's just one answer.
+fn model_bridges(sample: Board, pieces: [List<Size>]) -> List<RankedGap> {
+  var choices = List<(RankedGap, Size, Size)>()
+  for to in 0..pieces.size {
+    for from in 0..to {
+      gaps = pieces[from].flat_map(a => pieces[to].map(b => {
+        (length, is_through_board) = all_gaps(sample, [a], [b])[0]
+        (length, is_through_board, a, b)
+      }))
+
+      choices.push((gaps.sorted()[0], from, to))
+    }
+  }
+
+  var labels = List.filled_by(pieces.size, piece => piece), chosen = List<RankedGap>()
+  for (gap, from, to) in choices.sorted() {
+    if labels[from] == labels[to] { continue }
+    chosen.push(gap)
+    labels = labels.map(label => if label == labels[to] { labels[from] } else { label })
+  }
+
+  chosen
+}
+
+test "of bridges that tie, one on a side wins, and then the first shapes" (seed: u32) {
+  sample = random_board(seed)
+  connected = connections(sample)
+  for fault in breaks_of(sample) {
+    gaps = fault.bridges.map(bridge => bridge.route.gap)
+    expect gaps.map(gap => (gap.length, gap.is_through_board, gap.from, gap.to)).sorted()
+      == model_bridges(sample, model_pieces(sample, connected, fault.net))
+  }
+}
+
+test "pads in pairs of pairs, which take a round for each level, are bridged to their neighbors" {
+  var places: List<Int> = [0]
+  for level in 1..=6 { places += places.map(x => x + 3.pow(level)) }
+
+  text = places.map(x => "pad P{x} top {x},0 1\nnet N P{x}\n").join("")
+  expect breaks_of(load(text))[0].bridges.map(bridge => (Int(bridge.from), Int(bridge.to)))
+    == List.filled_by(63, i => (Int(i), i + 1))
+}
+
 test "making the bridges leaves no breaks" (seed: u32) {
   var sample = random_board(seed)
   source = Source { file: "repairs", line: 1 }

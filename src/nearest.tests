@@ -18,5 +18,10 @@ test "the nearest gap is the best of all the pairs" (seed: u32, cut: u8, reach: 
   theirs = Copper.of(sample, ids[middle..])
   gaps = all_gaps(sample, ids[..middle], ids[middle..])
   expect rank(ours.nearest(theirs, sample, reach)) == gaps.filter(gap => gap.0 <= reach).min()
+
+  // A gap that's exactly at the reach is found, and one that's a step beyond it isn't.
+  best = gaps.sorted()[0]
+  expect rank(ours.nearest(theirs, sample, best.0)) == best
+  expect ours.nearest(theirs, sample, best.0 - 1) is none
   expect rank(ours.nearest_on_one_side(theirs, sample)) == gaps.filter(gap => not gap.1).min()
 }

@@ -3,6 +3,7 @@ import random
 import ./board { Board, Kind, Shape, Side, Source, Wire }
 import ./figure { Figure }
 import ./loading
+import ./plane { Point }
 import ./sketches { are_within, at }
 
 pub fn load(text: Str) -> Board {
@@ -15,38 +16,76 @@ pub fn load(text: Str) -> Board {
 }
 
 // A seed gives more varied boards than generated lists do: from sparse ones to one solid tangle.
+// One in four is large enough for deep trees of boxes, and for nets in dozens of pieces.
 pub fn random_board(seed: u32) -> Board {
-  var rng = random.new(seed), shapes = List<Shape>(), pads = List<Size>(), wires = List<Wire>()
-  extent = 6 + rng.below(30)
-  for id in 0..1 + rng.below(20) {
-    shape = random_shape(edit rng, id, extent)
-    if shape.kind is :pad(_, _) { pads.push(id) }
-    shapes.push(shape)
+  var rng = random.new(seed)
+  size = if rng.below(4) == 0 { 21 + rng.below(130) } else { 1 + rng.below(20) }
+  layout = Layout {
+    extent: (6 + rng.below(30)) * (1 + size / 30),
+    pitch: [1, 1, 5][rng.below(3)],
+    scale: [1, 1, 1_000_003][rng.below(3)],
+    net_count: 1 + rng.below(5),
   }
 
-  if pads.size > 1 and rng.below(3) == 0 {
+  var sample = Board {
+    shapes: List.filled_by(size, id => random_shape(edit rng, id, layout)),
+    wires: [],
+    net_names: List.filled_by(layout.net_count, net => "N{net}"),
+  }
+
+  var pads = sample.pads()
+  if pads.size < 2 or rng.below(2) == 0 { return sample }
+
+  for line in 1..=1 + rng.below(3 + size / 15) {
     rng.shuffle(edit pads)
-    wires.push(Wire { from: pads[0], to: pads[1], source: Source { file: "wires", line: 1 } })
+    sample.wires.push(Wire { from: pads[0], to: pads[1], source: Source { file: "wires", line } })
   }
 
-  Board { shapes, wires, net_names: ["A", "B", "C"] }
+  sample
 }
 
-fn random_shape(edit rng: random.Rng, id: Size, extent: Int) -> Shape {
+data Layout {
+  extent: Int,
+  pitch: Int,  // On a coarse grid, many gaps are as long as each other.
+  scale: Int,  // When it's all magnified, rounding makes few of them so.
+  net_count: Size,
+}
+
+fn Layout.point(self, x: Int, y: Int) -> Point {
+  at((x - x.floor_mod(@pitch)) * @scale, (y - y.floor_mod(@pitch)) * @scale)
+}
+
+fn random_shape(edit rng: random.Rng, id: Size, layout: Layout) -> Shape {
   side = Side.all[rng.below(2)]
-  from = at(rng.below(extent), rng.below(extent))
-  to = at(from.x + rng.below(21) - 10, from.y + rng.below(21) - 10)
-  width = 1 + rng.below(4)
+  x = rng.below(layout.extent) - layout.extent / 2
+  y = rng.below(layout.extent) - layout.extent / 2
+  from = layout.point(x, y)
+  to = layout.point(x + rng.below(21) - 10, y + rng.below(21) - 10)
+  width = (1 + rng.below(4)) * layout.scale
   source = Source { file: "board", line: id + 1 }
   match rng.below(10) {
     0 => Shape { kind: :hole, figure: Figure.disc(from, width), source }
     1 => Shape { kind: :rectangle(side), figure: Figure.rectangle(from, to), source }
     2..=4 => Shape { kind: :line(side), figure: Figure.stroke(from, to, width), source }
     else => {
-      net = if rng.below(4) == 0 { none } else { Size.of(rng.below(3)) }
-      Shape { kind: :pad("P{id}", side), figure: Figure.disc(from, width), source, net }
+      net = if rng.below(4) == 0 { none } else { Size.of(rng.below(layout.net_count)) }
+      figure = if rng.below(3) == 0 {
+        Figure.rectangle(from, at(from.x + width, from.y + (1 + rng.below(6)) * layout.scale))
+      } else {
+        Figure.disc(from, width)
+      }
+
+      Shape { kind: :pad("P{id}", side), figure, source, net }
     }
   }
+}
+
+test "random boards include large ones, with several wires and listed rectangular pads" {
+  expect List.filled_by(200, seed => random_board(u32(seed))).any(sample => {
+    sample.shapes.size > 100
+      and sample.wires.size > 3
+      and sample.shapes.any(shape => shape.net is not none and shape.figure.core is :rectangle(_))
+  })
 }
 
 fn is_on(kind: Kind, side: Side) -> Bool {
@@ -73,8 +112,9 @@ pub fn connections(board: Board) -> List<List<Bool>> {
   var connected = List.filled_by(size, a => List.filled_by(size, b => are_joined(board, a, b)))
   for via in 0..size {
     for a in 0..size {
+      if not connected[a][via] { continue }
       for b in 0..size {
-        if connected[a][via] and connected[via][b] { connected[a][b] = true }
+        if connected[via][b] { connected[a][b] = true }
       }
     }
   }

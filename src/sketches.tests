@@ -53,9 +53,21 @@ fn side_is_near(a: Vector, b: Vector, reach: Integer) -> Bool {
   is_beside and sixteen_areas_squared.compare(reach.mul(reach).mul(base)) <= 0
 }
 
+// Whether every vertex of the first is out of reach to the right of the second's, or above them.
+fn is_far_beyond(first: Figure, second: Figure, gap: Int) -> Bool {
+  reach = i128(gap) + first.width + second.width
+  ours = vertices(first)
+  theirs = vertices(second)
+  ours.all(p => theirs.all(q => p.x - q.x > reach))
+    or ours.all(p => theirs.all(q => p.y - q.y > reach))
+}
+
 // Whether the figures are at most `gap` apart. The differences between their cores' points fill the
 // convex hull of their vertices' differences, so this asks how near that hull is to the origin.
 pub fn are_within(first: Figure, second: Figure, gap: Int) -> Bool {
+  // This only saves time on large boards.
+  if is_far_beyond(first, second, gap) or is_far_beyond(second, first, gap) { return false }
+
   reach = Integer.from_int(gap).mul_int(2).add_int(first.width).add_int(second.width)
   hull = vertices(first).flat_map(p => vertices(second)
     .map(q => Vector { x: Integer.from_int(p.x - q.x), y: Integer.from_int(p.y - q.y) }))
