@@ -1,6 +1,10 @@
 // Points, segments and boxes on a grid of whole numbers, and the exact distances between them.
 
-part proofs/point_distance, proofs/segment_distance, proofs/boxes
+part proofs/point_distance
+part proofs/segment_distance
+part proofs/places
+part proofs/rectangle_distance
+part proofs/boxes
 
 pub const max_coordinate = 999_999_999_999_999_999
 
@@ -74,6 +78,42 @@ pub spec fn Segment.reaches_other(self, other: Segment, limit: Int) -> Bool {
   }
 }
 
+// Any point at all whose coordinates are fractions, which are x / scale and y / scale.
+pub spec data Place { x: Int, y: Int, scale: Int }
+
+pub spec fn Point.place(self) -> Place { Place { x: @x, y: @y, scale: 1 } }
+
+// Whether (2d)² is at most `limit`, where d is the distance between the two.
+pub spec fn Place.is_within(self, other: Place, limit: Int) -> Bool {
+  opaque
+  x = @x * other.scale - other.x * @scale
+  y = @y * other.scale - other.y * @scale
+  4 * (x * x + y * y) <= limit * (@scale * @scale * (other.scale * other.scale))
+}
+
+pub spec fn Segment.place_at(self, t: Fraction) -> Place {
+  Place { x: offset(@from.x, @to.x, t, 0), y: offset(@from.y, @to.y, t, 0), scale: t.whole }
+}
+
+pub spec fn Rectangle.has(self, place: Place) -> Bool {
+  opaque
+  place.scale > 0
+    and @low.x * place.scale <= place.x <= @high.x * place.scale
+    and @low.y * place.scale <= place.y <= @high.y * place.scale
+}
+
+pub spec fn Rectangle.reaches(self, point: Point, limit: Int) -> Bool {
+  any place: Place { @has(place) and point.place().is_within(place, limit) }
+}
+
+pub spec fn Rectangle.reaches_other(self, other: Rectangle, limit: Int) -> Bool {
+  any ours: Place {
+    any theirs: Place {
+      @has(ours) and other.has(theirs) and ours.is_within(theirs, limit)
+    }
+  }
+}
+
 pub fn Point.separation(self, other: Point) -> Separation { 4 * dot(self, other, other) }
 
 pub fn Segment.separation(self, point: Point) -> Separation {
@@ -142,6 +182,11 @@ pub fn Rectangle.nearest_to(self, point: Point) -> Point {
 }
 
 pub fn Rectangle.separation(self, point: Point) -> Separation {
+  // No other place in the rectangle is nearer.
+  claim every limit: i128 { (result <= limit) == @reaches(point, limit) } by {
+    clamping_is_nearest(self, point, limit)
+  }
+
   point.separation(@nearest_to(point))
 }
 

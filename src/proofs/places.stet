@@ -1,0 +1,55 @@
+// Facts about places, and how near the boxes that they're in have to be.
+part of plane
+
+pub proof fn nearness_is_mutual(a: Place, b: Place, limit: Int) {
+  claim a.is_within(b, limit) == b.is_within(a, limit)
+}
+
+// How far apart two ranges are, or 0 if they overlap.
+pub spec fn clearance(low: Int, high: Int, other_low: Int, other_high: Int) -> Int {
+  max(0, max(low - other_high, other_low - high))
+}
+
+pub spec fn box_separation(a: Rectangle, b: Rectangle) -> Int {
+  x = clearance(a.low.x, a.high.x, b.low.x, b.high.x)
+  y = clearance(a.low.y, a.high.y, b.low.y, b.high.y)
+  4 * (x * x + y * y)
+}
+
+proof fn offset_spans_clearance(
+  low: Int,
+  high: Int,
+  at: Int,
+  scale: Int,
+  other_low: Int,
+  other_high: Int,
+  other_at: Int,
+  other_scale: Int,
+) {
+  require scale > 0, low * scale <= at <= high * scale
+  require other_scale > 0, other_low * other_scale <= other_at <= other_high * other_scale
+  claim (clearance(low, high, other_low, other_high) * (scale * other_scale)).abs()
+    <= (at * other_scale - other_at * scale).abs()
+
+  mul_monotonic(low * scale, at, other_scale)
+  mul_monotonic(at, high * scale, other_scale)
+  mul_monotonic(other_low * other_scale, other_at, scale)
+  mul_monotonic(other_at, other_high * other_scale, scale)
+}
+
+pub proof fn boxes_are_no_further(a: Rectangle, p: Place, b: Rectangle, q: Place, limit: Int) {
+  require a.has(p), b.has(q), p.is_within(q, limit)
+  claim box_separation(a, b) <= limit
+
+  offset_spans_clearance(a.low.x, a.high.x, p.x, p.scale, b.low.x, b.high.x, q.x, q.scale)
+  offset_spans_clearance(a.low.y, a.high.y, p.y, p.scale, b.low.y, b.high.y, q.y, q.scale)
+  smaller_offsets(
+    p.x * q.scale - q.x * p.scale,
+    p.y * q.scale - q.y * p.scale,
+    p.scale * q.scale,
+    clearance(a.low.x, a.high.x, b.low.x, b.high.x),
+    clearance(a.low.y, a.high.y, b.low.y, b.high.y),
+    1,
+    limit,
+  )
+}
