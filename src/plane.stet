@@ -4,7 +4,7 @@ part proofs/point_distance
 part proofs/segment_distance
 part proofs/places
 part proofs/rectangle_distance
-part proofs/boxes
+part proofs/segment_to_rectangle, proofs/boxes
 
 pub const max_coordinate = 999_999_999_999_999_999
 
