@@ -1,5 +1,7 @@
 // The outline of a piece of copper, whether two of them touch, and where they come nearest.
-import ./plane { Point, Rectangle, Segment, Separation }
+import ./plane { Fraction, Place, Point, Rectangle, Segment, Separation }
+
+part proofs/cores
 
 pub type Width = Int where 0 <= it <= plane.max_coordinate
 
@@ -21,16 +23,31 @@ pub fn Figure.rectangle(corner: Point, opposite: Point) -> Figure {
   Figure { core: :rectangle(Rectangle.between(corner, opposite)), width: 0 }
 }
 
+pub spec fn Core.has(self, place: Place) -> Bool {
+  opaque
+  match self {
+    :segment(segment) => any t: Fraction { t.is_proper() and place == segment.place_at(t) }
+    :rectangle(rectangle) => rectangle.has(place)
+  }
+}
+
+// Whether (2d)² is at most `limit`, where d is the distance between some two places of the cores.
+pub spec fn Core.reaches(self, other: Core, limit: Int) -> Bool {
+  opaque
+  any ours: Place {
+    any theirs: Place {
+      @has(ours) and other.has(theirs) and ours.is_within(theirs, limit)
+    }
+  }
+}
+
 // Whether the two share at least one point.
 pub fn Figure.touches(self, other: Figure) -> Bool {
   claim never panics
 
-  // Discs and lines touch just when some point of one's center line is within the sum of their
-  // radii of some point of the other's.
-  claim if @core is :segment(a) and other.core is :segment(b) {
-    result == a.reaches_other(b, (@width + other.width) * (@width + other.width))
-  }
-
+  // They touch just when some place in one's core is within the sum of their radii of some place in
+  // the other's.
+  claim result == @core.reaches(other.core, (@width + other.width) * (@width + other.width))
   claim if result { @core.box().is_near(other.core.box(), @width + other.width) }
 
   widths = i128(@width + other.width)
@@ -85,11 +102,9 @@ fn Core.nearest_to(self, point: Point) -> Point {
 // Two convex cores that don't cross are nearest at a corner of one of them.
 fn Core.separation(self, other: Core) -> Separation {
   claim every limit: i128 {
-    if limit >= 0 and self is :segment(a) and other is :segment(b) {
-      (result <= limit) == a.reaches_other(b, limit)
-    }
+    if limit >= 0 { (result <= limit) == @reaches(other, limit) }
   } by {
-    if self is :segment(a) and other is :segment(b) { plane.nearest_at_an_end(a, b, limit) }
+    nearest_at_a_corner_or_crossing(self, other, limit)
   }
 
   claim every widths: Int {
@@ -104,6 +119,10 @@ data Corner { point: Point, separation: Separation }
 
 // The corner or end of this core that's nearest to the other.
 fn Core.nearest_corner(self, other: Core) -> Corner {
+  claim every limit: i128 {
+    (result.separation <= limit) == other.reaches_a_corner(self, limit)
+  }
+
   match self {
     :segment(segment) => nearer(other.measure(segment.from), other.measure(segment.to))
     :rectangle(rectangle) => {
@@ -130,6 +149,7 @@ pub fn Core.box(self) -> Rectangle {
 }
 
 fn Core.separation_from(self, point: Point) -> Separation {
+  claim every limit: i128 { (result <= limit) == @reaches_point(point, limit) }
   claim every widths: Int {
     if widths >= 0 and result <= widths * widths {
       @box().is_near(Rectangle.between(point, point), widths)
@@ -150,6 +170,7 @@ fn Core.separation_from(self, point: Point) -> Separation {
 // A diagonal of each core, if two of them cross. A segment is its own diagonal. Cores that overlap
 // with no corner of one in the other always have such a pair.
 fn Core.crossing(self, other: Core) -> (Segment, Segment)? {
+  claim (result is not none) == @diagonals_cross(other)
   claim if result is not none { @box().is_near(other.box(), 0) } by {
     if result is some((a, b)) { plane.crossing_boxes_overlap(a, b) }
   }

@@ -56,6 +56,17 @@ test "contact matches the model for every thin line near a line or a rectangle" 
   }
 }
 
+test "contact matches the model for every rectangle near a rectangle or a line" {
+  fixed = each(Figure.rectangle(at(-1, -2), at(1, 1)), Figure.stroke(at(-2, -1), at(2, 1), 1))
+  spots = List.filled_by(49, i => at(i % 7 - 3, i / 7 - 3))
+  for low in spots {
+    for high in spots.filter(spot => spot.x >= low.x and spot.y >= low.y) {
+      rectangle = Figure.rectangle(low, high)
+      expect fixed.touches(rectangle) == are_within(fixed, rectangle, 0)
+    }
+  }
+}
+
 test "the way between two figures runs from edge to edge" {
   pad = Figure.disc(at(0, 0), 200)
   line = Figure.stroke(at(300, 400), at(900, 400), 100)

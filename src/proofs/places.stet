@@ -53,3 +53,11 @@ pub proof fn boxes_are_no_further(a: Rectangle, p: Place, b: Rectangle, q: Place
     limit,
   )
 }
+
+pub proof fn segment_places(a: Segment, s: Fraction, b: Segment, t: Fraction, limit: Int) {
+  claim a.is_within_other(s, b, t, limit) == a.place_at(s).is_within(b.place_at(t), limit)
+}
+
+pub proof fn point_is_a_place(a: Segment, t: Fraction, point: Point, limit: Int) {
+  claim a.is_within(t, point, limit) == point.place().is_within(a.place_at(t), limit)
+}
