@@ -1,7 +1,7 @@
 // The outline of a piece of copper, whether two of them touch, and where they come nearest.
 import ./plane { Fraction, Place, Point, Rectangle, Segment, Separation }
 
-part proofs/cores
+part proofs/cores, proofs/shared_place
 
 pub type Width = Int where 0 <= it <= plane.max_coordinate
 
@@ -41,13 +41,23 @@ pub spec fn Core.reaches(self, other: Core, limit: Int) -> Bool {
   }
 }
 
+pub spec fn Figure.has(self, place: Place) -> Bool {
+  opaque
+  place.scale > 0 and any center: Place {
+    @core.has(center) and center.is_within(place, @width * @width)
+  }
+}
+
+// The spec's rule for contact.
+pub spec fn Figure.shares_a_place(self, other: Figure) -> Bool {
+  opaque
+  any place: Place { @has(place) and other.has(place) }
+}
+
 // Whether the two share at least one point.
 pub fn Figure.touches(self, other: Figure) -> Bool {
   claim never panics
-
-  // They touch just when some place in one's core is within the sum of their radii of some place in
-  // the other's.
-  claim result == @core.reaches(other.core, (@width + other.width) * (@width + other.width))
+  claim result == @shares_a_place(other) by { sharing_is_reaching(self, other) }
   claim if result { @core.box().is_near(other.core.box(), @width + other.width) }
 
   widths = i128(@width + other.width)

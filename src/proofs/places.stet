@@ -61,3 +61,8 @@ pub proof fn segment_places(a: Segment, s: Fraction, b: Segment, t: Fraction, li
 pub proof fn point_is_a_place(a: Segment, t: Fraction, point: Point, limit: Int) {
   claim a.is_within(t, point, limit) == point.place().is_within(a.place_at(t), limit)
 }
+
+pub proof fn side_is_bounded(x: Int, y: Int, length: Int) {
+  require length >= 0, x * x + y * y <= length * length
+  claim x <= length and y <= length
+}
