@@ -48,12 +48,22 @@ pub spec fn Shape.is_on(self, side: Side) -> Bool {
   }
 }
 
+pub spec fn Shape.is_on_a_side_with(self, other: Shape) -> Bool {
+  (@is_on(:top) and other.is_on(:top)) or (@is_on(:bottom) and other.is_on(:bottom))
+}
+
 pub fn Shape.shares_side(self, other: Shape) -> Bool {
   @side() is none or other.side() is none or @side() == other.side()
 }
 
+// The spec's rule: they share a point, and are on the same side.
+pub spec fn Shape.is_in_contact(self, other: Shape) -> Bool {
+  @figure.shares_a_place(other.figure) and @is_on_a_side_with(other)
+}
+
 pub fn Shape.touches(self, other: Shape) -> Bool {
   claim never panics
+  claim result == @is_in_contact(other)
 
   @shares_side(other) and @figure.touches(other.figure)
 }

@@ -46,5 +46,13 @@ pub fn Bounds.squared_gap(self, other: Bounds) -> i128 {
 pub fn Bounds.longer_side(self) -> Int { max(@right - @left, @top - @bottom) }
 
 pub proof fn boxes_hide_no_contact(a: Figure, b: Figure) {
-  claim if a.touches(b) { Bounds.of(a).overlaps(Bounds.of(b)) }
+  claim if a.shares_a_place(b) { Bounds.of(a).overlaps(Bounds.of(b)) }
+
+  if a.shares_a_place(b) {
+    widths = a.width + b.width
+    figure.sharing_is_reaching(a, b)
+    figure.boxes_are_as_near(a.core, b.core, widths * widths)
+    (across, up) = plane.clearances(a.core.box(), b.core.box())
+    plane.side_is_bounded(2 * across, 2 * up, widths)
+  }
 }

@@ -58,7 +58,6 @@ pub spec fn Figure.shares_a_place(self, other: Figure) -> Bool {
 pub fn Figure.touches(self, other: Figure) -> Bool {
   claim never panics
   claim result == @shares_a_place(other) by { sharing_is_reaching(self, other) }
-  claim if result { @core.box().is_near(other.core.box(), @width + other.width) }
 
   widths = i128(@width + other.width)
   @core.separation(other.core) <= widths * widths
@@ -117,10 +116,6 @@ fn Core.separation(self, other: Core) -> Separation {
     nearest_at_a_corner_or_crossing(self, other, limit)
   }
 
-  claim every widths: Int {
-    if widths >= 0 and result <= widths * widths { @box().is_near(other.box(), widths) }
-  }
-
   if @crossing(other) is not none { return 0 }
   min(@nearest_corner(other).separation, other.nearest_corner(self).separation)
 }
@@ -160,16 +155,6 @@ pub fn Core.box(self) -> Rectangle {
 
 fn Core.separation_from(self, point: Point) -> Separation {
   claim every limit: i128 { (result <= limit) == @reaches_point(point, limit) }
-  claim every widths: Int {
-    if widths >= 0 and result <= widths * widths {
-      @box().is_near(Rectangle.between(point, point), widths)
-    }
-  } by {
-    match self {
-      :segment(segment) => plane.point_is_near_segment_box(segment, point, widths)
-      :rectangle(rectangle) => plane.point_is_near_rectangle(rectangle, point, widths)
-    }
-  }
 
   match self {
     :segment(segment) => segment.separation(point)
@@ -181,9 +166,6 @@ fn Core.separation_from(self, point: Point) -> Separation {
 // with no corner of one in the other always have such a pair.
 fn Core.crossing(self, other: Core) -> (Segment, Segment)? {
   claim (result is not none) == @diagonals_cross(other)
-  claim if result is not none { @box().is_near(other.box(), 0) } by {
-    if result is some((a, b)) { plane.crossing_boxes_overlap(a, b) }
-  }
 
   match self {
     :segment(segment) => crossing_with(segment, other)

@@ -2,7 +2,6 @@
 import ./board { Board, Shape, ShapeId }
 import ./bounds { Bounds }
 import ./box_tree { BoxTree, Item }
-import ./figure
 
 // Finds a board's shapes by where they are.
 pub type Index { tree: BoxTree? }
@@ -25,9 +24,12 @@ pub fn Index.of(board: Board) -> Index {
 // The shapes that touch `probe`, which needn't be on the board.
 pub fn Index.touching(self, board: Board, probe: Shape) -> List<ShapeId> {
   proved require @covers(board)
-  claim every id in result { id < board.shapes.size and probe.touches(board.shapes[id]) }
+  claim every id in result {
+    id < board.shapes.size and probe.is_in_contact(board.shapes[id])
+  }
+
   claim every id, shape in board.shapes {
-    if probe.touches(shape) { result.has(id) }
+    if probe.is_in_contact(shape) { result.has(id) }
   }
 
   var nearby = List<ShapeId>()
@@ -37,7 +39,7 @@ pub fn Index.touching(self, board: Board, probe: Shape) -> List<ShapeId> {
   }
 
   prove every id in 0..board.shapes.size {
-    if probe.figure.touches(board.shapes[id].figure) { nearby.has(id) }
+    if probe.figure.shares_a_place(board.shapes[id].figure) { nearby.has(id) }
   } by {
     bounds.boxes_hide_no_contact(probe.figure, board.shapes[id].figure)
   }
@@ -80,16 +82,11 @@ pub spec fn is_chain(links: Links, shapes: [ShapeId], from: ShapeId, to: ShapeId
 // The spec's rule for a direct connection.
 pub spec fn are_joined(board: Board, a: ShapeId, b: ShapeId) -> Bool {
   if a >= board.shapes.size or b >= board.shapes.size { return false }
-  first = board.shapes[a]
-  second = board.shapes[b]
   is_wired = any wire in board.wires {
     (wire.from == a and wire.to == b) or (wire.from == b and wire.to == a)
   }
 
-  is_wired
-    or (first.figure.touches(second.figure)
-      and (first.is_on(:top) and second.is_on(:top)
-        or first.is_on(:bottom) and second.is_on(:bottom)))
+  is_wired or board.shapes[a].is_in_contact(board.shapes[b])
 }
 
 pub fn find(board: Board, index: Index) -> Links {
@@ -102,10 +99,6 @@ pub fn find(board: Board, index: Index) -> Links {
   claim is_symmetric(result) by {
     prove every a: ShapeId {
       every b: ShapeId { are_joined(board, a, b) == are_joined(board, b, a) }
-    } by {
-      if a < board.shapes.size and b < board.shapes.size {
-        figure.contact_is_mutual(board.shapes[a].figure, board.shapes[b].figure)
-      }
     }
   }
 
@@ -116,7 +109,7 @@ pub fn find(board: Board, index: Index) -> Links {
       every b: ShapeId {
         links[a].has(b)
           == (b < links.size
-            and (board.shapes[a].touches(board.shapes[b])
+            and (board.shapes[a].is_in_contact(board.shapes[b])
               or any done in board.wires[..at] { done.joins(a, b) }))
       }
     }

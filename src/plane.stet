@@ -4,7 +4,7 @@ part proofs/point_distance
 part proofs/segment_distance
 part proofs/places
 part proofs/rectangle_distance
-part proofs/segment_to_rectangle, proofs/boxes
+part proofs/segment_to_rectangle
 
 pub const max_coordinate = 999_999_999_999_999_999
 
@@ -157,14 +157,6 @@ pub fn Rectangle.between(a: Point, b: Point) -> Rectangle {
     low: Point { x: min(a.x, b.x), y: min(a.y, b.y) },
     high: Point { x: max(a.x, b.x), y: max(a.y, b.y) },
   }
-}
-
-// Whether the two are at most half of `widths` apart, along each axis by itself.
-pub spec fn Rectangle.is_near(self, other: Rectangle, widths: Int) -> Bool {
-  2 * (@low.x - other.high.x) <= widths
-    and 2 * (other.low.x - @high.x) <= widths
-    and 2 * (@low.y - other.high.y) <= widths
-    and 2 * (other.low.y - @high.y) <= widths
 }
 
 // In order around the rectangle.

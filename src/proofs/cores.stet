@@ -227,3 +227,33 @@ proof fn nearest_at_a_corner_or_crossing(a: Core, b: Core, limit: Int) {
   crossing_is_enough(a, false, b, true, limit)
   crossing_is_enough(a, false, b, false, limit)
 }
+
+proof fn stays_in_its_box(core: Core, place: Place) {
+  require core.has(place)
+  claim core.box().has(place)
+
+  if core is :segment(segment) {
+    prove every t: Fraction {
+      if t.is_proper() { core.box().has(segment.place_at(t)) }
+    } by {
+      plane.segment_stays_inside(core.box(), segment, t)
+    }
+  }
+}
+
+pub proof fn boxes_are_as_near(a: Core, b: Core, limit: Int) {
+  require a.reaches(b, limit)
+  claim plane.box_separation(a.box(), b.box()) <= limit
+
+  prove every p: Place {
+    every q: Place {
+      if a.has(p) and b.has(q) and p.is_within(q, limit) {
+        plane.box_separation(a.box(), b.box()) <= limit
+      }
+    }
+  } by {
+    stays_in_its_box(a, p)
+    stays_in_its_box(b, q)
+    plane.boxes_are_no_further(a.box(), p, b.box(), q, limit)
+  }
+}

@@ -10,9 +10,12 @@ pub spec fn clearance(low: Int, high: Int, other_low: Int, other_high: Int) -> I
   max(0, max(low - other_high, other_low - high))
 }
 
+pub spec fn clearances(a: Rectangle, b: Rectangle) -> (Int, Int) {
+  (clearance(a.low.x, a.high.x, b.low.x, b.high.x), clearance(a.low.y, a.high.y, b.low.y, b.high.y))
+}
+
 pub spec fn box_separation(a: Rectangle, b: Rectangle) -> Int {
-  x = clearance(a.low.x, a.high.x, b.low.x, b.high.x)
-  y = clearance(a.low.y, a.high.y, b.low.y, b.high.y)
+  (x, y) = clearances(a, b)
   4 * (x * x + y * y)
 }
 

@@ -129,7 +129,7 @@ proof fn shared_place_is_near_both(a: Figure, b: Figure, place: Place) {
   }
 }
 
-proof fn sharing_is_reaching(a: Figure, b: Figure) {
+pub proof fn sharing_is_reaching(a: Figure, b: Figure) {
   spec limit = (a.width + b.width) * (a.width + b.width)
   claim a.shares_a_place(b) == a.core.reaches(b.core, limit)
 
