@@ -5,12 +5,20 @@ import ./groups { GroupId }
 import ./links { Index, Links }
 import ./shorts { Short }
 
+part proofs/findings
+
 pub data Findings {
   group_of: List<GroupId>,  // for each shape
   pad_groups: List<List<ShapeId>>,
   shorts: List<Short>,
   shorted_groups: Set<GroupId>,
   breaks: List<Break>,
+}
+
+pub spec fn follows_copper(traced: Board, group_of: [GroupId]) -> Bool {
+  every a in 0..group_of.size {
+    every b in 0..group_of.size { (group_of[a] == group_of[b]) == links.conducts(traced, a, b) }
+  }
 }
 
 // Listed pads share a group just when they share a net.
@@ -38,11 +46,14 @@ pub fn Findings.of(traced: Board) -> Findings {
     }
   }
 
-  // Shapes that are joined have the same group, and pads are listed together just when they do.
-  claim result.group_of.size == traced.shapes.size
-  claim every a in 0..traced.shapes.size {
-    every b in 0..traced.shapes.size {
-      if links.are_joined(traced, a, b) { result.group_of[a] == result.group_of[b] }
+  // Shapes have the same group just when a chain of copper joins them.
+  claim links.respects_joins(traced, result.group_of)
+  claim follows_copper(traced, result.group_of)
+
+  // The lists hold only pads, which are listed together just when they have the same group.
+  claim every pads in result.pad_groups {
+    pads.size > 0 and every pad in pads {
+      pad < traced.shapes.size and traced.shapes[pad].kind is :pad(_, _)
     }
   }
 
@@ -52,15 +63,28 @@ pub fn Findings.of(traced: Board) -> Findings {
     }
   }
 
-  // A board only passes if it matches its wiring list.
-  claim result.has_faults() or matches_list(traced, result.group_of)
+  // Every chain is real, and just the nets that are shorted or broken are reported as such.
+  claim every short in result.shorts { short.is_on(traced) }
+  claim every net: NetId {
+    shorts.is_shorted(traced, result.group_of, net) == shorts.names(result.shorts, net)
+  }
+
+  claim every net: NetId {
+    breaks.is_broken(traced, result.group_of, net)
+      == any fault in result.breaks { fault.net == net }
+  }
+
+  // A board passes just when it matches its wiring list.
+  claim result.has_faults() == not matches_list(traced, result.group_of)
 
   index = Index.of(traced)
   linked = links.find(traced, index)
   group_of = groups.find(linked)
   found_shorts = shorts.find(traced, linked)
   found_breaks = breaks.find(traced, index, group_of)
-  proof no_faults_is_a_match(traced, linked, group_of, found_shorts)
+  proof groups_follow_copper(traced, linked, group_of)
+  proof shorts_match_groups(traced, linked, group_of, found_shorts)
+  proof no_faults_is_a_match(traced, group_of, found_shorts, found_breaks)
   Findings {
     group_of,
     pad_groups: groups.split(group_of, traced.pads()).values(),
@@ -71,11 +95,3 @@ pub fn Findings.of(traced: Board) -> Findings {
 }
 
 pub fn Findings.has_faults(self) -> Bool { @shorts.size > 0 or @breaks.size > 0 }
-
-proof fn no_faults_is_a_match(traced: Board, linked: Links, group_of: [GroupId], found: [Short]) {
-  require group_of.size == linked.size, shorts.misses_none(found, traced, linked)
-  require every shape in 0..linked.size { links.are_connected(linked, shape, group_of[shape]) }
-  claim found.size > 0
-    or matches_list(traced, group_of)
-    or any net: NetId { breaks.is_broken(traced, group_of, net) }
-}

@@ -3,6 +3,8 @@ import ./board { Board, Shape, ShapeId }
 import ./bounds { Bounds }
 import ./box_tree { BoxTree, Item }
 
+part proofs/chains
+
 // Finds a board's shapes by where they are.
 pub type Index { tree: BoxTree? }
 
@@ -81,6 +83,7 @@ pub spec fn is_chain(links: Links, shapes: [ShapeId], from: ShapeId, to: ShapeId
 
 // The spec's rule for a direct connection.
 pub spec fn are_joined(board: Board, a: ShapeId, b: ShapeId) -> Bool {
+  opaque
   if a >= board.shapes.size or b >= board.shapes.size { return false }
   is_wired = any wire in board.wires {
     (wire.from == a and wire.to == b) or (wire.from == b and wire.to == a)
@@ -89,18 +92,34 @@ pub spec fn are_joined(board: Board, a: ShapeId, b: ShapeId) -> Bool {
   is_wired or board.shapes[a].is_in_contact(board.shapes[b])
 }
 
+// Whether the shapes run from `from` to `to`, each joined to the next on the board itself.
+pub spec fn is_copper_chain(board: Board, shapes: [ShapeId], from: ShapeId, to: ShapeId) -> Bool {
+  shapes.size > 0
+    and shapes[0] == from
+    and shapes[shapes.size - 1] == to
+    and every i in 1..shapes.size { are_joined(board, shapes[i - 1], shapes[i]) }
+}
+
+// A list of shapes, however long.
+spec data Chain { shapes: List<ShapeId> }
+
+// Whether any chain of copper and wires runs from one shape to the other.
+pub spec fn conducts(board: Board, from: ShapeId, to: ShapeId) -> Bool {
+  opaque
+  any chain: Chain { is_copper_chain(board, chain.shapes, from, to) }
+}
+
+// The links are just the pairs that are joined on the board.
+pub spec fn describes(links: Links, board: Board) -> Bool {
+  links.size == board.shapes.size and every a in 0..links.size {
+    every b: ShapeId { links[a].has(b) == are_joined(board, a, b) }
+  }
+}
+
 pub fn find(board: Board, index: Index) -> Links {
   proved require index.covers(board)
-  claim result.size == board.shapes.size
-  claim every a in 0..result.size {
-    every b: ShapeId { result[a].has(b) == are_joined(board, a, b) }
-  }
-
-  claim is_symmetric(result) by {
-    prove every a: ShapeId {
-      every b: ShapeId { are_joined(board, a, b) == are_joined(board, b, a) }
-    }
-  }
+  claim describes(result, board)
+  claim is_symmetric(result) by { joining_is_mutual(board) }
 
   var links = board.shapes.map(shape => index.touching(board, shape))
   for at, wire in board.wires {

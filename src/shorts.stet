@@ -4,6 +4,7 @@
 // to their pads make a chain, which is the shortest through that link.
 import ./board { Board, NetId, ShapeId }
 import ./flood { Flood }
+import ./groups { GroupId }
 import ./links { Links, are_connected, is_chain, is_symmetric, leads }
 
 part proofs/shorts
@@ -22,6 +23,28 @@ pub spec fn Short.is_real(self, traced: Board, linked: Links) -> Bool {
     and @nets.0 != @nets.1
     and traced.listed_net(from) == @nets.0
     and traced.listed_net(to) == @nets.1
+}
+
+// Like `is_real`, but judged on the board itself.
+pub spec fn Short.is_on(self, traced: Board) -> Bool {
+  from = @chain.first() else return false
+  to = @chain.last() else return false
+  links.is_copper_chain(traced, @chain, from, to)
+    and @nets.0 != @nets.1
+    and traced.listed_net(from) == @nets.0
+    and traced.listed_net(to) == @nets.1
+}
+
+// Whether one of the net's pads is in a group with another net's.
+pub spec fn is_shorted(traced: Board, group_of: [GroupId], net: NetId) -> Bool {
+  any a in 0..group_of.size {
+    any b in 0..group_of.size {
+      traced.listed_net(a) == net
+        and traced.listed_net(b) is some(other)
+        and other != net
+        and group_of[a] == group_of[b]
+    }
+  }
 }
 
 pub spec fn names(shorts: [Short], net: NetId) -> Bool {

@@ -9,6 +9,9 @@ proof fn clamping_is_nearest(rectangle: Rectangle, point: Point, limit: Int) {
   claim separation == 4 * exact_dot(point, nearest, nearest)
   claim (separation <= limit) == rectangle.reaches(point, limit)
 
+  (across, up) = clearances(point_box(point), rectangle)
+  prove square(across) == square(nearest.x - point.x)
+  prove square(up) == square(nearest.y - point.y)
   prove separation == 4 * exact_dot(point, nearest, nearest)
   prove rectangle.has(nearest.place())
   prove point.place().is_within(nearest.place(), limit)
