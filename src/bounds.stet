@@ -1,6 +1,8 @@
 // Boxes around figures, which rule out most pairs cheaply.
 import ./figure { Figure }
-import ./plane { max_coordinate }
+import ./plane { clearance, max_coordinate }
+
+part proofs/bounds
 
 // A figure reaches beyond its core, and so beyond the range of a coordinate.
 pub type Edge = Int where -2 * max_coordinate <= it <= 2 * max_coordinate
@@ -36,6 +38,14 @@ pub fn Bounds.overlaps(self, other: Bounds) -> Bool {
   @left <= other.right and other.left <= @right and @bottom <= other.top and other.bottom <= @top
 }
 
+// Whether the boxes are at most `distance` apart.
+pub spec fn Bounds.is_within(self, other: Bounds, distance: Int) -> Bool {
+  opaque
+  across = clearance(@left, @right, other.left, other.right)
+  up = clearance(@bottom, @top, other.bottom, other.top)
+  distance >= 0 and across * across + up * up <= distance * distance
+}
+
 // Nothing in one box is nearer than this to anything in the other.
 pub fn Bounds.squared_gap(self, other: Bounds) -> i128 {
   across = i128(max(0, max(@left - other.right, other.left - @right)))
@@ -44,15 +54,3 @@ pub fn Bounds.squared_gap(self, other: Bounds) -> i128 {
 }
 
 pub fn Bounds.longer_side(self) -> Int { max(@right - @left, @top - @bottom) }
-
-pub proof fn boxes_hide_no_contact(a: Figure, b: Figure) {
-  claim if a.shares_a_place(b) { Bounds.of(a).overlaps(Bounds.of(b)) }
-
-  if a.shares_a_place(b) {
-    widths = a.width + b.width
-    figure.sharing_is_reaching(a, b)
-    figure.boxes_are_as_near(a.core, b.core, widths * widths)
-    (across, up) = plane.clearances(a.core.box(), b.core.box())
-    plane.side_is_bounded(2 * across, 2 * up, widths)
-  }
-}

@@ -63,8 +63,20 @@ pub fn Figure.touches(self, other: Figure) -> Bool {
   @core.separation(other.core) <= widths * widths
 }
 
+// Whether their edges are at most `distance` apart.
+pub spec fn Figure.is_within(self, other: Figure, distance: Int) -> Bool {
+  opaque
+  doubled = 2 * distance + @width + other.width
+  distance >= 0 and @core.reaches(other.core, doubled * doubled)
+}
+
 // The distance between their edges, rounded up, so that it's only 0 if they touch.
 pub fn Figure.gap(self, other: Figure) -> Int {
+  claim @is_within(other, result)
+  claim every distance: Int {
+    if distance < result { not @is_within(other, distance) }
+  }
+
   doubled_gap = plane.doubled_distance(@core.separation(other.core)) - @width - other.width
   if doubled_gap <= 0 { 0 } else { doubled_gap.ceil_div(2) }
 }
@@ -191,3 +203,11 @@ fn pair_if_crossing(a: Segment, b: Segment) -> (Segment, Segment)? {
 }
 
 pub proof fn contact_is_mutual(a: Figure, b: Figure) { claim a.touches(b) == b.touches(a) }
+
+pub proof fn distance_is_mutual(a: Figure, b: Figure, distance: Int) {
+  claim a.is_within(b, distance) == b.is_within(a, distance)
+
+  doubled = 2 * distance + a.width + b.width
+  reaching_is_mutual(a.core, b.core, doubled * doubled)
+  reaching_is_mutual(b.core, a.core, doubled * doubled)
+}

@@ -184,8 +184,14 @@ pub fn Rectangle.separation(self, point: Point) -> Separation {
 
 // Twice the distance, rounded up.
 pub fn doubled_distance(separation: Separation) -> Int {
+  claim 0 <= result <= 6 * max_coordinate and separation <= result * result
+  claim result == 0 or (result - 1) * (result - 1) < separation
+
   var too_small = -1, enough = 6 * max_coordinate
   while enough - too_small > 1 {
+    invariant -1 <= too_small < enough <= 6 * max_coordinate and separation <= enough * enough
+    invariant too_small == -1 or too_small * too_small < separation
+
     middle = too_small + (enough - too_small) / 2
     if i128(middle) * middle >= separation { enough = middle } else { too_small = middle }
   }

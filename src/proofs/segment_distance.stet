@@ -92,7 +92,7 @@ proof fn smaller_offsets(
   )
 }
 
-proof fn squares_grow(a: Int, b: Int) {
+pub proof fn squares_grow(a: Int, b: Int) {
   require a.abs() <= b.abs()
   claim a * a <= b * b
 }
