@@ -29,7 +29,7 @@ proof fn covers_its_items(tree: BoxTree, item: Item) {
 pub fn BoxTree.of(take items: List<Item>) -> BoxTree? {
   claim (result is none) == (old items).is_empty()
   claim if result is some(tree) {
-    tree.is_nested() and every item in old items { tree.holds(item) }
+    tree.is_nested() and every item: Item { tree.holds(item) == (old items).has(item) }
   }
 
   if items.is_empty() { none } else { build(items) }
@@ -38,7 +38,7 @@ pub fn BoxTree.of(take items: List<Item>) -> BoxTree? {
 // Each level halves the items, so the tree is shallow whatever their layout.
 fn build(take items: List<Item>) -> BoxTree {
   require items.size > 0
-  claim result.is_nested() and every item in old items { result.holds(item) }
+  claim result.is_nested() and every item: Item { result.holds(item) == (old items).has(item) }
 
   if items.size == 1 { return :leaf(items[0]) }
   if spread(items, doubled_center_x) >= spread(items, doubled_center_y) {
@@ -93,21 +93,113 @@ pub fn BoxTree.find_overlapping(self, area: Bounds, edit found: List<Size>) {
   }
 }
 
-// Calls `visit` with the ids of an item from each tree, if their boxes are at most `reach` apart.
-// Nearer pairs tend to come first. `visit` returns the reach for the rest of the search, and the
-// last reach is returned.
-pub fn BoxTree.search_pairs(self, other: BoxTree, reach: Int, visit: fn(Size, Size) -> Int) -> Int {
-  if @squared_gap(other) > i128(reach) * reach { return reach }
-  if self is :leaf(ours) and other is :leaf(theirs) { return visit(ours.id, theirs.id) }
+// A search for an item from each of two trees whose boxes are near. Nearer pairs tend to come
+// first.
+pub type PairSearch { pending: List<Pair> }
+  claim every pair in @pending { pair.is_nested() }
 
-  if other is :fork(_, first, second) and (self is :leaf(_) or other.is_larger_than(self)) {
-    (near, far) = @nearer_first(first, second)
-    return @search_pairs(far, @search_pairs(near, reach, visit), visit)
+data Pair { ours: read BoxTree, theirs: read BoxTree }
+
+spec fn Pair.is_nested(self) -> Bool { @ours.is_nested() and @theirs.is_nested() }
+
+spec fn Pair.holds(self, a: Item, b: Item) -> Bool {
+  opaque
+  @ours.holds(a) and @theirs.holds(b)
+}
+
+// Whether the search has yet to come to these two.
+pub spec fn PairSearch.awaits(self, a: Item, b: Item) -> Bool {
+  opaque
+  any pair in @pending { pair.holds(a, b) }
+}
+
+pub fn BoxTree.search_pairs(self, other: BoxTree) -> PairSearch {
+  proved require @is_nested(), other.is_nested()
+  claim every a: Item {
+    every b: Item { result.awaits(a, b) == (@holds(a) and other.holds(b)) }
   }
 
-  :fork(_, first, second) = self else panic("a leaf was handled above")
-  (near, far) = other.nearer_first(first, second)
-  far.search_pairs(other, near.search_pairs(other, reach, visit), visit)
+  PairSearch { pending: [Pair { ours: self, theirs: other }] }
+}
+
+// The next pair whose boxes are at most `reach` apart. Those that are further may be dropped for
+// good, so the reach shouldn't grow from one call to the next.
+pub fn PairSearch.next_within(edit self, reach: Int) -> (Item, Item)? {
+  claim if result is some((a, b)) { (old self).awaits(a, b) }
+  claim every a: Item {
+    every b: Item {
+      if @awaits(a, b) { (old self).awaits(a, b) }
+    }
+  }
+
+  // No pair that's within reach is passed over.
+  claim every a: Item {
+    every b: Item {
+      if (old self).awaits(a, b) and a.bounds.is_within(b.bounds, reach) {
+        @awaits(a, b) or result == (a, b)
+      }
+    }
+  }
+
+  while @pending.pop() is some(pair) {
+    invariant every waiting in @pending { waiting.is_nested() }
+    invariant every a: Item {
+      every b: Item {
+        if any waiting in @pending { waiting.holds(a, b) } {
+          (old self).awaits(a, b)
+        } else {
+          not ((old self).awaits(a, b) and a.bounds.is_within(b.bounds, reach))
+        }
+      }
+    }
+
+    if not pair.is_within(reach) { continue }
+    if pair.ours is :leaf(ours) and pair.theirs is :leaf(theirs) {
+      prove pair.holds(ours, theirs)
+      return (ours, theirs)
+    }
+
+    (near, far) = pair.split()
+    @pending.push(far)
+    @pending.push(near)
+  }
+
+  none
+}
+
+fn Pair.is_within(self, reach: Int) -> Bool {
+  proved require @is_nested()
+  claim every a: Item {
+    every b: Item {
+      if @holds(a, b) and a.bounds.is_within(b.bounds, reach) { result }
+    }
+  } by {
+    covers_its_items(@ours, a)
+    covers_its_items(@theirs, b)
+    bounds.larger_is_nearer(a.bounds, b.bounds, reach, @ours.bounds(), @theirs.bounds(), reach)
+  }
+
+  @ours.squared_gap(@theirs) <= i128(reach) * reach
+}
+
+// Divides the larger tree, and gives the nearer pair first.
+fn Pair.split(self) -> (Pair, Pair) {
+  proved require @is_nested()
+  claim result.0.is_nested() and result.1.is_nested()
+  claim every a: Item {
+    every b: Item {
+      @holds(a, b) == (result.0.holds(a, b) or result.1.holds(a, b))
+    }
+  }
+
+  if @theirs is :fork(_, first, second) and (@ours is :leaf(_) or @theirs.is_larger_than(@ours)) {
+    (near, far) = @ours.nearer_first(first, second)
+    return (Pair { ours: @ours, theirs: near }, Pair { ours: @ours, theirs: far })
+  }
+
+  :fork(_, first, second) = @ours else panic("two leaves aren't split")
+  (near, far) = @theirs.nearer_first(first, second)
+  (Pair { ours: near, theirs: @theirs }, Pair { ours: far, theirs: @theirs })
 }
 
 fn BoxTree.squared_gap(self, other: BoxTree) -> i128 { @bounds().squared_gap(other.bounds()) }

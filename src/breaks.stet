@@ -56,7 +56,7 @@ fn bridges_between(
   index: Index,
   group_of: [GroupId],
 ) -> List<Bridge> {
-  proved require index.covers(traced)
+  proved require index.covers(traced), every piece in pieces { piece.is_from(traced) }
 
   spanning.shortest_spans(traced, pieces).map(span => {
     other_gap = if span.gap.is_through_board {
@@ -112,14 +112,33 @@ fn copper_of_pieces(
   group_of: [GroupId],
   broken: [(NetId, List<Piece>)],
 ) -> Map<GroupId, Copper> {
+  proved require group_of.size == traced.shapes.size
+  claim every group, copper in result {
+    copper.is_from(traced) and is_group(copper, group_of, group)
+  }
+
   var members = Map<GroupId, List<ShapeId>>()
   for (_, pieces) in broken {
-    for piece in pieces { members[piece.group] = [] }
+    invariant every _, shapes in members { shapes.is_empty() }
+
+    for piece in pieces {
+      invariant every _, shapes in members { shapes.is_empty() }
+
+      members[piece.group] = []
+    }
   }
 
   for shape, group in group_of {
+    invariant every key, listed in members {
+      every id: ShapeId { listed.has(id) == (id < shape and group_of[id] == key) }
+    }
+
     if edit members.get(group) is some(shapes) { shapes.push(shape) }
   }
 
   Map.of_pairs(members.map((group, shapes) => (group, Copper.of(traced, shapes))))
+}
+
+spec fn is_group(copper: Copper, group_of: [GroupId], group: GroupId) -> Bool {
+  every id: ShapeId { copper.has(id) == (group_of.get(id) == group) }
 }

@@ -3,12 +3,29 @@ import ./board { Board, ShapeId, Side }
 import ./bounds { Bounds }
 import ./box_tree { BoxTree, Item }
 
+part proofs/nearest
+
 // Two shapes, and how far apart they are when seen from above.
 pub data Gap {
   from: ShapeId,
   to: ShapeId,
   length: Int,
   is_through_board: Bool,  // They're on opposite sides.
+}
+
+// Whether a bridge this long would reach between the shapes, and it's right about their sides.
+pub spec fn Gap.is_possible(self, traced: Board) -> Bool {
+  opaque
+  first = traced.shapes.get(@from) else return false
+  second = traced.shapes.get(@to) else return false
+  first.figure.is_within(second.figure, @length)
+    and @is_through_board != first.is_on_a_side_with(second)
+}
+
+// Whether it's no longer than the other, and doesn't lose a tie by going through the board.
+pub spec fn Gap.is_as_good_as(self, other: Gap) -> Bool {
+  @length < other.length
+    or (@length == other.length and (other.is_through_board or not @is_through_board))
 }
 
 // Of two gaps as long as each other, one on a single side is easier to bridge. After that, the
@@ -30,20 +47,92 @@ pub fn Gap.side(self, traced: Board) -> Side? {
 pub fn reach_to_beat(best: Gap?) -> Int { best?.length else Int.max_value() }
 
 // A group's shapes, by side and place. Plated holes are on both sides.
-pub type Copper { top: BoxTree?, bottom: BoxTree?, pub readonly bounds: Bounds }
+pub type Copper {
+  top: BoxTree?,
+  bottom: BoxTree?,
+  pub readonly bounds: Bounds,
+  shapes: ProofOnly<List<ShapeId>>,
+}
+
+pub spec fn Copper.has(self, id: ShapeId) -> Bool {
+  opaque
+  @shapes.has(id)
+}
+
+// Whether its trees and its box are right for its shapes on this board.
+pub spec fn Copper.is_from(self, traced: Board) -> Bool {
+  opaque
+  @indexes(:top, @top, traced) and @indexes(:bottom, @bottom, traced) and every id: ShapeId {
+    if @has(id) {
+      id < traced.shapes.size and @bounds.contains(Bounds.of(traced.shapes[id].figure))
+    }
+  }
+}
+
+// Whether a bridge across the gap would join this copper to the other.
+pub spec fn Copper.is_bridged_to(self, other: Copper, gap: Gap, traced: Board) -> Bool {
+  @has(gap.from) and other.has(gap.to) and gap.is_possible(traced)
+}
 
 pub fn Copper.of(traced: Board, shapes: [ShapeId]) -> Copper {
   require shapes.size > 0
+  proved require every id in shapes { id < traced.shapes.size }
+  claim result.is_from(traced) and every id: ShapeId { result.has(id) == shapes.has(id) }
 
   items = shapes.map(id => Item { id, bounds: Bounds.of(traced.shapes[id].figure) })
+  prove every id in shapes { items.has(item_of(traced, id)) }
   var bounds = items[0].bounds
-  for item in items { bounds = bounds.union(item.bounds) }
+  for at, item in items {
+    invariant every done in items[..at] { bounds.contains(done.bounds) }
+
+    bounds = bounds.union(item.bounds)
+  }
 
   Copper {
     top: BoxTree.of(items.filter(item => traced.shapes[item.id].side() != :bottom)),
     bottom: BoxTree.of(items.filter(item => traced.shapes[item.id].side() != :top)),
     bounds,
+    shapes: proof_only(shapes),
   }
+}
+
+// The best gap from this copper to the other, unless all are longer than `reach`.
+pub fn Copper.nearest(self, other: Copper, traced: Board, reach: Int) -> Gap? {
+  proved require @is_from(traced), other.is_from(traced)
+  claim if result is some(gap) { @is_bridged_to(other, gap, traced) }
+  claim every rival: Gap {
+    if @is_bridged_to(other, rival, traced) and rival.length <= reach { matches(result, rival) }
+  }
+
+  var best: Gap? = none
+  @improve(edit best, :top, other, :top, traced, reach)
+  @improve(edit best, :bottom, other, :bottom, traced, reach)
+  @improve(edit best, :top, other, :bottom, traced, reach)
+  @improve(edit best, :bottom, other, :top, traced, reach)
+  best
+}
+
+// The best gap that doesn't go through the board, if the two have a side in common.
+pub fn Copper.nearest_on_one_side(self, other: Copper, traced: Board) -> Gap? {
+  proved require @is_from(traced), other.is_from(traced)
+  claim if result is some(gap) {
+    @is_bridged_to(other, gap, traced) and not gap.is_through_board
+  }
+
+  claim every rival: Gap {
+    if @is_bridged_to(other, rival, traced) and not rival.is_through_board {
+      matches(result, rival)
+    }
+  }
+
+  var best: Gap? = none
+  @improve(edit best, :top, other, :top, traced, reach_to_beat(none))
+  @improve(edit best, :bottom, other, :bottom, traced, reach_to_beat(none))
+  best
+}
+
+pub spec fn matches(best: Gap?, rival: Gap) -> Bool {
+  best is some(gap) and gap.is_as_good_as(rival)
 }
 
 fn Copper.on(self, side: Side) -> read BoxTree? {
@@ -53,39 +142,69 @@ fn Copper.on(self, side: Side) -> read BoxTree? {
   }
 }
 
-// The best gap from this copper to the other, unless all are longer than `reach`.
-pub fn Copper.nearest(self, other: Copper, traced: Board, reach: Int) -> Gap? {
-  sides = [(Side.top, Side.top), (:bottom, :bottom), (:top, :bottom), (:bottom, :top)]
-  @nearest_between(other, traced, sides, reach)
-}
-
-// The best gap that doesn't go through the board, if the two have a side in common.
-pub fn Copper.nearest_on_one_side(self, other: Copper, traced: Board) -> Gap? {
-  @nearest_between(other, traced, [(:top, :top), (:bottom, :bottom)], reach_to_beat(none))
-}
-
-fn Copper.nearest_between(
+// Looks for a better gap from one side of this copper to one side of the other.
+fn Copper.improve(
   self,
+  edit best: Gap?,
+  our_side: Side,
   other: Copper,
+  their_side: Side,
   traced: Board,
-  sides: [(Side, Side)],
   reach: Int,
-) -> Gap? {
-  var best: Gap? = none
-  for (our_side, their_side) in sides {
-    ours = @on(our_side) else continue
-    theirs = other.on(their_side) else continue
-    _ = ours.search_pairs(theirs, best?.length else reach, (from, to) => {
-      gap = measure(traced, from, to)
-      if gap.length <= reach and gap.is_better_than(best) { best = gap }
-      best?.length else reach
-    })
+) {
+  proved require @is_from(traced), other.is_from(traced)
+  claim best == old best
+    or (best is some(gap)
+      and @is_bridged_to(other, gap, traced)
+      and gap.runs_between(our_side, their_side, traced))
+  claim if old best is some(earlier) { matches(best, earlier) }
+  claim every rival: Gap {
+    if @is_bridged_to(other, rival, traced)
+        and rival.runs_between(our_side, their_side, traced)
+        and rival.length <= reach {
+      matches(best, rival)
+    }
   }
 
-  best
+  ours = @on(our_side) else return
+  theirs = other.on(their_side) else return
+  prove @indexes(our_side, ours, traced) and other.indexes(their_side, theirs, traced)
+  var search = ours.search_pairs(theirs)
+  proof boxes_hide_no_rival(traced)
+  while search.next_within(best?.length else reach) is some((from, to)) {
+    invariant best == old best
+      or (best is some(found)
+        and @is_bridged_to(other, found, traced)
+        and found.runs_between(our_side, their_side, traced))
+    invariant if old best is some(earlier) { matches(best, earlier) }
+    invariant every a: Item {
+      every b: Item {
+        if search.awaits(a, b) { ours.holds(a) and theirs.holds(b) }
+      }
+    }
+
+    invariant every rival: Gap {
+      if @is_bridged_to(other, rival, traced)
+          and rival.runs_between(our_side, their_side, traced)
+          and rival.length <= reach {
+        matches(best, rival)
+          or search.awaits(item_of(traced, rival.from), item_of(traced, rival.to))
+      }
+    }
+
+    gap = measure(traced, from.id, to.id)
+    if gap.length <= reach and gap.is_better_than(best) { best = gap }
+  }
 }
 
 pub fn measure(traced: Board, from: ShapeId, to: ShapeId) -> Gap {
+  claim result.from == from and result.to == to and result.is_possible(traced)
+  claim every rival: Gap {
+    if rival.from == from and rival.to == to and rival.is_possible(traced) {
+      result.is_as_good_as(rival)
+    }
+  }
+
   first = traced.shapes[from]
   second = traced.shapes[to]
   length = first.figure.gap(second.figure)

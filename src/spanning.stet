@@ -10,6 +10,8 @@ pub data Span { from: Size, to: Size, gap: Gap }
 // Returns one span fewer than there are pieces. This is Borůvka's algorithm: in each round, every
 // cluster of joined pieces takes the shortest span that leaves it.
 pub fn shortest_spans(traced: Board, pieces: [read Copper]) -> List<Span> {
+  proved require every piece in pieces { piece.is_from(traced) }
+
   items = List.filled_by(pieces.size, id => Item { id, bounds: pieces[id].bounds })
   var joined = UnionFind.new(), spans = List<Span>()
   while spans.size < pieces.size - 1 {
@@ -25,7 +27,11 @@ pub fn shortest_spans(traced: Board, pieces: [read Copper]) -> List<Span> {
   spans.sorted_by(span => (span.from, span.to))
 }
 
-fn tree_of(items: List<Item>) -> BoxTree { BoxTree.of(items) else panic("there are pieces") }
+fn tree_of(items: List<Item>) -> BoxTree {
+  claim result.is_nested() and every item: Item { result.holds(item) == items.has(item) }
+
+  BoxTree.of(items) else panic("there are pieces")
+}
 
 // The search narrows from clusters, which `directory` holds, to their pieces, and then to shapes.
 fn shortest_way_out(
@@ -35,19 +41,23 @@ fn shortest_way_out(
   directory: BoxTree,
   start: Size,
 ) -> Span {
+  proved require every piece in pieces { piece.is_from(traced) }
+  proved require directory.is_nested(), every cluster in clusters { cluster.is_nested() }
+
   var best: Span? = none
   area = BoxTree.leaf(Item { id: start, bounds: clusters[start].bounds() })
-  _ = area.search_pairs(directory, reach_to_beat(none), (_, other) => {
-    if other == start { return reach_to_beat(best?.gap) }
+  var neighbors = area.search_pairs(directory)
+  while neighbors.next_within(reach_to_beat(best?.gap)) is some((_, other)) {
+    if other.id == start { continue }
 
-    clusters[start].search_pairs(clusters[other], reach_to_beat(best?.gap), (ours, theirs) => {
-      from = min(ours, theirs)
-      to = max(ours, theirs)
+    var search = clusters[start].search_pairs(clusters[other.id])
+    while search.next_within(reach_to_beat(best?.gap)) is some((ours, theirs)) {
+      from = min(ours.id, theirs.id)
+      to = max(ours.id, theirs.id)
       found = pieces[from].nearest(pieces[to], traced, reach_to_beat(best?.gap))
       if found is some(gap) and gap.is_better_than(best?.gap) { best = Span { from, to, gap } }
-      reach_to_beat(best?.gap)
-    })
-  })
+    }
+  }
 
   best else panic("there's another cluster")
 }

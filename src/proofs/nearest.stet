@@ -1,0 +1,52 @@
+// Why a search by boxes finds the nearest gap.
+part of nearest
+
+spec fn item_of(traced: Board, id: ShapeId) -> Item {
+  opaque
+
+  claim result.id == id
+
+  shape = traced.shapes.get(id)
+    else return Item { id, bounds: Bounds { left: 0, bottom: 0, right: 0, top: 0 } }
+  Item { id, bounds: Bounds.of(shape.figure) }
+}
+
+spec fn is_on(traced: Board, id: ShapeId, side: Side) -> Bool {
+  opaque
+  id < traced.shapes.size and traced.shapes[id].is_on(side)
+}
+
+spec fn Gap.runs_between(self, our_side: Side, their_side: Side, traced: Board) -> Bool {
+  is_on(traced, @from, our_side) and is_on(traced, @to, their_side)
+}
+
+// Whether the tree holds just this copper's shapes on that side.
+spec fn Copper.indexes(self, side: Side, index: BoxTree?, traced: Board) -> Bool {
+  tree = index else return every id: ShapeId { not (@has(id) and is_on(traced, id, side)) }
+  tree.is_nested()
+    and (every item: Item {
+      if tree.holds(item) { @has(item.id) and is_on(traced, item.id, side) }
+    })
+    and every id: ShapeId {
+      if @has(id) and is_on(traced, id, side) { tree.holds(item_of(traced, id)) }
+    }
+}
+
+proof fn boxes_hide_no_rival(traced: Board) {
+  claim every rival: Gap {
+    every reach: Int {
+      if rival.is_possible(traced) and rival.length <= reach {
+        item_of(traced, rival.from).bounds.is_within(item_of(traced, rival.to).bounds, reach)
+      }
+    }
+  } by {
+    ours = item_of(traced, rival.from).bounds
+    theirs = item_of(traced, rival.to).bounds
+    bounds.boxes_hide_no_gap(
+      traced.shapes[rival.from].figure,
+      traced.shapes[rival.to].figure,
+      rival.length,
+    )
+    bounds.larger_is_nearer(ours, theirs, rival.length, ours, theirs, reach)
+  }
+}
