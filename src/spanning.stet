@@ -3,9 +3,7 @@ import graph { UnionFind }
 import ./board { Board }
 import ./box_tree { BoxTree, Item }
 import ./nearest { Copper, Gap, reach_to_beat }
-
-// `from` and `to` are positions in the list of pieces, and `from` is the lower.
-pub data Span { from: Size, to: Size, gap: Gap }
+import ./spans { Span }
 
 // Returns one span fewer than there are pieces. This is Borůvka's algorithm: in each round, every
 // cluster of joined pieces takes the shortest span that leaves it.
@@ -13,18 +11,18 @@ pub fn shortest_spans(traced: Board, pieces: [read Copper]) -> List<Span> {
   proved require every piece in pieces { piece.is_from(traced) }
 
   items = List.filled_by(pieces.size, id => Item { id, bounds: pieces[id].bounds })
-  var joined = UnionFind.new(), spans = List<Span>()
-  while spans.size < pieces.size - 1 {
+  var joined = UnionFind.new(), chosen = List<Span>()
+  while chosen.size < pieces.size - 1 {
     clusters = items.group_by(item => joined.find(item.id)).values().map(tree_of)
     directory =
       tree_of(List.filled_by(clusters.size, id => Item { id, bounds: clusters[id].bounds() }))
     for id in 0..clusters.size {
       span = shortest_way_out(traced, pieces, clusters, directory, id)
-      if joined.union(span.from, span.to) { spans.push(span) }
+      if joined.union(span.from, span.to) { chosen.push(span) }
     }
   }
 
-  spans.sorted_by(span => (span.from, span.to))
+  chosen.sorted_by(span => (span.from, span.to))
 }
 
 fn tree_of(items: List<Item>) -> BoxTree {
