@@ -21,7 +21,7 @@ pub spec fn BoxTree.is_nested(self) -> Bool {
     and second.is_nested()
 }
 
-proof fn covers_its_items(tree: BoxTree, item: Item) {
+pub proof fn covers_its_items(tree: BoxTree, item: Item) {
   claim if tree.is_nested() and tree.holds(item) { tree.bounds().contains(item.bounds) }
 }
 
@@ -136,7 +136,7 @@ pub fn PairSearch.next_within(edit self, reach: Int) -> (Item, Item)? {
   claim every a: Item {
     every b: Item {
       if (old self).awaits(a, b) and a.bounds.is_within(b.bounds, reach) {
-        @awaits(a, b) or result == (a, b)
+        result == (a, b) or (result is not none and @awaits(a, b))
       }
     }
   }

@@ -2,6 +2,7 @@
 import ./board { Board, ShapeId, Side }
 import ./bounds { Bounds }
 import ./box_tree { BoxTree, Item }
+import ./figure
 
 part proofs/nearest
 

@@ -1,28 +1,71 @@
 // Chooses the shortest gaps whose bridging joins all the pieces of a net.
 import graph { UnionFind }
 import ./board { Board }
+import ./bounds
 import ./box_tree { BoxTree, Item }
 import ./nearest { Copper, Gap, reach_to_beat }
 import ./spans { Span }
 
-// Returns one span fewer than there are pieces. This is Borůvka's algorithm: in each round, every
-// cluster of joined pieces takes the shortest span that leaves it.
+part proofs/exits
+
+// A span that leaves a cluster, and the end of it that's in that cluster.
+data Exit { span: Span, inside: Size }
+
+// Whether a bridge across the span's gap would join the two pieces that it names.
+pub spec fn is_possible(span: Span, traced: Board, pieces: [read Copper]) -> Bool {
+  span.from < pieces.size
+    and span.to < pieces.size
+    and pieces[span.from].is_bridged_to(pieces[span.to], span.gap, traced)
+}
+
+// Returns one span fewer than there are pieces, each from the lower of its two. This is Borůvka's
+// algorithm: in each round, every cluster of joined pieces takes the shortest span that leaves it.
 pub fn shortest_spans(traced: Board, pieces: [read Copper]) -> List<Span> {
   proved require every piece in pieces { piece.is_from(traced) }
 
-  items = List.filled_by(pieces.size, id => Item { id, bounds: pieces[id].bounds })
   var joined = UnionFind.new(), chosen = List<Span>()
   while chosen.size < pieces.size - 1 {
-    clusters = items.group_by(item => joined.find(item.id)).values().map(tree_of)
-    directory =
-      tree_of(List.filled_by(clusters.size, id => Item { id, bounds: clusters[id].bounds() }))
-    for id in 0..clusters.size {
-      span = shortest_way_out(traced, pieces, clusters, directory, id)
-      if joined.union(span.from, span.to) { chosen.push(span) }
+    for exit in shortest_exits(traced, pieces, joined.labels(pieces.size)) {
+      if joined.union(exit.span.from, exit.span.to) { chosen.push(exit.span) }
     }
   }
 
   chosen.sorted_by(span => (span.from, span.to))
+}
+
+// Returns one exit for each cluster. Pieces are in the same cluster if they have the same label.
+fn shortest_exits(traced: Board, pieces: [read Copper], labels: [Size]) -> List<Exit> {
+  proved require labels.size == pieces.size, every piece in pieces { piece.is_from(traced) }
+  claim every exit in result { exit.is_shortest(traced, pieces, labels) }
+  claim every i, exit in result {
+    every j in 0..i { labels[result[j].inside] != labels[exit.inside] }
+  }
+
+  clusters = clusters_of(pieces, labels)
+  items = List.filled_by(clusters.size, id => Item { id, bounds: clusters[id].bounds() })
+  directory = tree_of(items)
+  prove every id in 0..clusters.size { directory.holds(items[id]) }
+  var exits = List<Exit>()
+  for id in 0..clusters.size {
+    invariant exits.size == id and every i, exit in exits {
+      exit.is_shortest(traced, pieces, labels) and has_piece(clusters[i], pieces, exit.inside)
+    }
+
+    exits.push(shortest_exit(traced, pieces, clusters, directory, id))
+    proof exit_is_shortest(traced, pieces, labels, clusters, id, exits[id])
+  }
+
+  exits
+}
+
+fn clusters_of(pieces: [read Copper], labels: [Size]) -> List<BoxTree> {
+  proved require labels.size == pieces.size
+  claim every cluster in result { is_cluster(cluster, pieces) }
+  claim follow_labels(result, pieces, labels)
+
+  items = List.filled_by(pieces.size, id => Item { id, bounds: pieces[id].bounds })
+  members = items.group_by(item => labels[item.id]).values()
+  members.map(tree_of)
 }
 
 fn tree_of(items: List<Item>) -> BoxTree {
@@ -32,30 +75,100 @@ fn tree_of(items: List<Item>) -> BoxTree {
 }
 
 // The search narrows from clusters, which `directory` holds, to their pieces, and then to shapes.
-fn shortest_way_out(
+fn shortest_exit(
   traced: Board,
   pieces: [read Copper],
   clusters: [BoxTree],
   directory: BoxTree,
   start: Size,
-) -> Span {
+) -> Exit {
   proved require every piece in pieces { piece.is_from(traced) }
-  proved require directory.is_nested(), every cluster in clusters { cluster.is_nested() }
+  proved require start < clusters.size, every cluster in clusters { is_cluster(cluster, pieces) }
+  proved require directory.is_nested(),
+    every id in 0..clusters.size { directory.holds(entry(clusters[id], id)) }
+  claim any id in 0..clusters.size {
+    id != start and result.leads(clusters[start], clusters[id], traced, pieces)
+  }
 
-  var best: Span? = none
+  claim every id in 0..clusters.size {
+    id == start or are_apart(clusters[start], clusters[id], traced, pieces, result.span.gap.length)
+  }
+
+  var best: Exit? = none
   area = BoxTree.leaf(Item { id: start, bounds: clusters[start].bounds() })
-  var neighbors = area.search_pairs(directory)
-  while neighbors.next_within(reach_to_beat(best?.gap)) is some((_, other)) {
-    if other.id == start { continue }
+  var search = area.search_pairs(directory)
+  proof boxes_hide_no_cluster(traced, pieces, clusters, start)
+  while search.next_within(reach_to_beat(best?.span.gap)) is some((_, other)) {
+    invariant if best is some(exit) {
+      any id in 0..clusters.size {
+        id != start and exit.leads(clusters[start], clusters[id], traced, pieces)
+      }
+    }
 
-    var search = clusters[start].search_pairs(clusters[other.id])
-    while search.next_within(reach_to_beat(best?.gap)) is some((ours, theirs)) {
-      from = min(ours.id, theirs.id)
-      to = max(ours.id, theirs.id)
-      found = pieces[from].nearest(pieces[to], traced, reach_to_beat(best?.gap))
-      if found is some(gap) and gap.is_better_than(best?.gap) { best = Span { from, to, gap } }
+    invariant every id in 0..clusters.size {
+      id == start
+        or are_apart(clusters[start], clusters[id], traced, pieces, reach_to_beat(best?.span.gap))
+        or search.awaits(entry(clusters[start], start), entry(clusters[id], id))
+    }
+
+    if other.id != start {
+      improve(edit best, clusters[start], clusters[other.id], traced, pieces)
     }
   }
 
   best else panic("there's another cluster")
+}
+
+// Looks for a better exit from our cluster to theirs.
+fn improve(edit best: Exit?, ours: BoxTree, theirs: BoxTree, traced: Board, pieces: [read Copper]) {
+  proved require every piece in pieces { piece.is_from(traced) }
+  proved require is_cluster(ours, pieces), is_cluster(theirs, pieces)
+  claim best == old best or (best is some(exit) and exit.leads(ours, theirs, traced, pieces))
+  claim reach_to_beat(best?.span.gap) <= reach_to_beat((old best)?.span.gap)
+  claim are_apart(ours, theirs, traced, pieces, reach_to_beat(best?.span.gap))
+
+  var search = ours.search_pairs(theirs)
+  proof boxes_hide_no_piece(traced, pieces)
+  while search.next_within(reach_to_beat(best?.span.gap)) is some((inside, outside)) {
+    invariant best == old best or (best is some(exit) and exit.leads(ours, theirs, traced, pieces))
+    invariant reach_to_beat(best?.span.gap) <= reach_to_beat((old best)?.span.gap)
+    invariant every a: Item {
+      every b: Item {
+        if search.awaits(a, b) { ours.holds(a) and theirs.holds(b) }
+      }
+    }
+
+    invariant every a: Item {
+      every b: Item {
+        every limit: Int {
+          if ours.holds(a) and theirs.holds(b) and are_near(traced, pieces, a.id, b.id, limit) {
+            reach_to_beat(best?.span.gap) <= limit or search.awaits(a, b)
+          }
+        }
+      }
+    }
+
+    span = span_between(traced, pieces, inside.id, outside.id, reach_to_beat(best?.span.gap))
+      else continue
+    if span.gap.is_better_than(best?.span.gap) { best = Exit { span, inside: inside.id } }
+  }
+}
+
+fn span_between(traced: Board, pieces: [read Copper], a: Size, b: Size, reach: Int) -> Span? {
+  proved require a < pieces.size, b < pieces.size, every piece in pieces { piece.is_from(traced) }
+  claim if result is some(span) {
+    span.from == min(a, b) and span.to == max(a, b) and is_possible(span, traced, pieces)
+  }
+
+  claim every limit: Int {
+    if limit <= reach and are_near(traced, pieces, a, b, limit) {
+      result is some(span) and span.gap.length <= limit
+    }
+  } by {
+    nearness_is_mutual(traced, pieces, a, b, limit)
+  }
+
+  from = min(a, b)
+  to = max(a, b)
+  Span { from, to, gap: try pieces[from].nearest(pieces[to], traced, reach) }
 }

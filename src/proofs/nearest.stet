@@ -50,3 +50,35 @@ proof fn boxes_hide_no_rival(traced: Board) {
     bounds.larger_is_nearer(ours, theirs, rival.length, ours, theirs, reach)
   }
 }
+
+pub proof fn boxes_hide_no_bridge(ours: Copper, theirs: Copper, traced: Board, reach: Int) {
+  require ours.is_from(traced), theirs.is_from(traced)
+  claim every gap: Gap {
+    if ours.is_bridged_to(theirs, gap, traced) and gap.length <= reach {
+      ours.bounds.is_within(theirs.bounds, reach)
+    }
+  } by {
+    first = traced.shapes[gap.from].figure
+    second = traced.shapes[gap.to].figure
+    bounds.boxes_hide_no_gap(first, second, gap.length)
+    bounds.larger_is_nearer(
+      Bounds.of(first),
+      Bounds.of(second),
+      gap.length,
+      ours.bounds,
+      theirs.bounds,
+      reach,
+    )
+  }
+}
+
+pub proof fn gap_is_reversible(gap: Gap, traced: Board) {
+  require gap.is_possible(traced)
+  claim Gap { ..gap, from: gap.to, to: gap.from }.is_possible(traced)
+
+  figure.distance_is_mutual(
+    traced.shapes[gap.from].figure,
+    traced.shapes[gap.to].figure,
+    gap.length,
+  )
+}
