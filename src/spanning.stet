@@ -4,9 +4,9 @@ import ./board { Board }
 import ./bounds
 import ./box_tree { BoxTree, Item }
 import ./nearest { Copper, Gap, reach_to_beat }
-import ./spans { Span }
+import ./spans { Division, Span, root }
 
-part proofs/exits
+part proofs/exits, proofs/rounds
 
 // A span that leaves a cluster, and the end of it that's in that cluster.
 data Exit { span: Span, inside: Size }
@@ -21,16 +21,38 @@ pub spec fn is_possible(span: Span, traced: Board, pieces: [read Copper]) -> Boo
 // Returns one span fewer than there are pieces, each from the lower of its two. This is Borůvka's
 // algorithm: in each round, every cluster of joined pieces takes the shortest span that leaves it.
 pub fn shortest_spans(traced: Board, pieces: [read Copper]) -> List<Span> {
+  require pieces.size > 0
   proved require every piece in pieces { piece.is_from(traced) }
+  claim result.size == pieces.size - 1
+  claim every span in result { is_possible(span, traced, pieces) }
+  claim spans.joins_all(result, pieces.size)
+  claim every rival: Span {
+    if is_possible(rival, traced, pieces) { spans.undercuts(result, rival) }
+  }
 
   var joined = UnionFind.new(), chosen = List<Span>()
+  proof starts_sound(traced, pieces)
   while chosen.size < pieces.size - 1 {
-    for exit in shortest_exits(traced, pieces, joined.labels(pieces.size)) {
+    invariant is_sound(traced, pieces, chosen) and tracks(joined, chosen)
+
+    labels = joined.labels(pieces.size)
+    exits = shortest_exits(traced, pieces, labels)
+    proof round_begins(traced, pieces, chosen, labels, exits)
+    for at, exit in exits {
+      invariant is_sound(traced, pieces, chosen) and tracks(joined, chosen)
+      invariant are_still_shortest(traced, pieces, chosen, labels, exits, at)
+
+      proof round_goes_on(traced, pieces, chosen, labels, exits, at)
+      proof spans.span_merges_roots(chosen, exit.span)
       if joined.union(exit.span.from, exit.span.to) { chosen.push(exit.span) }
     }
   }
 
-  chosen.sorted_by(span => (span.from, span.to))
+  proof ends_shortest(traced, pieces, chosen)
+  spec unsorted = chosen
+  chosen.sort_by(span => (span.from, span.to))
+  proof spans.order_is_ignored(unsorted, chosen, pieces.size)
+  chosen
 }
 
 // Returns one exit for each cluster. Pieces are in the same cluster if they have the same label.

@@ -107,7 +107,7 @@ proof fn no_span_leaves_a_cluster(spans: [Span], its_root: Int, piece_count: Int
   ends_share_a_root(spans)
 }
 
-proof fn one_cluster_has_one_root(spans: [Span], piece_count: Int) {
+pub proof fn one_cluster_has_one_root(spans: [Span], piece_count: Int) {
   require piece_count > 0
   decreases piece_count
   claim cluster_count(spans, piece_count) >= 1
