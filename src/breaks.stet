@@ -5,6 +5,9 @@ import ./links { Index }
 import ./nearest { Copper }
 import ./routes { Route }
 import ./spanning
+import ./spans { Span }
+
+part proofs/breaks
 
 // The pads of a net that are in one group.
 pub data Piece { group: GroupId, pads: List<ShapeId> }
@@ -30,48 +33,115 @@ pub spec fn is_broken(traced: Board, group_of: [GroupId], net: NetId) -> Bool {
   }
 }
 
+// Whether the pieces are just the net's pads, with one piece for each group that they're in.
+pub spec fn are_pieces_of(pieces: [Piece], traced: Board, group_of: [GroupId], net: NetId) -> Bool {
+  opaque
+  pieces.all_distinct(piece => piece.group)
+    and (every pad in 0..group_of.size {
+      if traced.listed_net(pad) == net {
+        any piece in pieces { piece.group == group_of[pad] }
+      }
+    })
+    and every piece in pieces {
+      piece.pads.size > 0 and every pad: ShapeId {
+        piece.pads.has(pad) == (traced.listed_net(pad) == net and group_of.get(pad) == piece.group)
+      }
+    }
+}
+
+pub spec fn Bridge.span(self) -> Span { Span { from: @from, to: @to, gap: @route.gap } }
+
+// Whether a bridge of the span's length would reach between copper of the two pieces that it names.
+pub spec fn Break.allows(self, span: Span, traced: Board, group_of: [GroupId]) -> Bool {
+  span.from < @pieces.size
+    and span.to < @pieces.size
+    and group_of.get(span.gap.from) == @pieces[span.from].group
+    and group_of.get(span.gap.to) == @pieces[span.to].group
+    and span.gap.is_possible(traced)
+}
+
+// Whether all of these bridges could be made, and would join the whole net.
+pub spec fn Break.is_mended_by(self, made: [Span], traced: Board, group_of: [GroupId]) -> Bool {
+  spans.joins_all(made, @pieces.size) and every span in made { @allows(span, traced, group_of) }
+}
+
+// Any number of bridges.
+spec data Repair { made: List<Span> }
+
+// Its bridges mend it with none to spare, and no others that would are shorter in total.
+pub spec fn Break.has_shortest_bridges(self, traced: Board, group_of: [GroupId]) -> Bool {
+  opaque
+  shown = @bridges.map(bridge => bridge.span())
+  shown.size == @pieces.size - 1
+    and @is_mended_by(shown, traced, group_of)
+    and (every rival: Span {
+      if @allows(rival, traced, group_of) { spans.undercuts(shown, rival) }
+    })
+    and every repair: Repair {
+      if @is_mended_by(repair.made, traced, group_of) {
+        spans.total_length(shown) <= spans.total_length(repair.made)
+      }
+    }
+}
+
 pub fn find(traced: Board, index: Index, group_of: [GroupId]) -> List<Break> {
   proved require index.covers(traced), group_of.size == traced.shapes.size
   claim every net: NetId {
     is_broken(traced, group_of, net) == any fault in result { fault.net == net }
   }
 
+  claim every fault in result { are_pieces_of(fault.pieces, traced, group_of, fault.net) }
+  claim every fault in result { fault.has_shortest_bridges(traced, group_of) }
+
   broken = broken_nets(traced, group_of)
   copper = copper_of_pieces(traced, group_of, broken)
   var found = List<Break>()
   for at, (net, pieces) in broken {
     invariant found.size == at and every i in 0..at { found[i].net == broken[i].0 }
+    invariant every fault in found { are_pieces_of(fault.pieces, traced, group_of, fault.net) }
+    invariant every fault in found { fault.has_shortest_bridges(traced, group_of) }
 
     var coppers = List<read Copper>()
-    for piece in pieces { coppers.push(copper[piece.group]) }
-    found.push(Break { net, pieces, bridges: bridges_between(coppers, traced, index, group_of) })
+    for done, piece in pieces {
+      invariant coppers.size == done and every i in 0..done {
+        coppers[i].is_from(traced) and is_group(coppers[i], group_of, pieces[i].group)
+      }
+
+      coppers.push(copper[piece.group])
+    }
+
+    chosen = spanning.shortest_spans(traced, coppers)
+    bridges = chosen.map(span => bridge_across(span, coppers, traced, index, group_of))
+    prove bridges.map(bridge => bridge.span()) == chosen
+    found.push(Break { net, pieces, bridges })
+    proof bridges_are_shortest(found[at], chosen, traced, group_of, coppers)
   }
 
   found
 }
 
-fn bridges_between(
+fn bridge_across(
+  span: Span,
   pieces: [read Copper],
   traced: Board,
   index: Index,
   group_of: [GroupId],
-) -> List<Bridge> {
+) -> Bridge {
   proved require index.covers(traced), every piece in pieces { piece.is_from(traced) }
+  claim result.span() == span
 
-  spanning.shortest_spans(traced, pieces).map(span => {
-    other_gap = if span.gap.is_through_board {
-      pieces[span.from].nearest_on_one_side(pieces[span.to], traced)
-    } else {
-      none
-    }
+  other_gap = if span.gap.is_through_board {
+    pieces[span.from].nearest_on_one_side(pieces[span.to], traced)
+  } else {
+    none
+  }
 
-    Bridge {
-      from: span.from,
-      to: span.to,
-      route: Route.across(span.gap, traced, index, group_of),
-      alternative: other_gap.map(gap => Route.across(gap, traced, index, group_of)),
-    }
-  })
+  Bridge {
+    from: span.from,
+    to: span.to,
+    route: Route.across(span.gap, traced, index, group_of),
+    alternative: other_gap.map(gap => Route.across(gap, traced, index, group_of)),
+  }
 }
 
 fn broken_nets(traced: Board, group_of: [GroupId]) -> List<(NetId, List<Piece>)> {
@@ -79,6 +149,8 @@ fn broken_nets(traced: Board, group_of: [GroupId]) -> List<(NetId, List<Piece>)>
   claim every net: NetId {
     is_broken(traced, group_of, net) == any entry in result { entry.0 == net }
   }
+
+  claim every entry in result { are_pieces_of(entry.1, traced, group_of, entry.0) }
 
   pads_by_net = traced.listed_pads().group_by(pad => traced.net_of(pad))
 
@@ -89,7 +161,11 @@ fn broken_nets(traced: Board, group_of: [GroupId]) -> List<(NetId, List<Piece>)>
         == any entry in broken { entry.0 == done }
     }
 
+    invariant every entry in broken { are_pieces_of(entry.1, traced, group_of, entry.0) }
+
+    prove every pad: ShapeId { pads.has(pad) == (traced.listed_net(pad) == net) }
     pieces = pieces_of(group_of, pads)
+    prove are_pieces_of(pieces, traced, group_of, net)
     prove (pieces.size > 1) == is_broken(traced, group_of, net)
     if pieces.size > 1 { broken.push((net, pieces)) }
   }
@@ -101,6 +177,17 @@ fn pieces_of(group_of: [GroupId], net_pads: [ShapeId]) -> List<Piece> {
   proved require every pad in net_pads { pad < group_of.size }
   claim (result.size > 1) == any a in net_pads {
     any b in net_pads { group_of[a] != group_of[b] }
+  }
+
+  claim result.all_distinct(piece => piece.group)
+  claim every pad in net_pads {
+    any piece in result { piece.group == group_of[pad] }
+  }
+
+  claim every piece in result {
+    piece.pads.size > 0 and every pad: ShapeId {
+      piece.pads.has(pad) == (net_pads.has(pad) and group_of.get(pad) == piece.group)
+    }
   }
 
   groups.split(group_of, net_pads).map((group, pads) => Piece { group, pads })
@@ -137,8 +224,4 @@ fn copper_of_pieces(
   }
 
   Map.of_pairs(members.map((group, shapes) => (group, Copper.of(traced, shapes))))
-}
-
-spec fn is_group(copper: Copper, group_of: [GroupId], group: GroupId) -> Bool {
-  every id: ShapeId { copper.has(id) == (group_of.get(id) == group) }
 }

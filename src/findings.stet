@@ -74,6 +74,12 @@ pub fn Findings.of(traced: Board) -> Findings {
       == any fault in result.breaks { fault.net == net }
   }
 
+  // Each break lists its net's pieces, and the shortest bridges that join them all.
+  claim every fault in result.breaks {
+    breaks.are_pieces_of(fault.pieces, traced, result.group_of, fault.net)
+      and fault.has_shortest_bridges(traced, result.group_of)
+  }
+
   // A board passes just when it matches its wiring list.
   claim result.has_faults() == not matches_list(traced, result.group_of)
 

@@ -1,0 +1,36 @@
+// Why the shortest spans between the pieces' copper are the shortest bridges on the board.
+part of breaks
+
+spec fn is_group(copper: Copper, group_of: [GroupId], group: GroupId) -> Bool {
+  every id: ShapeId { copper.has(id) == (group_of.get(id) == group) }
+}
+
+proof fn bridges_are_shortest(
+  fault: Break,
+  chosen: [Span],
+  traced: Board,
+  group_of: [GroupId],
+  coppers: [read Copper],
+) {
+  require fault.bridges.map(bridge => bridge.span()) == chosen, coppers.size == fault.pieces.size
+  require every i in 0..coppers.size { is_group(coppers[i], group_of, fault.pieces[i].group) }
+  require chosen.size == coppers.size - 1, spans.joins_all(chosen, coppers.size)
+  require every span in chosen { spanning.is_possible(span, traced, coppers) }
+  require every rival: Span {
+    if spanning.is_possible(rival, traced, coppers) { spans.undercuts(chosen, rival) }
+  }
+
+  claim fault.has_shortest_bridges(traced, group_of)
+
+  prove every span: Span {
+    fault.allows(span, traced, group_of) == spanning.is_possible(span, traced, coppers)
+  }
+
+  prove every repair: Repair {
+    if fault.is_mended_by(repair.made, traced, group_of) {
+      spans.total_length(chosen) <= spans.total_length(repair.made)
+    }
+  } by {
+    spans.total_is_least(chosen, repair.made, coppers.size)
+  }
+}
