@@ -95,8 +95,16 @@ pub fn BoxTree.find_overlapping(self, area: Bounds, edit found: List<Size>) {
 
 // A search for an item from each of two trees whose boxes are near. Nearer pairs tend to come
 // first.
-pub type PairSearch { pending: List<Pair> }
-  claim every pair in @pending { pair.is_nested() }
+pub type PairSearch {
+  // This is kept apart, so that the many searches of two single items allocate nothing.
+  next: Pair?,
+  later: List<Pair>,
+}
+  claim every pair in pending(@next, @later) { pair.is_nested() }
+
+spec fn pending(next: Pair?, later: [Pair]) -> [Pair] {
+  if next is some(pair) { later + [pair] } else { later }
+}
 
 data Pair { ours: read BoxTree, theirs: read BoxTree }
 
@@ -110,7 +118,7 @@ spec fn Pair.holds(self, a: Item, b: Item) -> Bool {
 // Whether the search has yet to come to these two.
 pub spec fn PairSearch.awaits(self, a: Item, b: Item) -> Bool {
   opaque
-  any pair in @pending { pair.holds(a, b) }
+  any pair in pending(@next, @later) { pair.holds(a, b) }
 }
 
 pub fn BoxTree.search_pairs(self, other: BoxTree) -> PairSearch {
@@ -119,7 +127,7 @@ pub fn BoxTree.search_pairs(self, other: BoxTree) -> PairSearch {
     every b: Item { result.awaits(a, b) == (@holds(a) and other.holds(b)) }
   }
 
-  PairSearch { pending: [Pair { ours: self, theirs: other }] }
+  PairSearch { next: Pair { ours: self, theirs: other }, later: [] }
 }
 
 // The next pair whose boxes are at most `reach` apart. Those that are further may be dropped for
@@ -141,11 +149,11 @@ pub fn PairSearch.next_within(edit self, reach: Int) -> (Item, Item)? {
     }
   }
 
-  while @pending.pop() is some(pair) {
-    invariant every waiting in @pending { waiting.is_nested() }
+  while (@next.take() else @later.pop()) is some(pair) {
+    invariant every waiting in pending(@next, @later) { waiting.is_nested() }
     invariant every a: Item {
       every b: Item {
-        if any waiting in @pending { waiting.holds(a, b) } {
+        if any waiting in pending(@next, @later) { waiting.holds(a, b) } {
           (old self).awaits(a, b)
         } else {
           not ((old self).awaits(a, b) and a.bounds.is_within(b.bounds, reach))
@@ -160,8 +168,8 @@ pub fn PairSearch.next_within(edit self, reach: Int) -> (Item, Item)? {
     }
 
     (near, far) = pair.split()
-    @pending.push(far)
-    @pending.push(near)
+    @later.push(far)
+    @next = near
   }
 
   none
