@@ -12,6 +12,10 @@ pub Mistake is Shown {
 data NamedWire { from: Text, to: Text, source: Source }
 data NetEntry { net: Text, pad: Text, source: Source }
 
+spec fn NamedWire.has_two_ends(self, pads: Map<Text, ShapeId>) -> Bool {
+  @from != @to and pads.has(@from) and pads.has(@to)
+}
+
 // Pads' names are looked up at the end, so that lines and files can come in any order.
 pub type Loader {
   shapes: List<Shape> = [],
@@ -21,9 +25,14 @@ pub type Loader {
   mistakes: List<Mistake> = [],
 }
 
+pub spec fn Loader.has_mistakes(self) -> Bool { @mistakes.size > 0 }
+
 pub fn Loader.new() -> Loader { Loader {} }
 
 pub fn Loader.add_line(edit self, line: [u8], source: Source) {
+  // A line that can't be read is noted, and no later line makes up for it.
+  claim if (old self).has_mistakes() or syntax.parse_line(line) fails _ { @has_mistakes() }
+
   statement = syntax.parse_line(line) catch bad { return @complain(source, bad.message) }
   match statement else return {
     :copper(kind, figures) => for figure in figures { @add_shape(Shape { kind, figure, source }) }
@@ -33,6 +42,11 @@ pub fn Loader.add_line(edit self, line: [u8], source: Source) {
 }
 
 fn Loader.add_shape(edit self, take shape: Shape) {
+  claim if (old self).has_mistakes() { @has_mistakes() }
+  claim if (old shape).kind is :pad(name, _) {
+    @pads.has(name) and (@has_mistakes() or not (old @pads).has(name))
+  }
+
   if shape.pad_name() is some(name) {
     if @pads.get(name) is some(earlier) {
       return @complain(shape.source, "pad {name} is already traced at {@shapes[earlier].source}")
@@ -49,6 +63,16 @@ fn Loader.complain(edit self, source: Source, take message: Text) {
 }
 
 pub fn Loader.finish(take self) -> Board {
+  // There's no board after a mistake, or if a wire or a net names a pad that isn't there.
+  claim if succeeds { not (old self).has_mistakes() }
+  claim if succeeds {
+    every wire in old @wires { wire.has_two_ends(old @pads) }
+  }
+
+  claim if succeeds {
+    every entry in old @net_entries { (old @pads).has(entry.pad) }
+  }
+
   // A pad whose line couldn't be read would be reported again wherever it's named.
   if not @mistakes.is_empty() { fail Rejected { mistakes: @mistakes } }
 

@@ -1,6 +1,6 @@
 import ./findings { Findings }
 import ./report
-import ./samples { load }
+import ./samples { board_lines, load, random_board }
 
 fn mistakes(text: Str) -> List<Text> {
   _ = load(text) catch rejected { return rejected.mistakes.map(mistake => "{mistake}") }
@@ -40,6 +40,33 @@ test "every bad name is reported" {
     "board:4: no pad is named a",
     "board:5: pad A is already in net M",
   ]
+}
+
+test "a board reads back as it's written" (seed: u32) {
+  sample = random_board(seed)
+  loaded = load(board_lines(sample).join("\n"))
+  expect described(loaded) == described(sample)
+}
+
+// All that a board says, without the numbers and sources that depend on how it was written.
+fn described(traced: Board) -> List<Text> {
+  shapes = traced.shapes.filter(samples.has_area).map(shape => {
+    net = shape.net.map(id => copy traced.net_names[id]) else "unlisted"
+    "{shape.kind} {shape.figure} {net}"
+  })
+
+  shapes + traced.wires.map(wire => "{traced.shapes[wire.from].kind} {traced.shapes[wire.to].kind}")
+}
+
+test "one mistake, anywhere in a board, has it refused" (seed: u32, position: u16) {
+  lines = board_lines(random_board(seed)) + ["pad X top 0,0 1", "net M X"]
+  at = Int(position) % (lines.size + 1)
+  for bad in [
+    "via 0,0 1", "pad X bottom 9,9 1", "wire X Y", "wire Y X", "wire X X", "net M Y", "net M X",
+    "net O X",
+  ] {
+    expect mistakes((lines[..at] + [copy bad] + lines[at..]).join("\n")).size == 1
+  }
 }
 
 const every_statement = """

@@ -47,6 +47,16 @@ fn read_board(files: [cli.FileOrDash]) -> Board {
 }
 
 fn run(options: Options) -> Outcome {
+  // A board is only passed if it was read, has no faults and its report was written. It's only
+  // called faulty if it is.
+  claim if result is :no_faults | :faults {
+    io.write_stdout returned _ and any read_board(_) returned loaded {
+      any Findings.of(judged) returned verdict {
+        judged == loaded and verdict.has_faults() == (result == :faults)
+      }
+    }
+  }
+
   traced = read_board(options.files) catch e {
     match e {
       io.Error(error) => io.print_error("{name}: {error.unquoted()}")

@@ -2,6 +2,7 @@
 import random
 import ./board { Board, Kind, Shape, Side, Source, Wire }
 import ./figure { Figure }
+import ./lengths { point_text }
 import ./loading
 import ./plane { Point }
 import ./sketches { are_within, at }
@@ -86,6 +87,39 @@ test "random boards include large ones, with several wires and listed rectangula
       and sample.wires.size > 3
       and sample.shapes.any(shape => shape.net is not none and shape.figure.core is :rectangle(_))
   })
+}
+
+pub fn has_area(shape: Shape) -> Bool {
+  :rectangle(box) = shape.figure.core else return true
+  box.low.x < box.high.x and box.low.y < box.high.y
+}
+
+// The board as a file has it. A file can't have a rectangle with no area, so those are left out.
+pub fn board_lines(board: Board) -> List<Text> {
+  var lines = board.shapes.filter(has_area).map(shape_line)
+  names = board.shapes.map(shape => copy (shape.pad_name() else ""))
+  for wire in board.wires { lines.push("wire {names[wire.from]} {names[wire.to]}") }
+  for id, shape in board.shapes {
+    if shape.net is some(net) { lines.push("net {board.net_names[net]} {names[id]}") }
+  }
+
+  lines
+}
+
+fn shape_line(shape: Shape) -> Text {
+  width = lengths.text(shape.figure.width)
+  (keyword, outline) = match shape.figure.core {
+    :rectangle(box) => ("rect", "{point_text(box.high)} {point_text(box.low)}")
+    :segment(way) if shape.kind is :line(_) =>
+      ("line", "{point_text(way.from)} {point_text(way.to)} {width}")
+    :segment(way) => ("pad", "{point_text(way.from)} {width}")
+  }
+
+  match shape.kind {
+    :pad(name, side) => "{keyword} {name} {side.name} {outline}"
+    :rectangle(side) | :line(side) => "{keyword} {side.name} {outline}"
+    :hole => "hole {outline}"
+  }
 }
 
 fn is_on(kind: Kind, side: Side) -> Bool {
