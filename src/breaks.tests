@@ -116,6 +116,21 @@ test "pads in pairs of pairs, which take a round for each level, are bridged to 
     == List.filled_by(63, i => (Int(i), i + 1))
 }
 
+test "just a bridge through the board has an alternative, which is the nearest on a side" (
+  seed: u32,
+) {
+  sample = random_board(seed)
+  connected = connections(sample)
+  for fault in breaks_of(sample) {
+    pieces = model_pieces(sample, connected, fault.net)
+    for bridge in fault.bridges {
+      on_a_side = all_gaps(sample, pieces[bridge.from], pieces[bridge.to]).filter(gap => not gap.1)
+      expect bridge.alternative.map(route => (route.gap.length, route.gap.is_through_board))
+        == if bridge.route.gap.is_through_board { on_a_side.min() } else { none }
+    }
+  }
+}
+
 test "making the bridges leaves no breaks" (seed: u32) {
   var sample = random_board(seed)
   source = Source { file: "repairs", line: 1 }
