@@ -150,7 +150,6 @@ pub fn PairSearch.next_within(edit self, reach: Int) -> (Item, Item)? {
   }
 
   while (@next.take() else @later.pop()) is some(pair) {
-    invariant every waiting in pending(@next, @later) { waiting.is_nested() }
     invariant every a: Item {
       every b: Item {
         if any waiting in pending(@next, @later) { waiting.holds(a, b) } {
@@ -162,10 +161,7 @@ pub fn PairSearch.next_within(edit self, reach: Int) -> (Item, Item)? {
     }
 
     if not pair.is_within(reach) { continue }
-    if pair.ours is :leaf(ours) and pair.theirs is :leaf(theirs) {
-      prove pair.holds(ours, theirs)
-      return (ours, theirs)
-    }
+    if pair.ours is :leaf(ours) and pair.theirs is :leaf(theirs) { return (ours, theirs) }
 
     (near, far) = pair.split()
     @later.push(far)
@@ -184,7 +180,6 @@ fn Pair.is_within(self, reach: Int) -> Bool {
   } by {
     covers_its_items(@ours, a)
     covers_its_items(@theirs, b)
-    bounds.larger_is_nearer(a.bounds, b.bounds, reach, @ours.bounds(), @theirs.bounds(), reach)
   }
 
   @ours.squared_gap(@theirs) <= i128(reach) * reach

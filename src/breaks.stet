@@ -97,10 +97,6 @@ pub fn find(traced: Board, index: Index, group_of: [GroupId]) -> List<Break> {
   copper = copper_of_pieces(traced, group_of, broken)
   var found = List<Break>()
   for at, (net, pieces) in broken {
-    invariant found.size == at and every i in 0..at { found[i].net == broken[i].0 }
-    invariant every fault in found { are_pieces_of(fault.pieces, traced, group_of, fault.net) }
-    invariant every fault in found { fault.has_shortest_bridges(traced, group_of) }
-
     var coppers = List<read Copper>()
     for done, piece in pieces {
       invariant coppers.size == done and every i in 0..done {
@@ -112,7 +108,6 @@ pub fn find(traced: Board, index: Index, group_of: [GroupId]) -> List<Break> {
 
     chosen = spanning.shortest_spans(traced, coppers)
     bridges = chosen.map(span => bridge_across(span, coppers, traced, index, group_of))
-    prove bridges.map(bridge => bridge.span()) == chosen
     found.push(Break { net, pieces, bridges })
     proof bridges_are_shortest(found[at], chosen, traced, group_of, coppers)
   }
@@ -161,8 +156,6 @@ fn broken_nets(traced: Board, group_of: [GroupId]) -> List<(NetId, List<Piece>)>
         == any entry in broken { entry.0 == done }
     }
 
-    invariant every entry in broken { are_pieces_of(entry.1, traced, group_of, entry.0) }
-
     prove every pad: ShapeId { pads.has(pad) == (traced.listed_net(pad) == net) }
     pieces = pieces_of(group_of, pads)
     prove are_pieces_of(pieces, traced, group_of, net)
@@ -206,13 +199,7 @@ fn copper_of_pieces(
 
   var members = Map<GroupId, List<ShapeId>>()
   for (_, pieces) in broken {
-    invariant every _, shapes in members { shapes.is_empty() }
-
-    for piece in pieces {
-      invariant every _, shapes in members { shapes.is_empty() }
-
-      members[piece.group] = []
-    }
+    for piece in pieces { members[piece.group] = [] }
   }
 
   for shape, group in group_of {

@@ -206,8 +206,4 @@ pub proof fn contact_is_mutual(a: Figure, b: Figure) { claim a.touches(b) == b.t
 
 pub proof fn distance_is_mutual(a: Figure, b: Figure, distance: Int) {
   claim a.is_within(b, distance) == b.is_within(a, distance)
-
-  doubled = 2 * distance + a.width + b.width
-  reaching_is_mutual(a.core, b.core, doubled * doubled)
-  reaching_is_mutual(b.core, a.core, doubled * doubled)
 }

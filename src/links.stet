@@ -119,11 +119,10 @@ pub spec fn describes(links: Links, board: Board) -> Bool {
 pub fn find(board: Board, index: Index) -> Links {
   proved require index.covers(board)
   claim describes(result, board)
-  claim is_symmetric(result) by { joining_is_mutual(board) }
+  claim is_symmetric(result)
 
   var links = board.shapes.map(shape => index.touching(board, shape))
   for at, wire in board.wires {
-    invariant every done in board.wires[..at] { done.from < links.size and done.to < links.size }
     invariant every a in 0..links.size {
       every b: ShapeId {
         links[a].has(b)

@@ -2,7 +2,6 @@
 import ./board { Board, ShapeId, Side }
 import ./bounds { Bounds }
 import ./box_tree { BoxTree, Item }
-import ./figure
 
 part proofs/nearest
 
@@ -169,15 +168,9 @@ fn Copper.improve(
 
   ours = @on(our_side) else return
   theirs = other.on(their_side) else return
-  prove @indexes(our_side, ours, traced) and other.indexes(their_side, theirs, traced)
   var search = ours.search_pairs(theirs)
   proof boxes_hide_no_rival(traced)
   while search.next_within(best?.length else reach) is some((from, to)) {
-    invariant best == old best
-      or (best is some(found)
-        and @is_bridged_to(other, found, traced)
-        and found.runs_between(our_side, their_side, traced))
-    invariant if old best is some(earlier) { matches(best, earlier) }
     invariant every a: Item {
       every b: Item {
         if search.awaits(a, b) { ours.holds(a) and theirs.holds(b) }

@@ -31,18 +31,21 @@ pub fn shortest_spans(traced: Board, pieces: [read Copper]) -> List<Span> {
   }
 
   var joined = UnionFind.new(), chosen = List<Span>()
-  proof starts_sound(traced, pieces)
   while chosen.size < pieces.size - 1 {
     invariant is_sound(traced, pieces, chosen) and tracks(joined, chosen)
 
     labels = joined.labels(pieces.size)
     exits = shortest_exits(traced, pieces, labels)
-    proof round_begins(traced, pieces, chosen, labels, exits)
     for at, exit in exits {
-      invariant is_sound(traced, pieces, chosen) and tracks(joined, chosen)
+      // Clusters merge during the round, but each exit is still the shortest from its own.
       invariant are_still_shortest(traced, pieces, chosen, labels, exits, at)
 
+      // So taking one never spoils the tree.
+      invariant is_sound(traced, pieces, chosen) and tracks(joined, chosen)
+
       proof round_goes_on(traced, pieces, chosen, labels, exits, at)
+
+      // The span merges the same two clusters as `union` does.
       proof spans.span_merges_roots(chosen, exit.span)
       if joined.union(exit.span.from, exit.span.to) { chosen.push(exit.span) }
     }
@@ -66,7 +69,6 @@ fn shortest_exits(traced: Board, pieces: [read Copper], labels: [Size]) -> List<
   clusters = clusters_of(pieces, labels)
   items = List.filled_by(clusters.size, id => Item { id, bounds: clusters[id].bounds() })
   directory = tree_of(items)
-  prove every id in 0..clusters.size { directory.holds(items[id]) }
   var exits = List<Exit>()
   for id in 0..clusters.size {
     invariant exits.size == id and every i, exit in exits {
@@ -121,12 +123,6 @@ fn shortest_exit(
   var search = area.search_pairs(directory)
   proof boxes_hide_no_cluster(traced, pieces, clusters, start)
   while search.next_within(reach_to_beat(best?.span.gap)) is some((_, other)) {
-    invariant if best is some(exit) {
-      any id in 0..clusters.size {
-        id != start and exit.leads(clusters[start], clusters[id], traced, pieces)
-      }
-    }
-
     invariant every id in 0..clusters.size {
       id == start
         or are_apart(clusters[start], clusters[id], traced, pieces, reach_to_beat(best?.span.gap))
@@ -153,7 +149,6 @@ fn improve(edit best: Exit?, ours: BoxTree, theirs: BoxTree, traced: Board, piec
   proof boxes_hide_no_piece(traced, pieces)
   while search.next_within(reach_to_beat(best?.span.gap)) is some((inside, outside)) {
     invariant best == old best or (best is some(exit) and exit.leads(ours, theirs, traced, pieces))
-    invariant reach_to_beat(best?.span.gap) <= reach_to_beat((old best)?.span.gap)
     invariant every a: Item {
       every b: Item {
         if search.awaits(a, b) { ours.holds(a) and theirs.holds(b) }

@@ -40,10 +40,6 @@ pub proof fn boxes_hide_no_gap(a: Figure, b: Figure, distance: Int) {
   (across, up) = plane.clearances(a.core.box(), b.core.box())
   plane.squares_grow(doubled, 2 * (distance + margin))
   margins_come_off(across, up, margin, distance)
-  ours = Bounds.of(a)
-  theirs = Bounds.of(b)
-  prove clearance(ours.left, ours.right, theirs.left, theirs.right) == max(0, across - margin)
-  prove clearance(ours.bottom, ours.top, theirs.bottom, theirs.top) == max(0, up - margin)
 }
 
 pub proof fn larger_is_nearer(
@@ -56,14 +52,4 @@ pub proof fn larger_is_nearer(
 ) {
   require a.is_within(b, distance), outer_a.contains(a), outer_b.contains(b), distance <= reach
   claim outer_a.is_within(outer_b, reach)
-
-  plane.squares_grow(distance, reach)
-  plane.squares_grow(
-    clearance(outer_a.left, outer_a.right, outer_b.left, outer_b.right),
-    clearance(a.left, a.right, b.left, b.right),
-  )
-  plane.squares_grow(
-    clearance(outer_a.bottom, outer_a.top, outer_b.bottom, outer_b.top),
-    clearance(a.bottom, a.top, b.bottom, b.top),
-  )
 }

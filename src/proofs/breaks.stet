@@ -22,10 +22,6 @@ proof fn bridges_are_shortest(
 
   claim fault.has_shortest_bridges(traced, group_of)
 
-  prove every span: Span {
-    fault.allows(span, traced, group_of) == spanning.is_possible(span, traced, coppers)
-  }
-
   prove every repair: Repair {
     if fault.is_mended_by(repair.made, traced, group_of) {
       spans.total_length(chosen) <= spans.total_length(repair.made)

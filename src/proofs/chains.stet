@@ -1,21 +1,8 @@
 // Why following links is the same as following copper.
 part of links
 
-proof fn joining_is_mutual(board: Board) {
-  claim every a: ShapeId {
-    every b: ShapeId { are_joined(board, a, b) == are_joined(board, b, a) }
-  }
-}
-
 pub proof fn chain_conducts(board: Board, shapes: [ShapeId], from: ShapeId, to: ShapeId) {
   require is_copper_chain(board, shapes, from, to)
-  claim conducts(board, from, to)
-
-  is_such_a_chain(board, Chain { shapes }, from, to)
-}
-
-proof fn is_such_a_chain(board: Board, chain: Chain, from: ShapeId, to: ShapeId) {
-  require is_copper_chain(board, chain.shapes, from, to)
   claim conducts(board, from, to)
 }
 

@@ -64,8 +64,6 @@ pub proof fn span_merges_clusters(spans: [Span], span: Span, piece_count: Int) {
   if piece_count > 0 {
     span_merges_clusters(spans, span, piece_count - 1)
     root_is_its_own(spans, span.from)
-    root_is_its_own(spans, span.to)
-    prove root(spans + [span], piece_count - 1) == merged(root(spans, piece_count - 1), a, b)
   }
 }
 

@@ -41,25 +41,6 @@ spec fn Core.diagonals_cross(self, other: Core) -> Bool {
     or @diagonal(false).crosses(other.diagonal(false))
 }
 
-proof fn are_reached_at(a: Core, p: Place, b: Core, q: Place, limit: Int) {
-  require a.has(p), b.has(q), p.is_within(q, limit)
-  claim a.reaches(b, limit) and b.reaches(a, limit)
-
-  plane.nearness_is_mutual(p, q, limit)
-}
-
-proof fn reaching_is_mutual(a: Core, b: Core, limit: Int) {
-  claim if a.reaches(b, limit) { b.reaches(a, limit) }
-
-  prove every p: Place {
-    every q: Place {
-      if a.has(p) and b.has(q) and p.is_within(q, limit) { b.reaches(a, limit) }
-    }
-  } by {
-    are_reached_at(a, p, b, q, limit)
-  }
-}
-
 proof fn has_its_diagonals(core: Core, is_rising: Bool, t: Fraction) {
   require t.is_proper()
   claim core.has(core.diagonal(is_rising).place_at(t))
@@ -85,10 +66,10 @@ proof fn crossing_is_enough(a: Core, is_a_rising: Bool, b: Core, is_b_rising: Bo
       }
     }
   } by {
+    // Where the diagonals meet is in both cores.
     has_its_diagonals(a, is_a_rising, s)
     has_its_diagonals(b, is_b_rising, t)
     plane.segment_places(ours, s, theirs, t, limit)
-    are_reached_at(a, ours.place_at(s), b, theirs.place_at(t), limit)
   }
 }
 
@@ -101,13 +82,6 @@ proof fn point_is_enough(a: Core, point: Point, b: Core, limit: Int) {
       if t.is_proper() and segment.is_within(t, point, limit) { a.reaches(b, limit) }
     } by {
       plane.point_is_a_place(segment, t, point, limit)
-      are_reached_at(a, point.place(), b, segment.place_at(t), limit)
-    }
-  } else if b is :rectangle(rectangle) {
-    prove every q: Place {
-      if rectangle.has(q) and point.place().is_within(q, limit) { a.reaches(b, limit) }
-    } by {
-      are_reached_at(a, point.place(), b, q, limit)
     }
   }
 }
@@ -119,6 +93,8 @@ proof fn corner_is_enough(a: Core, b: Core, limit: Int) {
     :segment(segment) => {
       prove segment.from.place() == segment.place_at(Fraction { part: 0, whole: 1 })
       prove segment.to.place() == segment.place_at(Fraction { part: 1, whole: 1 })
+
+      // A segment's corners are its two ends.
       point_is_enough(a, segment.from, b, limit)
       point_is_enough(a, segment.to, b, limit)
     }
@@ -144,7 +120,6 @@ proof fn reaches_what_its_diagonal_does(core: Core, is_rising: Bool, point: Poin
     if t.is_proper() and diagonal.is_within(t, point, limit) { core.reaches_point(point, limit) }
   } by {
     has_its_diagonals(core, is_rising, t)
-    plane.point_is_a_place(diagonal, t, point, limit)
   }
 }
 
@@ -167,8 +142,6 @@ proof fn segment_is_found_near(segment: Segment, s: Fraction, b: Core, q: Place,
     :segment(other) => {
       prove every t: Fraction {
         if t.is_proper() and q == other.place_at(t) { segment.reaches_other(other, limit) }
-      } by {
-        plane.places_reach(segment, s, other, t, limit)
       }
 
       diagonal_is_found_near(segment, b, true, limit)
@@ -181,8 +154,6 @@ proof fn segment_is_found_near(segment: Segment, s: Fraction, b: Core, q: Place,
   }
 }
 
-proof fn crossing_is_mutual(a: Core, b: Core) { claim a.diagonals_cross(b) == b.diagonals_cross(a) }
-
 proof fn places_are_found_near(a: Core, p: Place, b: Core, q: Place, limit: Int) {
   require limit >= 0, a.has(p), b.has(q), p.is_within(q, limit)
   claim is_found_near(a, b, limit)
@@ -194,15 +165,12 @@ proof fn places_are_found_near(a: Core, p: Place, b: Core, q: Place, limit: Int)
       segment_is_found_near(segment, s, b, q, limit)
     }
   } else if b is :segment(segment) {
-    plane.nearness_is_mutual(p, q, limit)
-    crossing_is_mutual(a, b)
     prove every s: Fraction {
       if s.is_proper() and q == segment.place_at(s) { is_found_near(b, a, limit) }
     } by {
       segment_is_found_near(segment, s, a, p, limit)
     }
   } else if a is :rectangle(ours) and b is :rectangle(theirs) {
-    prove ours.has(p) and theirs.has(q)
     plane.nearest_at_a_corner(ours, theirs, limit)
   }
 }
@@ -219,9 +187,9 @@ proof fn nearest_at_a_corner_or_crossing(a: Core, b: Core, limit: Int) {
     places_are_found_near(a, p, b, q, limit)
   }
 
+  // The other way around, whatever is found near is a place in each core.
   corner_is_enough(a, b, limit)
   corner_is_enough(b, a, limit)
-  reaching_is_mutual(b, a, limit)
   crossing_is_enough(a, true, b, true, limit)
   crossing_is_enough(a, true, b, false, limit)
   crossing_is_enough(a, false, b, true, limit)
@@ -252,8 +220,9 @@ pub proof fn boxes_are_as_near(a: Core, b: Core, limit: Int) {
       }
     }
   } by {
-    stays_in_its_box(a, p)
+    // Each place is in its own core's box.
     stays_in_its_box(b, q)
+    stays_in_its_box(a, p)
     plane.boxes_are_no_further(a.box(), p, b.box(), q, limit)
   }
 }

@@ -209,6 +209,5 @@ proof fn far_clusters_are_apart(
     nearest.boxes_hide_no_bridge(pieces[a.id], pieces[b.id], traced, limit)
     box_tree.covers_its_items(ours, a)
     box_tree.covers_its_items(theirs, b)
-    bounds.larger_is_nearer(a.bounds, b.bounds, limit, ours.bounds(), theirs.bounds(), reach)
   }
 }

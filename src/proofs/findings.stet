@@ -22,7 +22,6 @@ proof fn short_is_in_one_group(traced: Board, group_of: [GroupId], short: Short)
 
   from = short.chain[0]
   to = short.chain[short.chain.size - 1]
-  links.chain_conducts(traced, short.chain, from, to)
   links.copper_keeps_label(traced, group_of, from, to)
 }
 
@@ -59,7 +58,4 @@ proof fn no_faults_is_a_match(
   }
 
   claim (shorted.size == 0 and broken.size == 0) == matches_list(traced, group_of)
-
-  if shorted.size > 0 { prove shorts.is_shorted(traced, group_of, shorted[0].nets.0) }
-  if broken.size > 0 { prove breaks.is_broken(traced, group_of, broken[0].net) }
 }

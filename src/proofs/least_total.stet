@@ -12,7 +12,6 @@ proof fn each_span_merges_once(spans: [Span], more: [Span], piece_count: Int) {
     earlier = more[..more.size - 1]
     each_span_merges_once(spans, earlier, piece_count)
     span_merges_clusters(spans + earlier, last, piece_count)
-    prove spans + earlier + [last] == spans + more
   }
 }
 
@@ -97,8 +96,5 @@ pub proof fn total_is_least(ours: [Span], rivals: [Span], piece_count: Int) {
   claim total_length(ours) <= total_length(rivals)
 
   cap = total_length(ours)
-  prove every span in ours { span.gap.length <= cap }
-  prove capped_total(ours, cap) == total_length(ours)
-  prove capped_total(rivals, cap) <= total_length(rivals)
   capped_total_is_least(ours, rivals, piece_count, cap)
 }

@@ -40,14 +40,11 @@ proof fn boxes_hide_no_rival(traced: Board) {
       }
     }
   } by {
-    ours = item_of(traced, rival.from).bounds
-    theirs = item_of(traced, rival.to).bounds
     bounds.boxes_hide_no_gap(
       traced.shapes[rival.from].figure,
       traced.shapes[rival.to].figure,
       rival.length,
     )
-    bounds.larger_is_nearer(ours, theirs, rival.length, ours, theirs, reach)
   }
 }
 
@@ -75,10 +72,4 @@ pub proof fn boxes_hide_no_bridge(ours: Copper, theirs: Copper, traced: Board, r
 pub proof fn gap_is_reversible(gap: Gap, traced: Board) {
   require gap.is_possible(traced)
   claim Gap { ..gap, from: gap.to, to: gap.from }.is_possible(traced)
-
-  figure.distance_is_mutual(
-    traced.shapes[gap.from].figure,
-    traced.shapes[gap.to].figure,
-    gap.length,
-  )
 }

@@ -19,33 +19,10 @@ pub spec fn box_separation(a: Rectangle, b: Rectangle) -> Int {
   4 * (x * x + y * y)
 }
 
-proof fn offset_spans_clearance(
-  low: Int,
-  high: Int,
-  at: Int,
-  scale: Int,
-  other_low: Int,
-  other_high: Int,
-  other_at: Int,
-  other_scale: Int,
-) {
-  require scale > 0, low * scale <= at <= high * scale
-  require other_scale > 0, other_low * other_scale <= other_at <= other_high * other_scale
-  claim (clearance(low, high, other_low, other_high) * (scale * other_scale)).abs()
-    <= (at * other_scale - other_at * scale).abs()
-
-  mul_monotonic(low * scale, at, other_scale)
-  mul_monotonic(at, high * scale, other_scale)
-  mul_monotonic(other_low * other_scale, other_at, scale)
-  mul_monotonic(other_at, other_high * other_scale, scale)
-}
-
 pub proof fn boxes_are_no_further(a: Rectangle, p: Place, b: Rectangle, q: Place, limit: Int) {
   require a.has(p), b.has(q), p.is_within(q, limit)
   claim box_separation(a, b) <= limit
 
-  offset_spans_clearance(a.low.x, a.high.x, p.x, p.scale, b.low.x, b.high.x, q.x, q.scale)
-  offset_spans_clearance(a.low.y, a.high.y, p.y, p.scale, b.low.y, b.high.y, q.y, q.scale)
   smaller_offsets(
     p.x * q.scale - q.x * p.scale,
     p.y * q.scale - q.y * p.scale,

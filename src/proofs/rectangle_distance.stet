@@ -12,10 +12,7 @@ proof fn clamping_is_nearest(rectangle: Rectangle, point: Point, limit: Int) {
   (across, up) = clearances(point_box(point), rectangle)
   prove square(across) == square(nearest.x - point.x)
   prove square(up) == square(nearest.y - point.y)
-  prove separation == 4 * exact_dot(point, nearest, nearest)
   prove rectangle.has(nearest.place())
-  prove point.place().is_within(nearest.place(), limit)
-    == (4 * exact_dot(point, nearest, nearest) <= limit)
   prove every place: Place {
     if rectangle.has(place) and point.place().is_within(place, limit) { separation <= limit }
   } by {
@@ -35,10 +32,8 @@ proof fn diagonals_of_a_cross(wide: Rectangle, tall: Rectangle) {
   claim wide.diagonals()[0].crosses(tall.diagonals()[0])
   claim tall.diagonals()[0].crosses(wide.diagonals()[0])
 
-  prove exact_cross(wide.low, wide.high, tall.low) < 0
-  prove exact_cross(wide.high, wide.low, tall.high) < 0
-  prove exact_cross(tall.low, tall.high, wide.low) > 0
-  prove exact_cross(tall.high, tall.low, wide.high) > 0
+  // The tall one's diagonal starts below the wide one's, and ends above it.
+  prove exact_cross(wide.low, wide.high, tall.low) < 0 < exact_cross(wide.low, wide.high, tall.high)
 }
 
 // Whether a goes beyond both ends of b, along either axis.
@@ -52,8 +47,6 @@ proof fn a_corner_is_nearest(a: Rectangle, b: Rectangle, limit: Int) {
 
   x = if a.low.x >= b.low.x { a.low.x } else { a.high.x }
   y = if a.low.y >= b.low.y { a.low.y } else { a.high.y }
-  prove clearance(x, x, b.low.x, b.high.x) == clearance(a.low.x, a.high.x, b.low.x, b.high.x)
-  prove clearance(y, y, b.low.y, b.high.y) == clearance(a.low.y, a.high.y, b.low.y, b.high.y)
   clamping_is_nearest(b, Point { x, y }, limit)
 }
 

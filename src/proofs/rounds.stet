@@ -45,12 +45,6 @@ spec fn is_sound(traced: Board, pieces: [read Copper], chosen: [Span]) -> Bool {
     }
 }
 
-proof fn starts_sound(traced: Board, pieces: [read Copper]) {
-  claim is_sound(traced, pieces, [])
-
-  spans.each_starts_alone(pieces.size)
-}
-
 // Whether the exit is the shortest from its cluster as that is now.
 spec fn Exit.is_safe(self, traced: Board, pieces: [read Copper], chosen: [Span]) -> Bool {
   @is_real(traced, pieces)
@@ -72,35 +66,6 @@ proof fn ends_are_near(traced: Board, pieces: [read Copper], exit: Exit, limit: 
   nearness_is_mutual(traced, pieces, exit.span.from, exit.span.to, limit)
 }
 
-proof fn exit_joins_two_clusters(chosen: [Span], exit: Exit, a: Int, b: Int) {
-  spec ours = root(chosen, exit.inside)
-  spec theirs = root(chosen, exit.outside())
-
-  require exit.inside == exit.span.from or exit.inside == exit.span.to
-
-  claim (root(chosen + [exit.span], a) == root(chosen + [exit.span], b))
-    == (root(chosen, a) == root(chosen, b)
-      or (root(chosen, a) == ours and root(chosen, b) == theirs)
-      or (root(chosen, a) == theirs and root(chosen, b) == ours))
-
-  spans.span_merges_roots(chosen, exit.span)
-}
-
-proof fn joining_opens_nothing(
-  traced: Board,
-  pieces: [read Copper],
-  chosen: [Span],
-  span: Span,
-  a: Int,
-  limit: Int,
-) {
-  claim if is_open(traced, pieces, chosen + [span], a, limit) {
-    is_open(traced, pieces, chosen, a, limit)
-  }
-
-  spans.span_merges_roots(chosen, span)
-}
-
 proof fn still_keeps_together(
   traced: Board,
   pieces: [read Copper],
@@ -117,11 +82,7 @@ proof fn still_keeps_together(
 
   claim keeps_together(traced, pieces, grown, division, limit)
 
-  if exit.span.gap.length <= limit {
-    ends_are_near(traced, pieces, exit, limit)
-    prove is_open(traced, pieces, chosen, exit.inside, limit)
-    prove is_open(traced, pieces, chosen, exit.outside(), limit)
-  }
+  if exit.span.gap.length <= limit { ends_are_near(traced, pieces, exit, limit) }
 
   prove every a in 0..pieces.size {
     every b in 0..pieces.size {
@@ -132,9 +93,6 @@ proof fn still_keeps_together(
       }
     }
   } by {
-    exit_joins_two_clusters(chosen, exit, a, b)
-    joining_opens_nothing(traced, pieces, chosen, exit.span, a, limit)
-    joining_opens_nothing(traced, pieces, chosen, exit.span, b, limit)
     prove not (is_open(traced, pieces, chosen, a, limit)
       and is_open(traced, pieces, chosen, b, limit))
     if are_near(traced, pieces, a, b, limit) { nearness_is_mutual(traced, pieces, a, b, limit) }
@@ -156,7 +114,6 @@ proof fn stays_sound(traced: Board, pieces: [read Copper], chosen: [Span], exit:
       }
     }
   } by {
-    prove not division.is_crossed_within(chosen, limit)
     still_keeps_together(traced, pieces, chosen, exit, division, limit)
   }
 }
@@ -203,22 +160,6 @@ spec fn Exit.is_still_shortest(
     }
 }
 
-proof fn round_begins(
-  traced: Board,
-  pieces: [read Copper],
-  chosen: [Span],
-  labels: [Size],
-  exits: [Exit],
-) {
-  require labels.size == pieces.size, every a in 0..pieces.size { labels[a] == root(chosen, a) }
-  require every exit in exits { exit.is_shortest(traced, pieces, labels) }
-  require every i, exit in exits {
-    every j in 0..i { labels[exits[j].inside] != labels[exit.inside] }
-  }
-
-  claim are_still_shortest(traced, pieces, chosen, labels, exits, 0)
-}
-
 // An exit into the later one's cluster is also a way out of it, and so is no shorter than its own.
 proof fn stays_shortest(
   traced: Board,
@@ -234,17 +175,6 @@ proof fn stays_shortest(
   claim later.is_still_shortest(traced, pieces, chosen + [taken.span], labels)
 
   ends_are_near(traced, pieces, taken, taken.span.gap.length)
-  prove if root(chosen, taken.outside()) == root(chosen, later.inside) {
-    later.span.gap.length <= taken.span.gap.length
-  }
-
-  prove every a in 0..pieces.size {
-    if root(chosen + [taken.span], a) == root(chosen + [taken.span], later.inside) {
-      is_clear(traced, pieces, labels, a, later.span.gap.length)
-    }
-  } by {
-    exit_joins_two_clusters(chosen, taken, a, later.inside)
-  }
 }
 
 proof fn round_goes_on(
@@ -267,18 +197,11 @@ proof fn round_goes_on(
   }
 
   if root(chosen, span.from) != root(chosen, span.to) {
-    prove exits[at].is_still_shortest(traced, pieces, chosen, labels)
     stays_sound(traced, pieces, chosen, exits[at])
     prove every i in at + 1..exits.size {
       exits[i].is_still_shortest(traced, pieces, grown, labels)
     } by {
       stays_shortest(traced, pieces, chosen, labels, exits[at], exits[i])
-    }
-
-    prove every i in at + 1..exits.size {
-      every j in at + 1..i { root(grown, exits[j].inside) != root(grown, exits[i].inside) }
-    } by {
-      exit_joins_two_clusters(chosen, exits[at], exits[j].inside, exits[i].inside)
     }
   }
 }
@@ -293,9 +216,4 @@ proof fn ends_shortest(traced: Board, pieces: [read Copper], chosen: [Span]) {
 
   spans.one_cluster_has_one_root(chosen, pieces.size)
   spans.joined_is_one_cluster(chosen, pieces.size)
-  prove every rival: Span {
-    if is_possible(rival, traced, pieces) { spans.undercuts(chosen, rival) }
-  } by {
-    prove are_near(traced, pieces, rival.from, rival.to, rival.gap.length)
-  }
 }

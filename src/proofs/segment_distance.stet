@@ -162,7 +162,6 @@ proof fn slide_to_end(a: Segment, s: Fraction, b: Segment, t: Fraction, r: Fract
   within_in_frame(a, r, b, t, limit)
   before = advance(a, b, t) * s.whole - length * s.part * t.whole
   after = advance(a, b, t) - length * r.part * t.whole
-  prove (after * s.whole).abs() <= before.abs()
   scaling_keeps_sizes(after * s.whole, before, t.whole)
   smaller_offsets(
     before,

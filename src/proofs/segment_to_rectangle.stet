@@ -86,8 +86,6 @@ proof fn range_has_no_holes(
   require low * whole <= at * whole + step * first <= high * whole
   require low * other_whole <= at * other_whole + step * second <= high * other_whole
   claim low <= at <= high
-
-  prove step * first <= 0 <= step * second or step * second <= 0 <= step * first
 }
 
 // If the copy's line is in the rectangle both before one of its ends and beyond it, so is that end.
@@ -176,8 +174,6 @@ proof fn lines_meet(a: Segment, start: Place, b: Segment, sign: Int) {
 pub proof fn places_reach(a: Segment, s: Fraction, b: Segment, t: Fraction, limit: Int) {
   require s.is_proper(), t.is_proper(), a.place_at(s).is_within(b.place_at(t), limit)
   claim a.reaches_other(b, limit)
-
-  prove a.is_within_other(s, b, t, limit)
 }
 
 proof fn slide_to_diagonal(
@@ -195,7 +191,6 @@ proof fn slide_to_diagonal(
     or rectangle.reaches(a.to, limit)
 
   start = start_for(a, s, place)
-  prove start.scale > 0
   prove shifted(a, start, s) == place.magnified(s.whole * s.whole)
   is_the_same_place(a.place_at(s), place, s.whole * s.whole, limit)
   is_still_inside(rectangle, place, s.whole * s.whole)
@@ -203,11 +198,8 @@ proof fn slide_to_diagonal(
 
   prove leftward(a, b.from, start) == leftward(a, b.from, place) * s.whole
   prove leftward(a, b.to, start) == leftward(a, b.to, place) * s.whole
-  prove slides_onto(a, start, b)
   sign = if leftward(a, b.from, start) > leftward(a, b.to, start) { 1 } else { -1 }
   (r, t) = meeting(a, start, b, sign)
-  prove t.is_proper()
-  prove r.whole > 0
   lines_meet(a, start, b, sign)
   segment_stays_inside(rectangle, b, t)
   if r.is_proper() {
@@ -234,7 +226,6 @@ proof fn flat_is_diagonal(a: Segment, s: Fraction, rectangle: Rectangle, place: 
   if length == 0 {
     t = Fraction { part: 0, whole: place.scale }
     prove b.place_at(t) == place
-    places_reach(a, s, b, t, limit)
   } else {
     t = Fraction {
       part: place.x + place.y - (b.from.x + b.from.y) * place.scale,
@@ -262,10 +253,8 @@ pub proof fn nearest_at_an_end_or_diagonal(
 
   [rising, falling] = rectangle.diagonals()
   if a.from == a.to {
-    prove a.place_at(s) == a.from.place().magnified(s.whole)
     nearness_is_mutual(a.place_at(s), place, limit)
     is_the_same_place(place, a.from.place(), s.whole, limit)
-    nearness_is_mutual(a.from.place(), place, limit)
   } else if rectangle.low.x == rectangle.high.x or rectangle.low.y == rectangle.high.y {
     flat_is_diagonal(a, s, rectangle, place, limit)
   } else if slides_onto(a, place, rising) {

@@ -9,7 +9,6 @@ proof fn dot_is_bounded(x: Int, y: Int, u: Int, v: Int, first: Int, second: Int)
   dot = x * u + y * v
   cross = x * v - y * u
   mul_monotonic(x * x + y * y, first * first, u * u + v * v)
-  mul_monotonic(u * u + v * v, second * second, first * first)
   plane.side_is_bounded(dot, cross, first * second)
 }
 
@@ -45,8 +44,6 @@ spec fn is_no_longer(x: Int, y: Int, length: Int) -> Bool { x * x + y * y <= len
 proof fn length_scales(x: Int, y: Int, length: Int, factor: Int) {
   claim (factor == 0 or is_no_longer(x, y, length))
     == is_no_longer(x * factor, y * factor, length * factor)
-
-  scaling_keeps_order(x * x + y * y, length * length, factor * factor)
 }
 
 proof fn lengths_add(x: Int, y: Int, u: Int, v: Int, first: Int, second: Int) {
@@ -94,17 +91,13 @@ proof fn near_cores_share_a_place(a: Figure, p: Place, b: Figure, q: Place) {
   require a.core.has(p), b.core.has(q), p.is_within(q, (a.width + b.width) * (a.width + b.width))
   claim a.shares_a_place(b)
 
-  prove p.scale > 0 and q.scale > 0
-
   if a.width + b.width == 0 {
     prove q.is_within(q, b.width * b.width)
-    prove a.has(q) and b.has(q)
   } else {
-    place = dividing(p, q, a.width, b.width)
-    prove place.scale > 0 and place == dividing(q, p, b.width, a.width)
+    // They share the place that divides the way between the cores in the ratio of their widths.
+    prove dividing(p, q, a.width, b.width) == dividing(q, p, b.width, a.width)
     dividing_is_near(p, q, a.width, b.width)
     dividing_is_near(q, p, b.width, a.width)
-    prove a.has(place) and b.has(place)
   }
 }
 
