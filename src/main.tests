@@ -160,6 +160,20 @@ test "input with a mistake gets no report" with scenarios {
   })
 }
 
+test "a break isn't hidden by characters that can't be seen" with scenarios {
+  with_tool(() => {
+    // Each of these looks like a list that puts A and C in one net.
+    expect run_command("copper -", input: "net N\u{a0}A C")
+      == refused("stdin:1: the line has a hidden character, U+00A0")
+    expect run_command("copper -", input: "net N A\nnet N\u{200b} C")
+      == refused("stdin:2: the line has a hidden character, U+200B")
+    expect run_command("copper -", input: "net N A # power\u{2028}net N C")
+      == refused("stdin:1: lines must end in LF or CR LF")
+    expect run_command("copper -", input: "net S\u{e9}l A\nnet Se\u{301}l C").stdout
+      .ends_with("against 1 net: 0 shorts and 1 break.\n")
+  })
+}
+
 test "a report that can't be written isn't a success" with scenarios {
   with_tool(() => {
     process = start_command("copper nets")
