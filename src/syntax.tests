@@ -1,3 +1,4 @@
+import unicode
 import ./sketches { at }
 
 const unit = 1_000_000
@@ -51,4 +52,53 @@ test "a number is never rounded or cut short" {
   number = each("0.0000001", "1000000000000", "-1000000000000", "1,5", "nan", "")
   expect complaint("hole 0,{number} 1")
     == "expected a number with up to 12 digits and 6 decimal places, but found '{number}'"
+}
+
+fn chars_with(property: Str) -> List<Char> {
+  ranges = unicode.property_ranges(property) else panic("Unicode has this property")
+  var chars = List<Char>()
+  for range in ranges.chunks(2) {
+    for code in range[0]..=range[1] {
+      if Char.of(u32(code)) is some(c) { chars.push(c) }
+    }
+  }
+
+  chars
+}
+
+fn is_refused_or_read_as(line: Str, appearance: Str) -> Bool {
+  statement = parse_line(line) catch _ { return true }
+  statement == parse_line(appearance)
+}
+
+test "a line with any blank or invisible character is read as it looks, or refused" {
+  line = "net GND A B"
+  for (property, appearance) in [("White_Space", " "), ("Default_Ignorable_Code_Point", "")] {
+    for c in chars_with(property) {
+      for at in 5..=line.size {
+        (before, after) = (line[..at], line[at..])
+        expect is_refused_or_read_as("{before}{c}{after}", "{before}{appearance}{after}")
+      }
+    }
+  }
+}
+
+test "a comment never hides what an editor may show as the next line" {
+  ending = each("\r", "\u{b}", "\u{c}", "\u{85}", "\u{2028}", "\u{2029}")
+  expect complaint("{each("", "net M A ")}# nets{ending}net N B C")
+    == "lines must end in LF or CR LF"
+}
+
+test "a letter is the same however its accents were typed" {
+  for c in chars_with("Letter") {
+    composed = "net {c} {c}"
+    decomposed = unicode.nfd(composed)
+    if decomposed != composed { expect parse_line(decomposed) == parse_line(composed) }
+  }
+}
+
+test "names in other alphabets, page breaks, and comments in any encoding are still read" {
+  expect parse_line("net ШИНА µ1 Ω°") == :net("ШИНА", ["µ1", "Ω°"])
+  expect parse_line("\u{c}wire A B\u{c}") == :wire("A", "B")
+  expect parse_line(concat(["wire A B # 5\u{a0}V\u{200b}", [0x85, 0xe9], "."])) == :wire("A", "B")
 }
