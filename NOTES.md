@@ -20,7 +20,8 @@
 ## Other rules
 - Names are case-sensitive. No two pads have the same name, and a pad is listed at most once. Repeating a net's name adds pads to that net.
 - Widths and diameters are above 0, a rectangle has some area, and a wire's ends are different pads. Rectangles are parallel to the axes.
-- Files are UTF-8 outside their comments, with LF or CR LF line endings and no other control characters but white space.
+- Lines end in LF or CR LF, and any other kind of line ending inside one is refused, even in a comment.
+- Outside their comments, files are UTF-8, with no control characters but white space, and no hidden ones such as a no-break or zero-width space. An accented letter is the same whether it's typed as one character or two.
 - Mistakes are listed on standard error with their files and lines, and then there's no report. Names in wires and nets are only checked once every line can be read.
 - A board with no pads is refused. One with no wiring list gets its groups and exit code 0, and is told that nothing was checked.
 - Groups and their pads are in the order that the pads were written, and copper that reaches no pad isn't listed. Shorts and breaks are in the order of their nets.

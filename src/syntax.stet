@@ -1,4 +1,5 @@
 // Reads one line of a board's file.
+import unicode
 import ./board { Kind, Side }
 import ./figure { Figure, Width }
 import ./lengths
@@ -20,10 +21,14 @@ table Keyword | operands: Str {
   net         | "NAME PAD..."
 }
 
+const other_line_endings: List<Text> = ["\r", "\u{b}", "\u{c}", "\u{85}", "\u{2028}", "\u{2029}"]
+
 // Returns none if the line is blank or only has a comment.
 pub fn parse_line(line: [u8]) -> Statement? {
-  // A file whose lines end in CR alone arrives as one line, so one comment would hide all the rest.
-  if line.trim_end().has('\r') { fail BadLine { message: "lines must end in LF or CR LF" } }
+  // Lines that end in any other way arrive as one, so a comment would hide all the rest.
+  if other_line_endings.any(ending => line.trim().contains(ending)) {
+    fail BadLine { message: "lines must end in LF or CR LF" }
+  }
 
   words = words_before_comment(line)
   first = try words.first()
@@ -35,22 +40,31 @@ pub fn parse_line(line: [u8]) -> Statement? {
 }
 
 // Only a # at the start of a word begins a comment, since signals have names such as RESET#.
-fn words_before_comment(line: [u8]) -> List<Str> {
-  var words = List<Str>()
+fn words_before_comment(line: [u8]) -> List<Text> {
+  var words = List<Text>()
   for bytes in line.words() {
     if bytes.starts_with("#") { break }
-    word = bytes.utf8() else fail BadLine { message: "the line isn't UTF-8" }
-    if word.char_list().any(c => c.is_unsafe_to_print()) {
-      fail BadLine { message: "the line has a control character" }
-    }
-
-    words.push(word)
+    words.push(parse_word(bytes))
   }
 
   words
 }
 
-fn parse_statement(keyword: Keyword, operands: [Str]) -> Statement {
+// A word has to be just what it looks like. Any name makes a net, so one that only looked right
+// would leave pads unchecked.
+fn parse_word(bytes: [u8]) -> Text {
+  word = bytes.utf8() else fail BadLine { message: "the line isn't UTF-8" }
+  for c in word.chars {
+    if c.is_unsafe_to_print() { fail BadLine { message: "the line has a control character" } }
+    if c.is_space() or unicode.is_default_ignorable(c) {
+      fail BadLine { message: "the line has a hidden character, U+{Int(c).hex(4).upper_ascii()}" }
+    }
+  }
+
+  unicode.nfc(word)
+}
+
+fn parse_statement(keyword: Keyword, operands: [Text]) -> Statement {
   match (keyword, operands) {
     (:pad, [name, side, center, diameter]) => {
       :copper(:pad(name, parse_side(side)), [parse_disc(center, diameter)])
@@ -67,7 +81,7 @@ fn parse_statement(keyword: Keyword, operands: [Str]) -> Statement {
     }
     (:hole, [center, diameter]) => :copper(:hole, [parse_disc(center, diameter)])
     (:wire, [from, to]) => :wire(from, to)
-    (:net, [name, _, ..]) => :net(name, operands[1..].map(pad => copy pad))
+    (:net, [name, _, ..]) => :net(name, copy operands[1..])
     else => fail BadLine { message: "expected '{keyword.name} {keyword.operands}'" }
   }
 }
@@ -83,7 +97,7 @@ fn parse_rectangle(corner: Str, opposite: Str) -> Figure {
   Figure.rectangle(a, b)
 }
 
-fn parse_strokes(point_words: [Str], width_word: Str) -> List<Figure> {
+fn parse_strokes(point_words: [Text], width_word: Str) -> List<Figure> {
   points = point_words.map(word => parse_point(word))
   width = parse_width(width_word)
   List.filled_by(points.size - 1, i => Figure.stroke(points[i], points[i + 1], width))
