@@ -32,6 +32,34 @@ test "separate shorts between the same nets are each reported" {
   expect chains(rails + "line top 0,0 0,4 1\nline top 20,0 20,4 1") == [[0, 6, 2], [1, 7, 3]]
 }
 
+test "a pin that's bridged to a ground pin on each side has two shorts" {
+  pins = """
+    pad G1 top 0,0 1.6
+    pad S top 2.54,0 1.6
+    pad G2 top 5.08,0 1.6
+    line top 0.7,0 1.9,0 0.3
+    line top 3.2,0 4.4,0 0.3
+    net GND G1 G2
+    net SIGNAL S
+    """
+
+  expect chains(pins).sorted() == [[0, 3, 1], [2, 4, 1]]
+}
+
+test "a second short is shown, though the nearest way to it is along the first" {
+  // Shape 5 is nearest to A by way of shape 2, but also reaches it by shapes 3 and 4.
+  two_ways = """
+    pad A top 0,0 1
+    pad B top 10,0 1
+    line top 0,0 10,0 0.2
+    line top 0,0 0,4 3,4 3,-4 10,-4 10,0 0.2
+    net M A
+    net N B
+    """
+
+  expect chains(two_ways) == [[0, 2, 1], [0, 3, 4, 5, 6, 7, 1]]
+}
+
 test "one stray shape is reported once, though it reaches several pads" {
   expect chains(rails + "rect top 0,0 20,4").size == 1
 }
