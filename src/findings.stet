@@ -74,6 +74,11 @@ pub fn Findings.of(traced: Board) -> Findings {
       == any fault in result.breaks { fault.net == net }
   }
 
+  // No chain from one net to another gets round all the shorts that are shown.
+  claim every rival: Short {
+    if rival.is_on(traced) { shorts.would_break(result.shorts, traced, rival.chain) }
+  }
+
   // Each break lists its net's pieces, and the shortest bridges that join them all.
   claim every fault in result.breaks {
     breaks.are_pieces_of(fault.pieces, traced, result.group_of, fault.net)

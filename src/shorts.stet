@@ -51,6 +51,22 @@ pub spec fn names(shorts: [Short], net: NetId) -> Bool {
   any short in shorts { short.nets.0 == net or short.nets.1 == net }
 }
 
+// Whether the link from `a` to `b` would be gone if all that's between the short's pads were cut
+// out. Pads that are joined directly have only their own link between them.
+pub spec fn Short.accounts_for(self, traced: Board, a: ShapeId, b: ShapeId) -> Bool {
+  (@chain.has(a) and traced.listed_net(a) is none)
+    or (@chain.has(b) and traced.listed_net(b) is none)
+    or @chain == [a, b]
+    or @chain == [b, a]
+}
+
+// Whether cutting out all of these shorts would break the chain.
+pub spec fn would_break(shorts: [Short], traced: Board, chain: [ShapeId]) -> Bool {
+  any i in 1..chain.size {
+    any short in shorts { short.accounts_for(traced, chain[i - 1], chain[i]) }
+  }
+}
+
 // If pads of two nets are connected to the same shape, then both nets are named in a short.
 pub spec fn misses_none(shorts: [Short], traced: Board, linked: Links) -> Bool {
   every a in 0..linked.size {
