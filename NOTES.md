@@ -5,7 +5,7 @@
 - **What is a "listed wire"?** It's taken to be a real, insulated wire between two pads, listed with the copper. The wiring list only says what's expected, and never connects anything.
 - **How does a plated hole touch copper?** It counts as a solid disc of its diameter on both sides. So a shape that's drawn wholly inside the bore is joined to it, though a drill would have removed that shape.
 - **Is it a short if a net reaches a pad that's in no net?** No, since lists often leave out vias and a pin's second pad. To check that a pin is left unconnected, give it a net of its own.
-- **When are two shorts the same one?** Of the chains between two nets that would end at the same pad, only the shortest is shown, so one stray shape is never reported twice for those nets. A second fault beside the first may then only appear once the first is mended. Where three or more nets are joined, each is named, but not every pair of them.
+- **When are two shorts the same one?** Chains between two nets count as one if they share a shape other than their end pads, and so do a pad's overlaps with the pads of another net. So one stray shape is never reported twice for those nets. But two whiskers between the same two lines show as one short, however far apart they are, until the first is mended. And a pad that's misplaced or in the wrong net can get a short for each line that it touches. Showing every place where the nets meet would catch more, but would repeat one fault many times on a hatched plane. Where three or more nets are joined, each is named, but not every pair of them.
 - **Can the nearest bridge go through the board?** Yes, since a lost plated hole is a break too. Gaps are measured as seen from above, with no thickness for the board.
 - **How large and how fine can a number be?** The spec doesn't say. Numbers have up to 12 digits before the point and 6 after it. Any other is refused, and never rounded.
 
@@ -13,7 +13,7 @@
 1. Two shapes on the same side are connected if they share even one point, and not if there's any gap, however small.
 2. The two sides connect only through a plated hole or a listed wire.
 3. Every pad is in exactly one group, and two pads share a group only if a chain of copper joins them, and always if one does.
-4. No short is missed, and every chain that I'm shown really runs from one net to another.
+4. No shorted net is missed, nor any short whose copper is separate from those shown, and every chain that I'm shown really runs from one net to another.
 5. No break is missed, each is shown at its nearest place, and making the bridges that I'm shown joins the whole net.
 6. A board with a mistake in its files is never passed as good.
 

@@ -90,6 +90,12 @@ pub spec fn Board.listed_net(self, id: ShapeId) -> NetId? {
   if id < @shapes.size and @shapes[id].kind is :pad(_, _) { @shapes[id].net } else { none }
 }
 
+pub fn Board.is_listed(self, id: ShapeId) -> Bool {
+  claim result == (@listed_net(id) is not none)
+
+  @shapes[id].kind is :pad(_, _) and @shapes[id].net is not none
+}
+
 // The pads that are in the wiring list.
 pub fn Board.listed_pads(self) -> List<ShapeId> {
   claim every id: ShapeId { result.has(id) == (@listed_net(id) is not none) }

@@ -2,8 +2,14 @@
 import ./board { ShapeId }
 import ./links { Links, are_connected, is_chain, is_symmetric, leads }
 
-// How a shape was reached: in `steps` links from `origin`, of which the last came from `previous`.
-pub data Mark { origin: ShapeId, previous: ShapeId, steps: Size }
+// How a shape was reached: in `steps` links from `origin`, of which the first led to `first` and
+// the last came from `previous`.
+pub data Mark { origin: ShapeId, first: ShapeId, previous: ShapeId, steps: Size }
+
+// The shape that comes after the origin, on the way through this mark's shape to `next`.
+pub fn Mark.first_toward(self, next: ShapeId) -> ShapeId {
+  if @steps == 0 { next } else { @first }
+}
 
 pub type Flood { pub readonly marks: List<Mark?> }
 
@@ -64,7 +70,7 @@ pub fn Flood.spread(edit self, links: Links, origins: [ShapeId]) {
     }
 
     if @marks[origin] is none {
-      @marks[origin] = Mark { origin, previous: origin, steps: 0 }
+      @marks[origin] = Mark { origin, first: origin, previous: origin, steps: 0 }
       queue.push(origin)
     }
   }
@@ -121,7 +127,13 @@ fn Flood.mark_neighbors(edit self, links: Links, from: ShapeId, edit queue: List
     }
 
     if @marks[neighbor] is none {
-      @marks[neighbor] = Mark { origin: start.origin, previous: from, steps: start.steps + 1 }
+      @marks[neighbor] = Mark {
+        origin: start.origin,
+        first: start.first_toward(neighbor),
+        previous: from,
+        steps: start.steps + 1,
+      }
+
       queue.push(neighbor)
     }
   }

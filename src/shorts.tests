@@ -64,6 +64,13 @@ test "one stray shape is reported once, though it reaches several pads" {
   expect chains(rails + "rect top 0,0 20,4").size == 1
 }
 
+test "a pad that overlaps two of a net's pads is one short, but each wire to them is another" {
+  pads = "pad G1 top 0,0 2\npad G2 top 8,0 2\nnet GND G1 G2\nnet SIGNAL S\n"
+  expect chains(pads + "pad S top 4,0 7") == [[0, 2]]
+  expect chains(pads + "pad S top 4,0 1\nwire S G1\nwire G1 S\nwire S G2") == [[0, 2], [1, 2]]
+  expect chains(pads + "pad S top 1,0 1\nwire S G1\nwire S G2") == [[0, 2], [1, 2]]
+}
+
 test "every chain is real, and runs between the nets that it names" (seed: u32) {
   sample = random_board(seed)
   for short in shorts_of(sample) {
@@ -77,11 +84,12 @@ test "every chain is real, and runs between the nets that it names" (seed: u32) 
   }
 }
 
-test "two shorts between the same nets have no shape in common" (seed: u32) {
+test "two shorts between the same nets differ, and have at most their pads in common" (seed: u32) {
   found = shorts_of(random_board(seed))
   for i, short in found {
-    for other in found[..i] {
-      expect short.nets != other.nets or not short.chain.any(id => other.chain.has(id))
+    between = short.chain[1..short.chain.size - 1]
+    for other in found[..i].filter(other => other.nets == short.nets) {
+      expect short.chain != other.chain and not between.any(id => other.chain.has(id))
     }
   }
 }

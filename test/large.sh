@@ -50,3 +50,16 @@ awk 'BEGIN {
   for (i = 0; i < 100000; i++) printf "line top %d,0 %d,0 0.2\n", i, i + 1
 }' > board
 expect_summary 1 '2 pads in 1 group, checked against 2 nets: 1 short and 0 breaks.'
+
+# Two planes that are pads, with no clearance around any of the 90,000 holes through them.
+awk 'BEGIN {
+  print "rect A top 0,0 900,900\nrect B bottom 0,0 900,900\nnet M A\nnet N B"
+  for (i = 0; i < 90000; i++) printf "hole %d,%d 1\n", 3 * (i % 300), 3 * int(i / 300)
+}' > board
+expect_summary 1 '2 pads in 1 group, checked against 2 nets: 90,000 shorts and 0 breaks.'
+
+# Diameters in the wrong unit, so that every pad overlaps every other. Each is shown just once.
+awk 'BEGIN {
+  for (i = 0; i < 2000; i++) printf "pad P%d top %d,%d 600\nnet N%d P%d\n", i, i % 50, i / 50, i % 2, i
+}' > board
+expect_summary 1 '2,000 pads in 1 group, checked against 2 nets: 1,000 shorts and 0 breaks.'

@@ -1,4 +1,5 @@
-// Why the chains of shorts are real, and why a net that's in none of them is connected to no other.
+// Why the chains of shorts are real, why a net that's in none of them is connected to no other, and
+// why no chain gets round them all.
 part of shorts
 
 // The net whose flood reached the shape.
@@ -129,5 +130,66 @@ proof fn meetings_reveal_all(traced: Board, linked: Links, flooded: Flood, short
     }
   } by {
     flood_keeps_to_itself(traced, linked, flooded, net, from, to)
+  }
+}
+
+// Each of the cuts is called for by one of the shorts.
+spec fn Cuts.are_from(self, shorts: [Short], traced: Board) -> Bool {
+  (every id in @shapes {
+    any short in shorts { short.chain.has(id) }
+  })
+    and every way in @direct {
+      any short in shorts { way.is_of(short, traced, 0) or way.is_of(short, traced, 1) }
+    }
+}
+
+spec fn Departure.is_of(self, short: Short, traced: Board, end: Int) -> Bool {
+  if short.chain.size != 2 or not 0 <= end <= 1 { return false }
+  shown = short.chain[1 - end]
+  short.chain[end] == @pad
+    and traced.listed_net(shown) == @toward
+    and if @next is some(next) { next == shown } else { are_overlapping(traced, @pad, shown) }
+}
+
+// `rest` has no new links, and only lacks those that cutting out the shorts would part.
+spec fn loses_only(rest: Links, linked: Links, shorts: [Short], traced: Board) -> Bool {
+  rest.size == linked.size and every a in 0..linked.size {
+    (every b in rest[a] { linked[a].has(b) }) and every b in linked[a] {
+      rest[a].has(b) or would_part(shorts, traced, a, b) or would_part(shorts, traced, b, a)
+    }
+  }
+}
+
+proof fn chain_leads(linked: Links, chain: [ShapeId], at: Int) {
+  require 0 <= at < chain.size, is_chain(linked, chain, chain[0], chain[chain.size - 1])
+  decreases chain.size - at
+  claim leads(linked, chain[at], chain[chain.size - 1], chain.size - 1 - at)
+
+  if at < chain.size - 1 { chain_leads(linked, chain, at + 1) }
+}
+
+proof fn rival_is_broken(traced: Board, linked: Links, rest: Links, shorts: [Short], rival: Short) {
+  require linked.size == traced.shapes.size, loses_only(rest, linked, shorts, traced)
+  require misses_none([], traced, rest), rival.is_real(traced, linked)
+  claim would_break(shorts, traced, rival.chain)
+
+  if not would_break(shorts, traced, rival.chain) {
+    from = rival.chain[0]
+    to = rival.chain[rival.chain.size - 1]
+    prove is_chain(rest, rival.chain, from, to)
+    chain_leads(rest, rival.chain, 0)
+    prove are_connected(rest, from, to)
+    prove leads(rest, to, to, 0)
+    prove are_connected(rest, to, to)
+  }
+}
+
+proof fn no_way_round(traced: Board, linked: Links, rest: Links, shorts: [Short]) {
+  require linked.size == traced.shapes.size, loses_only(rest, linked, shorts, traced)
+  require misses_none([], traced, rest)
+  claim every rival: Short {
+    if rival.is_real(traced, linked) { would_break(shorts, traced, rival.chain) }
+  } by {
+    rival_is_broken(traced, linked, rest, shorts, rival)
   }
 }
