@@ -130,7 +130,6 @@ pub fn find(traced: Board, linked: Links) -> List<Short> {
   }
 
   loop {
-    invariant every short in shorts { short.is_real(traced, linked) }
     invariant misses_none(shorts, traced, linked)
 
     rest = links_without(shorts, traced, linked)

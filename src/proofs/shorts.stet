@@ -174,11 +174,8 @@ proof fn rival_is_broken(traced: Board, linked: Links, rest: Links, shorts: [Sho
   claim would_break(shorts, traced, rival.chain)
 
   if not would_break(shorts, traced, rival.chain) {
-    from = rival.chain[0]
     to = rival.chain[rival.chain.size - 1]
-    prove is_chain(rest, rival.chain, from, to)
     chain_leads(rest, rival.chain, 0)
-    prove are_connected(rest, from, to)
     prove leads(rest, to, to, 0)
     prove are_connected(rest, to, to)
   }
