@@ -1,6 +1,7 @@
 # Notes
 
-## Open questions about the spec
+## Questions about the spec
+None is open. The owner has settled all of these.
 - **Can a rectangle be a pad?** The spec names only round pads, but edge connectors and first pins are rectangular. A rectangle that's given a name counts as a pad.
 - **What is a "listed wire"?** It's taken to be a real, insulated wire between two pads, listed with the copper. The wiring list only says what's expected, and never connects anything.
 - **How does a plated hole touch copper?** It counts as a solid disc of its diameter on both sides. So a shape that's drawn wholly inside the bore is joined to it, though a drill would have removed that shape.
@@ -8,7 +9,7 @@
 - **When are two shorts the same one?** Chains between two nets count as one if they share a shape other than their end pads, and so do a pad's overlaps with the pads of another net. So one stray shape is never reported twice for those nets. But two whiskers between the same two lines show as one short, however far apart they are, until the first is mended. And a pad that's misplaced or in the wrong net can get a short for each line that it touches. Showing every place where the nets meet would catch more, but would repeat one fault many times on a hatched plane. Where three or more nets are joined, each is named, but not every pair of them.
 - **Can the nearest bridge go through the board?** Yes, since a lost plated hole is a break too. Gaps are measured as seen from above, with no thickness for the board.
 - **Should a bridge use loose copper?** It doesn't. So a line that's cracked twice, by 0.2 each time and 10 apart, gets one bridge of 10.2, with a warning that it passes over the middle part. Two bridges of 0.2 would be shorter, but loose copper could belong to any net.
-- **Should a doubtful wiring list be refused?** It isn't. An empty list, as from a pipe that failed, gets exit code 0 and is told that nothing was checked. Any word names a net, so `net U1.1 U2.1`, with its name forgotten, leaves U1.1 unchecked, and a misspelled name starts a new net. Each can pass a broken board. Refusing them would also refuse listing groups alone, a net that's named after a pad, and a net of one pad.
+- **Should a net whose name may be misspelled be refused?** No, since it can't be told from a new net. Nets of one pad, and names that differ only in case, are allowed.
 - **How large and how fine can a number be?** The spec doesn't say. Numbers have up to 12 digits before the point and 6 after it, and may be written as `1e3`. Any larger or finer one is refused, and never rounded.
 
 ## Rules that must always hold
@@ -17,7 +18,10 @@
 3. Every pad is in exactly one group, and two pads share a group only if a chain of copper joins them, and always if one does.
 4. No shorted net is missed, nor any short whose copper is separate from those shown, and every chain that I'm shown really runs from one net to another.
 5. No break is missed, each is shown at its nearest place, and making the bridges that I'm shown joins the whole net.
-6. A board with a mistake in its files is never passed as good, apart from the doubtful wiring lists above.
+6. A board with a mistake in its files is never passed as good, unless the mistake is a misspelled net's name.
+7. Exit code 0 for a board means that it was checked against at least one net, and matches its list.
+8. A list with a net that's named after a pad that it doesn't list is always refused, whatever the order of the lines and files.
+9. The printed report shows every short, break and warning that was found, each with its own shapes and wires.
 
 ## Other rules
 - Names are case-sensitive. No two pads have the same name, and a pad is listed at most once. Repeating a net's name adds pads to that net.
@@ -25,6 +29,7 @@
 - Lines end in LF or CR LF, and any other kind of line ending inside one is refused, even in a comment.
 - Outside their comments, files are UTF-8, with no control characters but white space, and no hidden ones such as a no-break or zero-width space. An accented letter is the same whether it's typed as one character or two.
 - Mistakes are listed on standard error with their files and lines, and then there's no report. Names in wires and nets are only checked once every line can be read.
+- A net that's named after a pad that it doesn't list is one mistake, at the net's first line, even if another net lists the pad.
 - A board with no pads is refused.
 - Groups and their pads are in the order that the pads were written, and copper that reaches no pad isn't listed. Shorts and breaks are in the order of their nets.
 - A net in N pieces counts as N - 1 breaks, whose bridges have the least total length. A bridge runs straight between two pieces.
