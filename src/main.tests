@@ -160,6 +160,45 @@ test "input with a mistake gets no report" with scenarios {
   })
 }
 
+const two_pads = "pad U1.1 top 0,0 1\npad U2.1 top 5,0 1\n"
+
+test "a net whose name was forgotten is refused once, at its first line" with scenarios {
+  with_tool(() => {
+    expect run_command("-", input: "{two_pads}net U1.1 U2.1\n")
+      == refused("stdin:3: net U1.1 is named after a pad that it doesn't list")
+
+    scenarios.write_file("nets", "net D0 U1.1\nnet U1.1 U2.1\nnet U1.1 U3.1\n")
+    scenarios.write_file("copper", "{two_pads}pad U3.1 top 6,0 1\n")
+    expect run_command(each("nets copper", "copper nets"))
+      == refused("nets:2: net U1.1 is named after a pad that it doesn't list")
+  })
+}
+
+test "a net can be named after a pad that it lists in any file" with scenarios {
+  traced = """
+    pad GND top 0,0 1
+    pad U1.7 top 5,0 1
+    pad U1.5 top 5,5 1
+    pad U1.6 top 5,9 1
+    line top 0,0 5,0 0.4
+    """
+
+  stdout = """
+    Group 1 (GND): GND U1.7
+    Group 2 (U1.5): U1.5
+    Group 3 (Gnd): U1.6
+
+    4 pads in 3 groups, checked against 3 nets: 0 shorts and 0 breaks.
+
+    """
+
+  with_tool(() => {
+    scenarios.write_file("nets", "net GND U1.7\nnet U1.5 U1.5\nnet Gnd U1.6\n")
+    scenarios.write_file("copper", traced)
+    expect run_command("nets copper -", input: "net GND GND\n") == CommandResult { stdout }
+  })
+}
+
 test "a break isn't hidden by characters that can't be seen" with scenarios {
   with_tool(() => {
     // Each of these looks like a list that puts A and C in one net.
