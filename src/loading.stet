@@ -73,6 +73,15 @@ pub fn Loader.finish(take self) -> Board {
     every entry in old @net_entries { (old @pads).has(entry.pad) }
   }
 
+  // Nor is there if a net has a pad's name, and none of its lines lists that pad.
+  claim if succeeds {
+    every entry in old @net_entries {
+      if (old @pads).has(entry.net) {
+        any other in old @net_entries { other.net == entry.net and other.pad == entry.net }
+      }
+    }
+  }
+
   // A pad whose line couldn't be read would be reported again wherever it's named.
   if not @mistakes.is_empty() { fail Rejected { mistakes: @mistakes } }
 

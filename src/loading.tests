@@ -1,3 +1,4 @@
+import random
 import ./findings { Findings }
 import ./report
 import ./samples { board_lines, load, random_board }
@@ -40,6 +41,59 @@ test "every bad name is reported" {
     "board:4: no pad is named a",
     "board:5: pad A is already in net M",
   ]
+}
+
+test "a net that's named after another net's pad is reported among the other bad names" {
+  expect mistakes("pad A top 0,0 1\nwire A X\nnet M A Y\nnet A Z\nnet N A") == [
+    "board:2: no pad is named X",
+    "board:3: no pad is named Y",
+    "board:4: net A is named after a pad that it doesn't list",
+    "board:4: no pad is named Z",
+    "board:5: pad A is already in net M",
+  ]
+}
+
+// Some pads and nets, in any order. They draw on the same few names, so they often share one.
+fn lines_with_shared_names(seed: u32) -> List<Text> {
+  var rng = random.new(seed)
+  var lines: List<Text> = ["pad A top 0,0 1", "rect B bottom 0,0 1,1", "pad C top 5,0 1"]
+  for _ in 0..=rng.below(4) {
+    pads = List.filled_by(1 + rng.below(2), _ => ["A", "B", "C"][rng.below(3)])
+    lines.push("net {["A", "B", "a", "N"][rng.below(4)]} {pads.join(" ")}")
+  }
+
+  rng.shuffle(edit lines)
+  lines
+}
+
+test "every pad that's named anywhere in a wiring list is checked in that net" (seed: u32) {
+  lines = lines_with_shared_names(seed)
+  loaded = load(lines.join("\n")) catch _ { return }
+  for line in lines.filter(line => line.starts_with("net ")) {
+    words = line.words().list()
+    for shape in loaded.shapes {
+      if shape.pad_name() is some(name) and words.has(name) {
+        expect shape.net is some(net) and loaded.net_names[net] == words[1]
+      }
+    }
+  }
+}
+
+test "just the nets that lack the pad of their name are reported, at their first lines" (
+  seed: u32,
+) {
+  lines = lines_with_shared_names(seed)
+  var expected = List<Text>()
+  for pad in ["A", "B"] {
+    start = "net {pad} "
+    first = lines.find_where(line => line.starts_with(start)) else continue
+    if not lines.any(line => line.strip_prefix(start) is some(pads) and pads.contains(pad)) {
+      expected.push("board:{first + 1}: net {pad} is named after a pad that it doesn't list")
+    }
+  }
+
+  reported = mistakes(lines.join("\n")).filter(mistake => not mistake.contains("already in net"))
+  expect reported == expected.sorted()
 }
 
 test "a board reads back as it's written" (seed: u32) {
