@@ -114,11 +114,21 @@ fn Loader.resolve_wires(edit self) -> List<Wire> {
 
 // Marks each listed pad with its net, and returns the nets' names.
 fn Loader.assign_nets(edit self) -> List<Text> {
+  with_own_pad = nets_with_own_pad(@net_entries)
   var names = List<Text>(), ids = Map<Text, board.NetId>()
   for entry in copy @net_entries {
+    invariant @has_mistakes() or every net, _ in ids {
+      if @pads.has(net) { with_own_pad.has(net) }
+    }
+
     if not ids.has(entry.net) {
       ids[entry.net] = names.size
       names.push(entry.net)
+
+      // If a net's name was forgotten, its first pad stands in for it, and would go unchecked.
+      if @pads.has(entry.net) and not with_own_pad.has(entry.net) {
+        @complain(entry.source, "net {entry.net} is named after a pad that it doesn't list")
+      }
     }
 
     pad = @find_pad(entry.pad, entry.source) else continue
@@ -130,4 +140,13 @@ fn Loader.assign_nets(edit self) -> List<Text> {
   }
 
   names
+}
+
+// The nets that list a pad with the same name as theirs.
+fn nets_with_own_pad(entries: [NetEntry]) -> Set<Text> {
+  claim every net: Text {
+    result.has(net) == any entry in entries { entry.net == net and entry.pad == net }
+  }
+
+  Set.of(entries.filter(entry => entry.pad == entry.net).map(entry => entry.net))
 }
