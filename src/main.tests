@@ -8,6 +8,8 @@ const copper = """
   line top 0,0 10,0 1
   """
 
+const two_pads = "pad U1.1 top 0,0 1\npad U2.1 top 5,0 1\n"
+
 fn with_tool(scene: fn()) {
   scenarios.run(main, autostart: false, files: [("copper", copper), ("nets", "net N A B")], scene)
 }
@@ -39,6 +41,20 @@ test "--faults-only leaves out the groups" with scenarios {
 test "a board with no wiring list isn't called faultless" with scenarios {
   with_tool(() => {
     expect run_command("copper").stdout.ends_with("2 groups. There is no wiring list to check.\n")
+  })
+}
+
+test "an empty wiring list gets exit code 4, and the groups are still listed" with scenarios {
+  listing = "Group 1 (no net): U1.1\nGroup 2 (no net): U2.1\n\n"
+  summary = "2 pads in 2 groups. There is no wiring list to check.\n"
+  with_tool(() => {
+    scenarios.write_file("copper", two_pads)
+    scenarios.write_file("nets", "# net D0 U1.1 U2.1\n")
+    files = each("copper -", "copper nets", "copper")
+    expect run_command(files, input: "")
+      == CommandResult { exit_code: 4, stdout: listing + summary }
+    expect run_command("--faults-only {files}", input: "")
+      == CommandResult { exit_code: 4, stdout: summary }
   })
 }
 
@@ -160,8 +176,6 @@ test "input with a mistake gets no report" with scenarios {
   })
 }
 
-const two_pads = "pad U1.1 top 0,0 1\npad U2.1 top 5,0 1\n"
-
 test "a net whose name was forgotten is refused once, at its first line" with scenarios {
   with_tool(() => {
     expect run_command("-", input: "{two_pads}net U1.1 U2.1\n")
@@ -215,7 +229,7 @@ test "a break isn't hidden by characters that can't be seen" with scenarios {
 
 test "a report that can't be written isn't a success" with scenarios {
   with_tool(() => {
-    process = start_command("copper nets")
+    process = start_command(each("copper nets", "copper"))
     process.close_output()
     expect process.wait_for_exit(1m) == 3
   })
