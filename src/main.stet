@@ -57,6 +57,16 @@ fn run(options: Options) -> Outcome {
     }
   }
 
+  // Exit code 0 means that the board was checked against at least one net, and matches its list.
+  claim if result.exit_code == 0 {
+    any read_board(_) returned loaded {
+      loaded.net_names.size > 0
+        and any Findings.of(judged) returned verdict {
+          judged == loaded and findings.matches_list(judged, verdict.group_of)
+        }
+    }
+  }
+
   traced = read_board(options.files) catch e {
     match e {
       io.Error(error) => io.print_error("{name}: {error.unquoted()}")
