@@ -24,6 +24,7 @@ table Outcome | exit_code: u8 {
   faults      | 1
   bad_input   | 2
   output_lost | 3
+  no_nets     | 4
 }
 
 fn read_board(files: [cli.FileOrDash]) -> Board {
@@ -88,7 +89,13 @@ fn run(options: Options) -> Outcome {
     return :output_lost
   }
 
-  if found.has_faults() { :faults } else { :no_faults }
+  if found.has_faults() {
+    :faults
+  } else if traced.net_names.is_empty() {
+    :no_nets
+  } else {
+    :no_faults
+  }
 }
 
 fn main() -> u8 {

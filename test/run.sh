@@ -19,8 +19,11 @@ expect_text() {
 }
 
 printf 'pad A top 0,0 2\npad B top 2,0 2\n' > in
-expect_exit 0 "$PROGRAM" in
+expect_exit 4 "$PROGRAM" in
 expect_text out 'Group 1 (no net): A B'
+
+echo 'net N A B' | expect_exit 0 "$PROGRAM" in -
+true | expect_exit 4 "$PROGRAM" in -
 
 expect_exit 2 "$PROGRAM" missing
 expect_text err 'no such file or folder'
