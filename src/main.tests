@@ -165,6 +165,94 @@ test "a piece that's also shorted is marked" with scenarios {
   })
 }
 
+test "each of two broken nets is shown" with scenarios {
+  input = """
+    pad A top 0,0 1
+    pad B top 5,0 1
+    pad C bottom 0,9 2
+    pad D bottom 8,9 2
+    net D0 A B
+    net D1 C D
+    """
+
+  stdout = """
+    Net D0 is broken into 2 pieces:
+      Piece 1: A
+      Piece 2: B
+      Bridge pieces 1 and 2 on the top, across a gap of 4:
+        from 0.5,0 on top pad A at 0,0 (stdin:1)
+        to 4.5,0 on top pad B at 5,0 (stdin:2)
+
+    Net D1 is broken into 2 pieces:
+      Piece 1: C
+      Piece 2: D
+      Bridge pieces 1 and 2 on the bottom, across a gap of 6:
+        from 1,9 on bottom pad C at 0,9 (stdin:3)
+        to 7,9 on bottom pad D at 8,9 (stdin:4)
+
+    4 pads in 4 groups, checked against 2 nets: 0 shorts and 2 breaks.
+
+    """
+
+  with_tool(() => {
+    expect run_command("--faults-only -", input: input) == CommandResult { exit_code: 1, stdout }
+  })
+}
+
+test "one line in a bridge's way calls for insulated wire" with scenarios {
+  input = """
+    pad A top 0,0 1
+    pad B top 9,0 1
+    line top 4,-3 4,3 1
+    pad C top 4,3 1
+    net D0 A B
+    net GND C
+    """
+
+  stdout = """
+    Net D0 is broken into 2 pieces:
+      Piece 1: A
+      Piece 2: B
+      Bridge pieces 1 and 2 on the top, across a gap of 8:
+        from 0.5,0 on top pad A at 0,0 (stdin:1)
+        to 8.5,0 on top pad B at 9,0 (stdin:2)
+        Use insulated wire, as it passes over top line from 4,-3 to 4,3 (stdin:3)
+
+    3 pads in 3 groups, checked against 2 nets: 0 shorts and 1 break.
+
+    """
+
+  with_tool(() => {
+    expect run_command("--faults-only -", input: input) == CommandResult { exit_code: 1, stdout }
+  })
+}
+
+test "of two wires at a pad, a short names the one that it runs along" with scenarios {
+  input = """
+    pad A top 0,0 1
+    pad B top 5,0 1
+    pad C top 10,0 1
+    wire A B
+    wire C A
+    net D0 A B
+    net GND C
+    """
+
+  stdout = """
+    Short between D0 and GND:
+      top pad A at 0,0 (stdin:1)
+        wire (stdin:5)
+      top pad C at 10,0 (stdin:3)
+
+    3 pads in 1 group, checked against 2 nets: 1 short and 0 breaks.
+
+    """
+
+  with_tool(() => {
+    expect run_command("--faults-only -", input: input) == CommandResult { exit_code: 1, stdout }
+  })
+}
+
 test "input with a mistake gets no report" with scenarios {
   with_tool(() => {
     expect run_command("copper gone") == refused("coppertrace: gone: no such file or folder")
