@@ -1,0 +1,188 @@
+// Reads the reports of random boards line by line, and checks each line against what was found.
+import ./board { Source }
+import ./figure { Figure }
+import ./plane { Point }
+import ./samples { are_on_one_side, random_board }
+import ./sketches { are_within }
+
+test "a report shows all that was found, and nothing else" (seed: u32) {
+  check_report(sample_board(seed))
+}
+
+test "the first 200 boards have every kind of line between them, and each is right" {
+  boards = List.filled_by(200, seed => sample_board(u32(seed)))
+  for sample in boards { check_report(sample) }
+
+  reports = boards.map(sample => write_up(sample, Findings.of(sample), false)).join("")
+  for phrase in [
+    "(no net)", "touches at", "wire (", "Mend its short", "on the top", "on the bottom",
+    "through the board", "on either side", "where they overlap", "Or bridge", "Use insulated wire",
+    "1 other shape", "2 other shapes",
+  ] {
+    expect reports.contains(phrase)
+  }
+}
+
+// As on a real board, shapes come from several files, and some share a line.
+fn sample_board(seed: u32) -> Board {
+  var sample = random_board(seed)
+  for id in 0..sample.shapes.size {
+    sample.shapes[id].source = Source { file: "file{id % 2}", line: 1 + id / 3 }
+  }
+
+  sample
+}
+
+type Reader { traced: Board, found: Findings, lines: List<Text>, at: Size = 0 }
+
+fn check_report(traced: Board) {
+  found = Findings.of(traced)
+  for faults_only in [false, true] {
+    lines = write_up(traced, found, faults_only).lines().map(line => copy line)
+    var reader = Reader { traced, found, lines }
+    if not faults_only { reader.check_groups() }
+    for short in found.shorts { reader.check_short(short) }
+    for fault in found.breaks { reader.check_break(fault) }
+    reader.check_summary()
+    expect reader.at == lines.size
+  }
+}
+
+// The next line has to begin with `start`. Returns the rest of it.
+fn Reader.next(edit self, start: Str = "") -> Text {
+  expect @at < @lines.size
+  line = copy @lines[@at]
+  @at += 1
+  expect line.first_bytes(start.size) == start
+  line.trim_prefix(start)
+}
+
+fn Reader.check_groups(edit self) {
+  for index, pads in copy @found.pad_groups {
+    var nets = List<Text>()
+    for net, name in @traced.net_names {
+      if pads.any(pad => @traced.shapes[pad].net == net) { nets.push(name) }
+    }
+
+    label = if nets.is_empty() { "no net" } else { nets.join(", ") }
+    expect read_pads(@next("Group {index + 1} ({label}): ")) == pads
+  }
+
+  expect @next() == ""
+}
+
+fn Reader.check_short(edit self, short: Short) {
+  expect @next("Short between ") == "N{short.nets.0} and N{short.nets.1}:"
+  for index, shape in short.chain {
+    if index > 0 { @check_link(short.chain[index - 1], shape) }
+    expect @next("  ") == description(@traced.shapes[shape])
+  }
+
+  expect @next() == ""
+}
+
+// The findings don't say how a chain's shapes are joined, so this looks at the board itself.
+fn Reader.check_link(edit self, from: ShapeId, to: ShapeId) {
+  first = @traced.shapes[from]
+  second = @traced.shapes[to]
+  if are_on_one_side(first, second) and are_within(first.figure, second.figure, 0) {
+    contact = Figure.disc(read_point(@next("    touches at ")), 0)
+
+    // A printed position may be two millionths out.
+    expect are_within(contact, first.figure, 2) and are_within(contact, second.figure, 2)
+  } else {
+    source = @next("    wire ")
+    wire = @traced.wires.first_where(wire => "({wire.source})" == source)
+    expect wire is some(named) and [(from, to), (to, from)].has((named.from, named.to))
+  }
+}
+
+fn Reader.check_break(edit self, fault: Break) {
+  expect @next() == "Net N{fault.net} is broken into {fault.pieces.size} pieces:"
+  for index, piece in fault.pieces {
+    expect read_pads(@next("  Piece {index + 1}: ")) == piece.pads
+    if @found.shorts.any(short => @found.group_of[short.chain[0]] == piece.group) {
+      _ = @next("    Mend its short first")
+    }
+  }
+
+  for bridge in fault.bridges {
+    @check_route("  Bridge pieces {bridge.from + 1} and {bridge.to + 1}", bridge.route)
+    if bridge.alternative is some(route) { @check_route("  Or bridge them", route) }
+  }
+
+  expect @next() == ""
+}
+
+fn Reader.check_route(edit self, heading: Str, route: Route) {
+  from = @traced.shapes[route.gap.from]
+  to = @traced.shapes[route.gap.to]
+  side = match Set.of([from.side(), to.side()].filter_map(side => side)).keys() {
+    [] => "on either side"
+    [only] => "on the {only.name}"
+    else => "through the board"
+  }
+
+  size = @next("{heading} {side}, ")
+  if route.gap.length == 0 {
+    expect size == "where they overlap:"
+  } else {
+    expect size == "across a gap of {lengths.text(route.gap.length)}:"
+  }
+
+  expect @next("    from {point_text(route.way.from)} on ") == description(from)
+  expect @next("    to {point_text(route.way.to)} on ") == description(to)
+  @check_warning(route.obstacles)
+}
+
+fn Reader.check_warning(edit self, obstacles: [ShapeId]) {
+  more = match obstacles.size {
+    0 => return
+    1 => ""
+    2 => " and 1 other shape"
+    else => " and {obstacles.size - 1} other shapes"
+  }
+
+  expect @next("    Use insulated wire, as it passes over ")
+    == description(@traced.shapes[obstacles[0]]) + more
+}
+
+// Its counts of faults have to agree with the lines above it.
+fn Reader.check_summary(edit self) {
+  expect @next().replace(",", "").words().filter_map(word => word.to_int()) == [
+    @traced.pads().size,
+    @found.pad_groups.size,
+    @traced.net_names.size,
+    @lines.count(line => line.starts_with("Short ")),
+    @lines.count(line => line.starts_with("  Bridge ")),
+  ]
+}
+
+// A random board's pads are named by their positions, as its nets are.
+fn read_pads(text: Str) -> List<Int> {
+  text.split(' ').map(name => name.strip_prefix("P")?.to_int() else panic("{name} is a pad"))
+}
+
+fn read_point(text: Str) -> Point {
+  [some(x), some(y)] =
+    text.split(',').map(word => lengths.parse(word)) else panic("{text} is a point")
+  Point { x, y }
+}
+
+fn description(shape: Shape) -> Text {
+  what = match shape.kind {
+    :hole => "plated hole"
+    :line(side) => "{side} line"
+    :rectangle(side) => "{side} rectangle"
+    :pad(name, side) => "{side} pad {name}"
+  }
+
+  (from, to) = match shape.figure.core {
+    :segment(segment) => (point_text(segment.from), point_text(segment.to))
+    :rectangle(box) => (point_text(box.low), point_text(box.high))
+  }
+
+  is_round = from == to and shape.figure.width > 0
+  place = if is_round { "at {from}" } else { "from {from} to {to}" }
+  "{what} {place} ({shape.source.file}:{shape.source.line})"
+}
