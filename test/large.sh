@@ -2,6 +2,21 @@
 # Runs boards far larger than any real one through the built program, $PROGRAM.
 set -eu
 
+# Checks that the report in `out` shows as many different faults as its last line counts.
+expect_all_shown() {
+  counted=$(tail -n 1 out | tr -d , | awk '{ print $(NF - 4), $(NF - 1) }')
+  shown=$(awk -v RS= -F '\n' '
+    seen[$0]++ { next }
+    /^Short / { shorts++ }
+    /^Net / { for (i = 1; i <= NF; i++) if ($i ~ /^  Bridge /) breaks++ }
+    END { print shorts + 0, breaks + 0 }
+  ' out)
+  if [ "$shown" != "$counted" ]; then
+    echo "the report counts shorts and breaks as $counted, but shows $shown"
+    exit 1
+  fi
+}
+
 # Traces the file `board`, and checks the exit code and the report's last line.
 expect_summary() {
   code=0
@@ -11,6 +26,7 @@ expect_summary() {
     echo "expected $1 and '$2', but got $code and '$summary'"
     exit 1
   fi
+  expect_all_shown
 }
 
 # 300 nets, each a row of 300 pads whose lines change sides at every pad. Every tenth row has one
@@ -43,6 +59,7 @@ awk 'BEGIN {
 "$PROGRAM" board > out || [ $? = 1 ]
 tail -n 1 out | grep -q '^4,000 pads in 2,001 groups, checked against 2,000 nets: .* and 2,000 breaks.$'
 [ "$(sed -n 's/^Short between \(.*\) and \(.*\):$/\1 \2/p' out | tr ' ' '\n' | sort -u | wc -l)" -eq 2000 ]
+expect_all_shown
 
 # A short whose chain has 100,000 shapes.
 awk 'BEGIN {
@@ -50,6 +67,7 @@ awk 'BEGIN {
   for (i = 0; i < 100000; i++) printf "line top %d,0 %d,0 0.2\n", i, i + 1
 }' > board
 expect_summary 1 '2 pads in 1 group, checked against 2 nets: 1 short and 0 breaks.'
+[ "$(grep '^  top line ' out | sort -u | wc -l)" -eq 100000 ]
 
 # Two planes that are pads, with no clearance around any of the 90,000 holes through them.
 awk 'BEGIN {
@@ -63,3 +81,13 @@ awk 'BEGIN {
   for (i = 0; i < 2000; i++) printf "pad P%d top %d,%d 600\nnet N%d P%d\n", i, i % 50, i / 50, i % 2, i
 }' > board
 expect_summary 1 '2,000 pads in 1 group, checked against 2 nets: 1,000 shorts and 0 breaks.'
+
+# A long wiring list with every net's name forgotten.
+awk 'BEGIN {
+  for (i = 0; i < 50000; i++) printf "net A%d B%d\npad A%d top %d,0 1\npad B%d top %d,5 1\n", i, i, i, 2*i, i, 2*i
+}' > board
+code=0
+"$PROGRAM" board > out 2> err || code=$?
+[ "$code" = 2 ]
+[ ! -s out ]
+[ "$(grep -c 'is named after a pad' err)" -eq 50000 ]
