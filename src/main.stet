@@ -49,13 +49,23 @@ fn read_board(files: [cli.FileOrDash]) -> Board {
 
 fn run(options: Options) -> Outcome {
   // A board is only passed if it was read, has no faults and its report was written. It's only
-  // called faulty if it is.
-  claim if result is :no_faults | :faults {
+  // called faulty if it is, and only said to have no nets if it hasn't.
+  claim if result is :no_faults | :faults | :no_nets {
     io.write_stdout returned _ and any read_board(_) returned loaded {
-      any Findings.of(judged) returned verdict {
-        judged == loaded and verdict.has_faults() == (result == :faults)
-      }
+      (result != :no_nets or loaded.net_names.is_empty())
+        and any Findings.of(judged) returned verdict {
+          judged == loaded and verdict.has_faults() == (result == :faults)
+        }
     }
+  }
+
+  // The report is made from all that was found, and is printed whole.
+  claim before report.write_up(described, shown, _) {
+    any Findings.of(judged) returned verdict { judged == described and identical(verdict, shown) }
+  }
+
+  claim if result is :no_faults | :faults | :no_nets {
+    any report.write_up(_, _, _) returned text { io.printed() == text.bytes }
   }
 
   // Exit code 0 means that the board was checked against at least one net, and matches its list.
