@@ -36,4 +36,5 @@ None is open. The owner has settled all of these.
 - A gap is rounded up to a millionth of the unit, so only shapes that overlap have none. Printed positions may be two millionths out. Neither rounding affects what's connected.
 - Between gaps of the same length, one on a single side wins over one through the board, and then the shapes that were written first.
 - A bridge through the board also shows the nearest bridge between those pieces on one side, if they have a side in common.
-- A bridge that would pass over another group's copper says to use insulated wire, and a piece that's also shorted says to mend that first.
+- A bridge that would pass over another group's copper says to use insulated wire, names the first such shape and counts the rest. A piece that's also shorted says to mend that first.
+- Each link of a chain is shown in one way: as a contact if the shapes touch, and otherwise as the first wire between them.
