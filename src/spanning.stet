@@ -32,6 +32,7 @@ pub fn shortest_spans(traced: Board, pieces: [read Copper]) -> List<Span> {
 
   var joined = UnionFind.new(), chosen = List<Span>()
   while chosen.size < pieces.size - 1 {
+    // Each round keeps the spans sound, and `joined` has just the clusters that they make.
     invariant is_sound(traced, pieces, chosen) and tracks(joined, chosen)
 
     labels = joined.labels(pieces.size)

@@ -96,7 +96,7 @@ proof fn corner_is_enough(a: Core, b: Core, limit: Int) {
 
       // A segment's corners are its two ends.
       point_is_enough(a, segment.from, b, limit)
-      point_is_enough(a, segment.to, b, limit)
+      point_is_enough(a, segment.to, b, limit)  // The other end is just like the first.
     }
     :rectangle(rectangle) => {
       point_is_enough(a, rectangle.corners()[0], b, limit)
