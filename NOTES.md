@@ -1,15 +1,20 @@
 # Notes
 
 ## Questions about the spec
-None is open. The owner has settled all of these.
+One is open.
+- **How near is touching, for two bridges in a repair plan?** Their ends are rounded, and each may be two millionths out. So two bridges count as touching if they come within four millionths, which errs toward insulated wire.
+
+The owner has settled all of these.
 - **Can a rectangle be a pad?** The spec names only round pads, but edge connectors and first pins are rectangular. A rectangle that's given a name counts as a pad.
 - **What is a "listed wire"?** It's taken to be a real, insulated wire between two pads, listed with the copper. The wiring list only says what's expected, and never connects anything.
 - **How does a plated hole touch copper?** It counts as a solid disc of its diameter on both sides. So a shape that's drawn wholly inside the bore is joined to it, though a drill would have removed that shape.
 - **Is it a short if a net reaches a pad that's in no net?** No, since lists often leave out vias and a pin's second pad. To check that a pin is left unconnected, give it a net of its own.
-- **When are two shorts the same one?** Chains between two nets count as one if they share a shape other than their end pads, and so do a pad's overlaps with the pads of another net. So one stray shape is never reported twice for those nets. But two whiskers between the same two lines show as one short, however far apart they are, until the first is mended. And a pad that's misplaced or in the wrong net can get a short for each line that it touches. Showing every place where the nets meet would catch more, but would repeat one fault many times on a hatched plane. Where three or more nets are joined, each is named, but not every pair of them.
+- **When are two shorts the same one?** Chains between two nets count as one if they share a shape other than their end pads, and so do a pad's overlaps with the pads of another net. So one stray shape is never reported twice for those nets. But two whiskers between the same two lines show as one short, however far apart they are, until the first is mended, though a repair plan cuts both. And a pad that's misplaced or in the wrong net can get a short for each line that it touches. Showing every place where the nets meet would catch more, but would repeat one fault many times on a hatched plane. Where three or more nets are joined, each is named, but not every pair of them.
 - **Can the nearest bridge go through the board?** Yes, since a lost plated hole is a break too. Gaps are measured as seen from above, with no thickness for the board.
 - **Should a bridge use loose copper?** It doesn't. So a line that's cracked twice, by 0.2 each time and 10 apart, gets one bridge of 10.2, with a warning that it passes over the middle part. Two bridges of 0.2 would be shorter, but loose copper could belong to any net.
 - **Should a net whose name may be misspelled be refused?** No, since it can't be told from a new net. Nets of one pad, and names that differ only in case, are allowed.
+- **Which copper is stray?** The tracing can't settle that, so a repair plan guesses, by the rule below.
+- **Can a wiring list that's cut short be noticed?** No, since it can't be told from a shorter one.
 - **How large and how fine can a number be?** The spec doesn't say. Numbers have up to 12 digits before the point and 6 after it, and may be written as `1e3`. Any larger or finer one is refused, and never rounded.
 
 ## Rules that must always hold
@@ -22,6 +27,9 @@ None is open. The owner has settled all of these.
 7. Exit code 0 for a board means that it was checked against at least one net, and matches its list.
 8. A list with a net that's named after a pad that it doesn't list is always refused, whatever the order of the lines and files.
 9. The printed report shows every short, break and warning that was found, each with its own shapes and wires.
+10. Once I've done every step of a repair plan, the board matches its list, and no bare bridge touches another net's copper or bare bridge.
+11. No cut is spare: with all the others made, putting it back would join two nets.
+12. No pad is ever cut, and a board with no short gets no cuts.
 
 ## Other rules
 - Names are case-sensitive. No two pads have the same name, and a pad is listed at most once. Repeating a net's name adds pads to that net.
@@ -38,3 +46,13 @@ None is open. The owner has settled all of these.
 - A bridge through the board also shows the nearest bridge between those pieces on one side, if they have a side in common.
 - A bridge that would pass over another group's copper says to use insulated wire, names the first such shape and counts the rest. A piece that's also shorted says to mend that first.
 - Each link of a chain is shown in one way: as a contact if the shapes touch, and otherwise as the first wire between them.
+- `--repair` prints a plan in place of the report: all cuts, then all bridges, and then its counts. Mistakes and exit codes are those of the board as traced.
+- A cut removes one item: a rectangle, a hole, a wire or one straight part of a line. The cuts are chosen like this:
+  1. A net needs an item if removing that alone would part two of its pads that are now connected, even by way of another net. If several nets need it, it's the first one's.
+  2. Starting with just the pads, the items are put back singly: the needed ones, then other holes, then the rest. Within each, the widest is first, and then the first written. A hole's width is its diameter, a rectangle's is its shorter side, and a wire's is 0.
+  3. An item that would join two nets is left out. A needed item counts as a pad of its net, both when it's tried and once it's back.
+  4. Those left out are tried once more, in the same order, counting only listed pads. What's still left out is cut.
+- Cut shapes are listed as they were written, and then the wires. A shape has a line for each net whose remaining copper it touches, in the nets' order, with the point that a chain would show from it to the first written shape that it touches there. Remaining copper is a net's if it's connected to one of its pads after the cuts, and before the bridges.
+- A plan's bridges are those that the report would give once the cuts are made, in its order and with its warnings, but with no pieces or alternatives.
+- A bridge with no warning is bare. One that would be bare, but touches an earlier bare bridge of another net on a side that they share, says to use insulated wire and names the first such step. A bridge through the board, or on either side, is on both.
+- If touching pads alone join two nets, even by way of other pads, `--repair` prints the usual report and then names the first such pair in the nets' order. With no nets, it prints just the usual report. `--faults-only` shortens those reports, and doesn't change a plan.
