@@ -1,0 +1,117 @@
+// Boards that need mending, and a slow model of the rule for cuts that's taken from its words.
+import random
+import ./board { Board, NetId, Shape, Side, Source, Wire }
+import ./figure { Figure }
+import ./samples { are_on_one_side, random_board }
+import ./sketches { at }
+
+// Half are tangles of any shapes. The others are tracks between pads that don't touch, with strays.
+pub fn faulty_board(seed: u32) -> Board {
+  if seed % 2 == 0 { return random_board(seed) }
+
+  var rng = random.new(seed), shapes = List<Shape>()
+  size = 3 + rng.below(4)
+  net_count = 1 + rng.below(4)
+  source = Source { file: "board", line: 0 }
+  for cell in 0..size * size {
+    (x, y) = (cell % size, cell / size)
+    here = at(100 * x, 100 * y)
+    side = if rng.below(4) == 0 { Side.bottom } else { Side.top }
+    if rng.below(5) < 2 {
+      net = if rng.below(6) == 0 { none } else { Size.of((y + rng.below(5) / 4) % net_count) }
+      shapes.push(Shape { kind: :pad("P{cell}", side), figure: Figure.disc(here, 40), source, net })
+    }
+
+    for _ in 0..rng.below(4) {
+      width = 10 * (1 + rng.below(3))
+      (across, up) = [(1, 0), (1, 0), (1, 0), (2, 0), (0, 1), (1, 1)][rng.below(6)]
+      there = at(100 * (x + across), 100 * (y + up))
+      shapes.push(match rng.below(6) {
+        0 => Shape { kind: :hole, figure: Figure.disc(here, width), source }
+        1 => {
+          figure = Figure.rectangle(here, at(there.x + width, there.y + width))
+          Shape { kind: :rectangle(side), figure, source }
+        }
+        else => Shape { kind: :line(side), figure: Figure.stroke(here, there, width), source }
+      })
+    }
+  }
+
+  rng.shuffle(edit shapes)
+  for id in 0..shapes.size { shapes[id].source.line = id + 1 }
+  var sample = Board { shapes, wires: [], net_names: List.filled_by(net_count, net => "N{net}") }
+  pads = sample.pads()
+  for line in 1..=if pads.is_empty() { 0 } else { rng.below(4) } {
+    (from, to) = (pads[rng.below(pads.size)], pads[rng.below(pads.size)])
+    if from != to {
+      sample.wires.push(Wire { from, to, source: Source { file: "wires", line } })
+    }
+  }
+
+  sample
+}
+
+// Its nodes are the shapes and then the wires.
+pub data Model { traced: Board, neighbors: List<List<Size>> }
+
+pub fn Model.of(traced: Board) -> Model {
+  size = traced.shapes.size + traced.wires.size
+  neighbors = List.filled_by(size, a => List.filled_by(size, b => Size(b)).filter(b => {
+    are_touching(traced, a, b) or ends_at(traced, a, b) or ends_at(traced, b, a)
+  }))
+
+  Model { traced, neighbors }
+}
+
+// Figure.touches is proved, and has its own model.
+fn are_touching(traced: Board, a: Size, b: Size) -> Bool {
+  first = traced.shapes.get(a) else return false
+  second = traced.shapes.get(b) else return false
+  are_on_one_side(first, second) and first.figure.touches(second.figure)
+}
+
+fn ends_at(traced: Board, node: Size, pad: Size) -> Bool {
+  traced.wires.get(node - traced.shapes.size) is some(wire) and [wire.from, wire.to].has(pad)
+}
+
+pub fn Model.nodes(self) -> List<Size> { List.filled_by(@neighbors.size, node => Size(node)) }
+
+pub fn Model.items(self) -> List<Size> {
+  pads = @traced.pads()
+  @nodes().filter(node => not pads.has(node))
+}
+
+pub fn Model.listed_net(self, node: Size) -> NetId? { (try @traced.shapes.get(node)).net }
+
+// Gives each node the first that it's connected to without `missing`. Those are each left alone.
+pub fn Model.groups(self, missing: [Size]) -> List<Size> {
+  var groups = @nodes(), is_done = List.filled(@neighbors.size, false)
+  for node in missing { is_done[node] = true }
+  for first in @nodes() {
+    var waiting: List<Size> = [first]
+    while waiting.pop() is some(node) {
+      if is_done[node] { continue }
+      is_done[node] = true
+      groups[node] = first
+      waiting.extend(@neighbors[node])
+    }
+  }
+
+  groups
+}
+
+pub fn Model.needs(self) -> List<NetId?> {
+  before = @groups([])
+  pads = @traced.listed_pads()
+  var needs: List<NetId?> = List.filled(@neighbors.size, none)
+  for item in @items() {
+    after = @groups([item])
+    parted = pads.filter(a => pads.any(b => {
+      before[a] == before[b] and after[a] != after[b] and @listed_net(a) == @listed_net(b)
+    }))
+
+    needs[item] = parted.filter_map(pad => @listed_net(pad)).min()
+  }
+
+  needs
+}
