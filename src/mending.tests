@@ -115,3 +115,65 @@ pub fn Model.needs(self) -> List<NetId?> {
 
   needs
 }
+
+// Each two nets that are joined without `missing`, where `counted` gives the nodes that are pads.
+fn Model.joined_by(self, missing: [Size], counted: [NetId?]) -> List<(NetId, NetId)> {
+  groups = @groups(missing)
+  members = @nodes().filter_map(node => counted[node].map(net => (groups[node], net)))
+  members.flat_map(a => members.filter(b => a.0 == b.0 and a.1 < b.1).map(b => (a.1, b.1)))
+}
+
+pub fn Model.joined_nets(self, missing: [Size]) -> List<(NetId, NetId)> {
+  @joined_by(missing, @nodes().map(node => @listed_net(node)))
+}
+
+// Takes pads off the list until pads alone join no two nets.
+pub fn mendable_board(seed: u32) -> Board {
+  var sample = faulty_board(seed)
+  model = Model.of(sample)
+  groups = model.groups(model.items())
+  listed = sample.listed_pads()
+  for pad in listed {
+    if listed.any(other => other < pad and groups[other] == groups[pad]) {
+      sample.shapes[pad].net = none
+    }
+  }
+
+  sample
+}
+
+fn Model.width(self, item: Size) -> Int {
+  shape = @traced.shapes.get(item) else return 0
+  :rectangle(box) = shape.figure.core else return shape.figure.width
+  if box.high.x - box.low.x < box.high.y - box.low.y {
+    box.high.x - box.low.x
+  } else {
+    box.high.y - box.low.y
+  }
+}
+
+// What's left out by the rule's third step, and then what's cut.
+pub fn Model.cuts(self) -> (List<Size>, List<Size>) {
+  needs = @needs()
+  widest_first = @items().sorted_by(item => (-@width(item), item))
+  needed = widest_first.filter(item => needs[item] is not none)
+  holes = widest_first.filter(item => {
+    not needed.has(item) and @traced.shapes.get(item) is some(shape) and shape.kind is :hole
+  })
+
+  order = needed + holes + widest_first.filter(item => not needed.has(item) and not holes.has(item))
+  counted = @nodes().map(node => @listed_net(node) else needs[node])
+  var missing = @items()
+  for item in order {
+    others = missing.filter(other => other != item)
+    if @joined_by(others, counted).is_empty() { missing = others }
+  }
+
+  left_out = copy missing
+  for item in order.filter(item => left_out.has(item)) {
+    others = missing.filter(other => other != item)
+    if @joined_nets(others).is_empty() { missing = others }
+  }
+
+  (left_out, missing)
+}
