@@ -1,5 +1,5 @@
 // A board as a graph in which wires are nodes too, so that one can be cut just as a shape can.
-import ./board { Board, Wire }
+import ./board { Board, Shape, ShapeId, Wire }
 import ./links { Index, Links }
 
 // The shapes keep their positions, and the wires come after them.
@@ -28,4 +28,21 @@ pub fn link(traced: Board, index: Index) -> Links {
   }
 
   linked
+}
+
+// The board once these items are cut. Its shapes keep their order, but not their positions.
+pub fn without(traced: Board, items: Set<NodeId>) -> Board {
+  var shapes = List<Shape>(), positions = List<ShapeId>()
+  for node, shape in traced.shapes {
+    positions.push(shapes.size)
+    if not items.has(node) { shapes.push(shape) }
+  }
+
+  var wires = List<Wire>()
+  for at, wire in traced.wires {
+    if items.has(traced.shapes.size + at) { continue }
+    wires.push(Wire { ..wire, from: positions[wire.from], to: positions[wire.to] })
+  }
+
+  Board { shapes, wires, net_names: traced.net_names }
 }

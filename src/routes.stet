@@ -18,14 +18,16 @@ const probe_width = 4
 pub fn Route.across(gap: Gap, traced: Board, index: Index, group_of: [GroupId]) -> Route {
   proved require index.covers(traced)
 
-  from = traced.shapes[gap.from]
-  to = traced.shapes[gap.to]
-  way = from.figure.way_to(to.figure)
+  way = traced.shapes[gap.from].figure.way_to(traced.shapes[gap.to].figure)
+  ends = [group_of[gap.from], group_of[gap.to]]
+  touched = index.touching(traced, probe(gap, way, traced))
+  Route { gap, way, obstacles: touched.filter(shape => not ends.has(group_of[shape])).sorted() }
+}
 
+// A shape that covers a bare bridge along `way`.
+pub fn probe(gap: Gap, way: Segment, traced: Board) -> Shape {
   // A bridge that has no one side of its own is tried on both, as a plated hole is.
   kind = if gap.side(traced) is some(side) { Kind.line(side) } else { Kind.hole }
-  probe = Shape { kind, figure: Figure.stroke(way.from, way.to, probe_width), source: from.source }
-  ends = [group_of[gap.from], group_of[gap.to]]
-  obstacles = index.touching(traced, probe).filter(shape => not ends.has(group_of[shape]))
-  Route { gap, way, obstacles: obstacles.sorted() }
+  figure = Figure.stroke(way.from, way.to, probe_width)
+  Shape { kind, figure, source: traced.shapes[gap.from].source }
 }

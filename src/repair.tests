@@ -1,0 +1,141 @@
+import ./board { Shape, Side }
+import ./figure { Figure }
+import ./mending { Model, mendable_board }
+import ./samples { are_on_one_side, load }
+import ./sketches { are_within }
+
+// Each pair of pads is a net, and is given as their two sides and places.
+fn crossings(nets: [(Str, Str)]) -> List<Size?> {
+  var text = ""
+  for net, (from, to) in nets {
+    text.add("pad A{net} {from} 1\npad B{net} {to} 1\nnet N{net} A{net} B{net}\n")
+  }
+
+  Plan.of(load(text)).bridges.map(bridge => bridge.crosses)
+}
+
+test "bridges only cross on a side that they share, and one through the board is on both" {
+  across = ("top 0,0", "top 10,0")
+  expect crossings([across, ("top 5,-4", "top 5,4")]) == [none, 0]
+  expect crossings([across, ("bottom 5,-4", "bottom 5,4")]) == [none, none]
+  expect crossings([across, ("bottom 5,-4", "top 5,4")]) == [none, 0]
+  expect crossings([("top 0,0", "bottom 10,0"), ("bottom 5,-4", "bottom 5,4")]) == [none, 0]
+}
+
+test "a bridge that only meets the end of another touches it" {
+  through = ("top 0,0", "bottom 10,0")
+  expect crossings([through, ("bottom 0.5,-4", "bottom 0.5,4")]) == [none, 0]
+  expect crossings([through, ("bottom 0.499995,-4", "bottom 0.499995,4")]) == [none, none]
+}
+
+test "a bridge names the first bare bridge that it crosses, and may cross an insulated one" {
+  low = ("top 0,0", "top 10,0")
+  high = ("top 0,2", "top 10,2")
+  upright = ("top 5,6", "top 5,-4")
+  expect crossings([low, high, upright]) == [none, none, 0]
+  expect crossings([low, upright, high]) == [none, 0, none]
+}
+
+// The bridge as a thin line, which is a hole's kind if it's on both sides.
+fn laid_shape(plan: Plan, bridge: Bridge, width: Int) -> Shape {
+  from = plan.remaining.shapes[bridge.route.gap.from]
+  to = plan.remaining.shapes[bridge.route.gap.to]
+  sides = Set.of([from.side(), to.side()].filter_map(side => side)).keys()
+  Shape {
+    kind: if sides is [only] { :line(only) } else { :hole },
+    figure: Figure.stroke(bridge.route.way.from, bridge.route.way.to, width),
+    source: from.source,
+  }
+}
+
+fn meet(a: Shape, b: Shape) -> Bool { are_on_one_side(a, b) and are_within(a.figure, b.figure, 0) }
+
+test "a board matches its list once every step is done, with bare bridges as copper" (seed: u32) {
+  plan = Plan.of(mendable_board(seed))
+  var mended = copy plan.remaining
+  for bridge in plan.bridges {
+    gap = bridge.route.gap
+    laid = laid_shape(plan, bridge, 0)
+    mended.wires.push(board.Wire { from: gap.from, to: gap.to, source: laid.source })
+    if bridge.route.obstacles.is_empty() and bridge.crosses is none {
+      // Its ends are rounded, so this makes sure that it's live.
+      mended.wires.push(board.Wire { from: gap.from, to: mended.shapes.size, source: laid.source })
+      mended.shapes.push(laid)
+    }
+  }
+
+  group_of = Model.of(mended).groups([])
+  for a in mended.listed_pads() {
+    for b in mended.listed_pads() {
+      expect (group_of[a] == group_of[b]) == (mended.net_of(a) == mended.net_of(b))
+    }
+  }
+}
+
+test "what remains is all that isn't cut, and each cut has its nets' first shapes" (seed: u32) {
+  sample = mendable_board(seed)
+  plan = Plan.of(sample)
+  model = Model.of(sample)
+  items = plan.cuts.map(cut => cut.item)
+  expect items == model.cuts().1
+
+  kept = model.nodes().filter(node => not items.has(node))
+  expect plan.remaining.shapes == kept.filter_map(node => copy sample.shapes.get(node))
+  expect plan.remaining.wires.map(wire => (kept[wire.from], kept[wire.to], copy wire.source))
+    == kept
+      .filter_map(node => copy sample.wires.get(node - sample.shapes.size))
+      .map(wire => (wire.from, wire.to, copy wire.source))
+
+  group_of = model.groups(items)
+  for cut in plan.cuts {
+    var expected = List<Contact>()
+    for net in 0..if cut.item < sample.shapes.size { sample.net_names.size } else { 0 } {
+      pads = model.nodes().filter(node => model.listed_net(node) == net)
+      first = model.neighbors[cut.item].first_where(node => {
+        pads.any(pad => group_of[pad] == group_of[node])
+      })
+
+      if first is some(shape) { expected.push(Contact { net, shape }) }
+    }
+
+    expect cut.contacts == expected
+  }
+}
+
+// Returns how many bridges cross another.
+fn check_bridges(plan: Plan) -> Int {
+  reported = Findings.of(plan.remaining).breaks
+    .flat_map(fault => { fault.bridges.map(bridge => (fault.net, copy bridge.route)) })
+
+  expect plan.bridges.map(bridge => (bridge.net, copy bridge.route)) == reported
+
+  // Each may be two millionths out.
+  laid = plan.bridges.map(bridge => laid_shape(plan, bridge, 4))
+  var bare = List<Size>()
+  for at, bridge in plan.bridges {
+    is_clear = bridge.route.obstacles.is_empty()
+    first = copy bare.first_where(other => {
+      is_clear and plan.bridges[other].net != bridge.net and meet(laid[other], laid[at])
+    })
+
+    expect bridge.crosses == first
+    if is_clear and first is none { bare.push(at) }
+  }
+
+  plan.bridges.count(bridge => bridge.crosses is not none)
+}
+
+test "the bridges are the report's, and cross as a search of all pairs finds" (seed: u32) {
+  _ = check_bridges(Plan.of(mendable_board(seed)))
+}
+
+test "bridges between scattered pads often cross, and each is right" {
+  var crossing = 0
+  for seed in 0..200 {
+    sample = mendable_board(u32(seed))
+    pads = sample.listed_pads().map(pad => copy sample.shapes[pad])
+    crossing += check_bridges(Plan.of(Board { ..sample, shapes: pads, wires: [] }))
+  }
+
+  expect crossing > 50
+}
