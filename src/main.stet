@@ -5,12 +5,14 @@ import printf
 import ./board { Board, Source }
 import ./findings { Findings }
 import ./loading { Loader }
+import ./repair { Plan }
 import ./report
 
 // Works out which pads of a traced circuit board are connected, and finds its shorts and breaks.
 data Options {
   files: Files,       // the copper, wires and wiring list, in any order, or - for standard input
   faults_only: Bool,  // leave out the list of groups
+  repair: Bool,       // print what to cut and then what to bridge, in place of the report
 }
 
 type Files = List<cli.FileOrDash> where it.size > 0
@@ -47,6 +49,18 @@ fn read_board(files: [cli.FileOrDash]) -> Board {
   loader.finish()
 }
 
+fn answer(traced: Board, found: Findings, options: Options) -> Text {
+  if not options.repair or traced.net_names.is_empty() {
+    return report.write_up(traced, found, options.faults_only)
+  }
+
+  plan = Plan.of(traced) catch joined {
+    return report.write_up(traced, found, options.faults_only) + report.no_plan(traced, joined.nets)
+  }
+
+  report.write_plan(traced, plan)
+}
+
 fn run(options: Options) -> Outcome {
   // A board is only passed if it was read, has no faults and its report was written. It's only
   // called faulty if it is, and only said to have no nets if it hasn't.
@@ -64,8 +78,22 @@ fn run(options: Options) -> Outcome {
     any Findings.of(judged) returned verdict { judged == described and identical(verdict, shown) }
   }
 
-  claim if result is :no_faults | :faults | :no_nets {
+  claim if result is :no_nets or (result is :no_faults | :faults and not options.repair) {
     any report.write_up(_, _, _) returned text { io.printed() == text.bytes }
+  }
+
+  // So is a plan, which is for the board that was read. If there's none, the report says why.
+  claim if result is :no_faults | :faults and options.repair {
+    any read_board(_) returned loaded {
+      (any Plan.of(planned) returned made {
+        planned == loaded and any report.write_plan(described, shown) returned text {
+          described == loaded and shown == made and io.printed() == text.bytes
+        }
+      })
+        or any report.write_up(_, _, _) returned text {
+          any report.no_plan(_, _) returned reason { io.printed() == text.bytes + reason.bytes }
+        }
+    }
   }
 
   // Exit code 0 means that the board was checked against at least one net, and matches its list.
@@ -94,7 +122,7 @@ fn run(options: Options) -> Outcome {
   }
 
   found = Findings.of(traced)
-  io.write_stdout(report.write_up(traced, found, options.faults_only)) catch e {
+  io.write_stdout(answer(traced, found, options)) catch e {
     io.print_error("{name}: the report is incomplete: {e.unquoted()}")
     return :output_lost
   }

@@ -317,9 +317,294 @@ test "a break isn't hidden by characters that can't be seen" with scenarios {
 
 test "a report that can't be written isn't a success" with scenarios {
   with_tool(() => {
-    process = start_command(each("copper nets", "copper"))
+    process = start_command(each("copper nets", "copper", "--repair copper nets"))
     process.close_output()
     expect process.wait_for_exit(1m) == 3
+  })
+}
+
+fn expect_faults(args: Str, input: Str, stdout: Str) {
+  with_tool(() => {
+    expect run_command(args, input: input) == CommandResult { exit_code: 1, stdout }
+  })
+}
+
+test "a plan cuts each of three whiskers, and then bridges a crack" with scenarios {
+  input = """
+    line top 3,0.3 3,3.7 0.2
+    line top 6,0.3 6,3.7 0.2
+    line top 9,0.3 9,3.7 0.2
+    pad A1 top 0,0 1
+    pad A2 top 12,0 1
+    pad B1 top 0,4 1
+    pad B2 top 20,4 1
+    line top 0,0 12,0 0.4
+    line top 0,4 14,4 0.4
+    line top 15,4 20,4 0.4
+    net D0 A1 A2
+    net D1 B1 B2
+    """
+
+  stdout = """
+    1. Remove top line from 3,0.3 to 3,3.7 (stdin:1)
+        touches D0 at 3,0.2
+        touches D1 at 3,3.8
+    2. Remove top line from 6,0.3 to 6,3.7 (stdin:2)
+        touches D0 at 6,0.2
+        touches D1 at 6,3.8
+    3. Remove top line from 9,0.3 to 9,3.7 (stdin:3)
+        touches D0 at 9,0.2
+        touches D1 at 9,3.8
+    4. Bridge D1 on the top, across a gap of 0.6:
+        from 14.2,4 on top line from 0,4 to 14,4 (stdin:9)
+        to 14.8,4 on top line from 15,4 to 20,4 (stdin:10)
+
+    Repair plan: 3 cuts and 1 bridge.
+
+    """
+
+  expect_faults("--repair -", input, stdout)
+}
+
+test "a plan cuts a smear once, and names the nets that it touches in their order" with scenarios {
+  input = """
+    line top 5,-1 5,7 2
+    pad A1 top 0,0 1
+    pad A2 top 10,0 1
+    pad B1 top 0,3 1
+    pad B2 top 10,3 1
+    pad C1 top 0,6 1
+    pad C2 top 10,6 1
+    line top 0,0 10,0 0.4
+    line top 0,3 10,3 0.4
+    line top 0,6 10,6 0.4
+    net D2 C1 C2
+    net D0 A1 A2
+    net D1 B1 B2
+    """
+
+  stdout = """
+    1. Remove top line from 5,-1 to 5,7 (stdin:1)
+        touches D2 at 5,6
+        touches D0 at 5,0
+        touches D1 at 5,3
+
+    Repair plan: 1 cut and 0 bridges.
+
+    """
+
+  expect_faults("--repair --faults-only -", input, stdout)
+}
+
+test "a plan lists cut shapes before cut wires" with scenarios {
+  input = """
+    pad U1 top 0,0 2
+    pad U1b bottom 0,0 2
+    hole 0,0 0.8
+    pad U2 top 4,0 2
+    pad U2b bottom 4,0 2
+    hole 4,0 0.8
+    pad J1 top 0,9 2
+    pad J2 top 9,9 2
+    wire J1 U1
+    wire J2 J1
+    line bottom 1.5,0 2.5,0 1
+    net D0 U1 J1
+    net D1 U2
+    net GND J2
+    """
+
+  stdout = """
+    1. Remove bottom line from 1.5,0 to 2.5,0 (stdin:11)
+        touches D0 at 1,0
+        touches D1 at 3,0
+    2. Remove wire from J2 to J1 (stdin:10)
+
+    Repair plan: 2 cuts and 0 bridges.
+
+    """
+
+  expect_faults("--repair -", input, stdout)
+}
+
+test "of two needed lines that cross, a plan cuts the narrower and joins its net again"
+    with scenarios {
+  input = """
+    pad A1 top 0,0 1
+    pad A2 top 10,0 1
+    line top 0,0 10,0 0.4
+    pad G1 top 5,-6 2
+    pad G2 top 5,6 2
+    line top 5,-6 5,6 1
+    net D0 A1 A2
+    net GND G1 G2
+    """
+
+  stdout = """
+    1. Remove top line from 0,0 to 10,0 (stdin:3)
+        touches D0 at 0,0
+        touches GND at 5,0
+    2. Bridge D0 on the top, across a gap of 9:
+        from 0.5,0 on top pad A1 at 0,0 (stdin:1)
+        to 9.5,0 on top pad A2 at 10,0 (stdin:2)
+        Use insulated wire, as it passes over top line from 5,-6 to 5,6 (stdin:6)
+
+    Repair plan: 1 cut and 1 bridge.
+
+    """
+
+  expect_faults("--repair -", input, stdout)
+}
+
+test "a plan cuts a needed hole that touches a plane, and bridges through the board"
+    with scenarios {
+  input = """
+    rect top -5,0.5 15,6
+    pad G1 top 0,4 1
+    pad G2 top 10,4 1
+    pad A1 top 0,-3 1
+    pad A2 bottom 10,0 1
+    line top 0,-3 5,-3 5,0 0.4
+    hole 5,0 1
+    line bottom 5,0 10,0 0.4
+    net D0 A1 A2
+    net GND G1 G2
+    """
+
+  stdout = """
+    1. Remove plated hole at 5,0 (stdin:7)
+        touches D0 at 5,0
+        touches GND at 5,0.5
+    2. Bridge D0 through the board, where they overlap:
+        from 5,0 on top line from 5,-3 to 5,0 (stdin:6)
+        to 5,0 on bottom line from 5,0 to 10,0 (stdin:8)
+
+    Repair plan: 1 cut and 1 bridge.
+
+    """
+
+  expect_faults("--repair -", input, stdout)
+}
+
+test "a bridge that crosses an earlier one on its side calls for insulated wire" with scenarios {
+  input = """
+    pad A1 top 0,0 1
+    pad A2 top 10,0 1
+    pad B1 top 3,-4 1
+    pad B2 top 3,4 1
+    pad C1 bottom 7,-4 1
+    pad C2 bottom 7,4 1
+    net D0 A1 A2
+    net D1 B1 B2
+    net D2 C1 C2
+    """
+
+  stdout = """
+    1. Bridge D0 on the top, across a gap of 9:
+        from 0.5,0 on top pad A1 at 0,0 (stdin:1)
+        to 9.5,0 on top pad A2 at 10,0 (stdin:2)
+    2. Bridge D1 on the top, across a gap of 7:
+        from 3,-3.5 on top pad B1 at 3,-4 (stdin:3)
+        to 3,3.5 on top pad B2 at 3,4 (stdin:4)
+        Use insulated wire, as it crosses step 1
+    3. Bridge D2 on the bottom, across a gap of 7:
+        from 7,-3.5 on bottom pad C1 at 7,-4 (stdin:5)
+        to 7,3.5 on bottom pad C2 at 7,4 (stdin:6)
+
+    Repair plan: 0 cuts and 3 bridges.
+
+    """
+
+  expect_faults("--repair -", input, stdout)
+}
+
+test "a needed part that's cut off from its net gets a second chance" with scenarios {
+  input = """
+    pad A1 top 0,0 1
+    pad A2 top 12,0 1
+    pad B1 top 6,-5 1
+    pad B2 top 6,5 1
+    pad G1 top 2,-5 1
+    pad G2 top 2,5 1
+    pad V1 top 10,-5 1
+    pad V2 top 10,5 1
+    line top 2,-5 2,5 1
+    line top 10,-5 10,5 1
+    line top 0,0 4,0 8,0 12,0 0.4
+    line top 6,-5 6,5 0.4
+    net D0 A1 A2
+    net D1 B1 B2
+    net GND G1 G2
+    net VCC V1 V2
+    """
+
+  stdout = """
+    1. Remove top line from 0,0 to 4,0 (stdin:11)
+        touches D0 at 0,0
+        touches D1 at 4,0
+        touches GND at 2,0
+    2. Remove top line from 8,0 to 12,0 (stdin:11)
+        touches D0 at 12,0
+        touches D1 at 8,0
+        touches VCC at 10,0
+    3. Bridge D0 on the top, across a gap of 11:
+        from 0.5,0 on top pad A1 at 0,0 (stdin:1)
+        to 11.5,0 on top pad A2 at 12,0 (stdin:2)
+        Use insulated wire, as it passes over top line from 2,-5 to 2,5 (stdin:9) and 3 other shapes
+
+    Repair plan: 2 cuts and 1 bridge.
+
+    """
+
+  expect_faults("--repair -", input, stdout)
+}
+
+test "if pads alone join two nets, there's a report and no plan" with scenarios {
+  input = """
+    pad A top 0,0 2
+    pad X top 2,0 2
+    pad B top 4,0 2
+    net D0 A
+    net D1 B
+    """
+
+  stdout = """
+    Short between D0 and D1:
+      top pad A at 0,0 (stdin:1)
+        touches at 1,0
+      top pad X at 2,0 (stdin:2)
+        touches at 3,0
+      top pad B at 4,0 (stdin:3)
+
+    3 pads in 1 group, checked against 2 nets: 1 short and 0 breaks.
+    No repair plan, since pads alone join D0 and D1.
+
+    """
+
+  expect_faults("--faults-only --repair -", input, stdout)
+}
+
+test "a good board's plan is just its counts" with scenarios {
+  with_tool(() => {
+    expect run_command("--repair copper nets")
+      == CommandResult { stdout: "Repair plan: 0 cuts and 0 bridges.\n" }
+  })
+}
+
+test "--repair changes nothing for a board with no nets, or with a mistake" with scenarios {
+  with_tool(() => {
+    args = each("copper", "--faults-only copper", "nets", "copper gone")
+    expect run_command("--repair {args}") == run_command(args)
+  })
+}
+
+test "the report before a refused plan lists the groups" with scenarios {
+  input = "pad D top 1,1 2\nnet N A\nnet M D"
+  with_tool(() => {
+    stdout = run_command("copper -", input: input).stdout
+      + "No repair plan, since pads alone join N and M.\n"
+    expect stdout.starts_with("Group 1 ")
+    expect run_command("--repair copper -", input: input) == CommandResult { exit_code: 1, stdout }
   })
 }
 

@@ -1,9 +1,11 @@
-// Puts the findings into words.
-import ./board { Board, Shape, ShapeId }
+// Puts the findings, or a repair plan, into words.
+import ./board { Board, NetId, Shape, ShapeId }
 import ./breaks { Break }
+import ./circuit
 import ./findings { Findings }
 import ./groups { GroupId }
 import ./lengths { point_text }
+import ./repair { Cut, Plan }
 import ./routes { Route }
 import ./shorts { Short }
 
@@ -54,14 +56,14 @@ fn short_text(traced: Board, short: Short) -> Text {
 fn link_text(traced: Board, from: ShapeId, to: ShapeId) -> Text {
   first = traced.shapes[from]
   second = traced.shapes[to]
-  if first.touches(second) {
-    return "touches at {point_text(first.figure.way_to(second.figure).from)}"
-  }
+  if first.touches(second) { return "touches at {contact_text(first, second)}" }
 
   wire = traced.wires.first_where(wire => wire.joins(from, to))
     else panic("linked shapes that don't touch are wired")
   "wire ({wire.source})"
 }
+
+fn contact_text(from: Shape, to: Shape) -> Text { point_text(from.figure.way_to(to.figure).from) }
 
 fn break_text(traced: Board, fault: Break, shorted_groups: Set<GroupId>) -> Text {
   var text = "Net {traced.net_names[fault.net]} is broken into {fault.pieces.size} pieces:\n"
@@ -81,6 +83,45 @@ fn break_text(traced: Board, fault: Break, shorted_groups: Set<GroupId>) -> Text
   }
 
   text + "\n"
+}
+
+pub fn write_plan(traced: Board, plan: Plan) -> Text {
+  var text = ""
+  for index, cut in plan.cuts { text.add("{index + 1}. Remove {cut_text(traced, cut)}") }
+
+  first_bridge = plan.cuts.size + 1
+  for index, bridge in plan.bridges {
+    text.add("{first_bridge + index}. Bridge {traced.net_names[bridge.net]} ")
+    text.add(route_text(plan.remaining, bridge.route))
+    if bridge.crosses is some(other) {
+      text.add("    Use insulated wire, as it crosses step {first_bridge + other}\n")
+    }
+  }
+
+  if not text.is_empty() { text.add("\n") }
+  counts = "{plan.cuts.size.with_noun("cut")} and {plan.bridges.size.with_noun("bridge")}"
+  text + "Repair plan: {counts}.\n"
+}
+
+pub fn no_plan(traced: Board, joined: (NetId, NetId)) -> Text {
+  (first, second) = joined
+  "No repair plan, since pads alone join {traced.net_names[first]} and {traced.net_names[second]}.\n"
+}
+
+fn cut_text(traced: Board, cut: Cut) -> Text {
+  if circuit.wire_at(traced, cut.item) is some(wire) {
+    ends = "from {pad_name(traced, wire.from)} to {pad_name(traced, wire.to)}"
+    return "wire {ends} ({wire.source})\n"
+  }
+
+  shape = traced.shapes[cut.item]
+  var text = "{shape_text(shape)}\n"
+  for contact in cut.contacts {
+    point = contact_text(shape, traced.shapes[contact.shape])
+    text.add("    touches {traced.net_names[contact.net]} at {point}\n")
+  }
+
+  text
 }
 
 fn route_text(traced: Board, route: Route) -> Text {
