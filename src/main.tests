@@ -584,6 +584,36 @@ test "if pads alone join two nets, there's a report and no plan" with scenarios 
   expect_faults("--faults-only --repair -", input, stdout)
 }
 
+test "a bridge on either side is on both, and its step is counted after the cuts" with scenarios {
+  input = """
+    pad A1 top 0,0 1
+    pad A2 top 10,0 1
+    hole 0.5,0 1
+    hole 9.5,0 1
+    pad B1 bottom 5,-4 1
+    pad B2 bottom 5,4 1
+    wire A1 B1
+    net D0 A1 A2
+    net D1 B1 B2
+    """
+
+  stdout = """
+    1. Remove wire from A1 to B1 (stdin:7)
+    2. Bridge D0 on either side, across a gap of 8:
+        from 1,0 on plated hole at 0.5,0 (stdin:3)
+        to 9,0 on plated hole at 9.5,0 (stdin:4)
+    3. Bridge D1 on the bottom, across a gap of 7:
+        from 5,-3.5 on bottom pad B1 at 5,-4 (stdin:5)
+        to 5,3.5 on bottom pad B2 at 5,4 (stdin:6)
+        Use insulated wire, as it crosses step 2
+
+    Repair plan: 1 cut and 2 bridges.
+
+    """
+
+  expect_faults("--repair -", input, stdout)
+}
+
 test "a good board's plan is just its counts" with scenarios {
   with_tool(() => {
     expect run_command("--repair copper nets")

@@ -1,6 +1,7 @@
 // Reads the reports of random boards line by line, and checks each line against what was found.
 import ./board { Source }
 import ./figure { Figure }
+import ./mending { mendable_board }
 import ./plane { Point }
 import ./samples { are_on_one_side, random_board }
 import ./sketches { are_within }
@@ -21,6 +22,19 @@ test "the first 200 boards have every kind of line between them, and each is rig
   ] {
     expect reports.contains(phrase)
   }
+}
+
+test "a plan shows all its steps, and nothing else" (seed: u32) {
+  _ = check_plan(mendable_board(seed))
+}
+
+test "the first 200 plans have every kind of line between them, and each is right" {
+  plans = List.filled_by(200, seed => check_plan(mendable_board(u32(seed))))
+  for phrase in ["Remove wire", "Remove plated hole", "touches N", "passes over"] {
+    expect plans.any(plan => plan.contains(phrase))
+  }
+
+  expect plans.any(plan => plan.starts_with("1. Remove") and plan.contains("crosses step"))
 }
 
 // As on a real board, shapes come from several files, and some share a line.
@@ -156,6 +170,51 @@ fn Reader.check_summary(edit self) {
     @lines.count(line => line.starts_with("Short ")),
     @lines.count(line => line.starts_with("  Bridge ")),
   ]
+}
+
+// Returns the plan's text.
+fn check_plan(traced: Board) -> Text {
+  plan = Plan.of(traced)
+  text = write_plan(traced, plan)
+  lines = text.lines().map(line => copy line)
+  var reader = Reader { traced, found: Findings.of(traced), lines }, step = 0
+  for cut in plan.cuts {
+    step += 1
+    reader.check_cut("{step}. Remove ", cut)
+  }
+
+  reader.traced = plan.remaining
+  var bridge_steps = List<Int>()
+  for bridge in plan.bridges {
+    step += 1
+    bridge_steps.push(step)
+    reader.check_route("{step}. Bridge N{bridge.net}", bridge.route)
+    if bridge.crosses is some(other) {
+      expect reader.next() == "    Use insulated wire, as it crosses step {bridge_steps[other]}"
+    }
+  }
+
+  if step > 0 { expect reader.next() == "" }
+  counts = reader.next("Repair plan: ").words().filter_map(word => word.to_int())
+  expect counts == [plan.cuts.size, plan.bridges.size] and reader.at == lines.size
+  text
+}
+
+fn Reader.check_cut(edit self, heading: Str, cut: Cut) {
+  if cut.item >= @traced.shapes.size {
+    wire = @traced.wires[cut.item - @traced.shapes.size]
+    [from, to] = [wire.from, wire.to].map(pad => copy (@traced.shapes[pad].pad_name() else ""))
+      else panic("a wire has two ends")
+    expect @next(heading) == "wire from {from} to {to} (wires:{wire.source.line})"
+    return
+  }
+
+  shape = @traced.shapes[cut.item]
+  expect @next(heading) == description(shape)
+  for contact in cut.contacts {
+    point = read_point(@next("    touches N{contact.net} at "))
+    expect point == shape.figure.way_to(@traced.shapes[contact.shape].figure).from
+  }
 }
 
 // A random board's pads are named by their positions, as its nets are.
