@@ -29,6 +29,19 @@ expect_summary() {
   expect_all_shown
 }
 
+# Plans the repair of `board`, and checks the plan's counts and that it shows that many steps.
+expect_plan() {
+  code=0
+  "$PROGRAM" --repair board > out || code=$?
+  summary=$(tail -n 1 out)
+  counted=$(echo "$summary" | tr -d , | awk '{ print $3, $6 }')
+  shown=$(awk '$1 == n + 1 "." { n++; count[$2]++ } END { print count["Remove"] + 0, count["Bridge"] + 0 }' out)
+  if [ "$code" != 1 ] || [ "$summary" != "Repair plan: $1." ] || [ "$shown" != "$counted" ]; then
+    echo "expected 1 and '$1', but got $code and '$summary', and the steps show $shown"
+    exit 1
+  fi
+}
+
 # 300 nets, each a row of 300 pads whose lines change sides at every pad. Every tenth row has one
 # line missing, and is shorted to the row above.
 awk 'BEGIN {
@@ -42,6 +55,21 @@ awk 'BEGIN {
   }
 }' > board
 expect_summary 1 '90,000 pads in 300 groups, checked against 300 nets: 30 shorts and 30 breaks.'
+expect_plan '30 cuts and 30 bridges'
+
+# 90,000 pads in 300 rows with 1,000 whiskers between them, which are written first.
+awk 'BEGIN {
+  for (i = 0; i < 1000; i++)
+    printf "line top %d.5,%d %d.5,%d 0.1\n", 3 * (i % 293) + 1, 3 * (i % 97), 3 * (i % 293) + 1, 3 * (i % 97) + 3
+  for (y = 0; y < 300; y++) {
+    for (x = 0; x < 300; x++) {
+      printf "pad P%d.%d top %d,%d 1.6\nnet N%d P%d.%d\n", x, y, 3*x, 3*y, y, x, y
+      if (x > 0) printf "line top %d,%d %d,%d 0.4\n", 3*x - 3, 3*y, 3*x, 3*y
+    }
+  }
+}' > board
+expect_plan '1,000 cuts and 0 bridges'
+[ "$(awk '/Remove/ && $NF == "(board:" $1 + 0 ")"' out | wc -l)" -eq 1000 ]
 
 # One net with no copper between its pads, which lie in two patches far apart.
 awk 'BEGIN {
@@ -49,6 +77,7 @@ awk 'BEGIN {
     printf "pad P%d top %d,%d 1\nnet GND P%d\n", i, i % 2 * 100000 + 2 * int(i / 2 % 200), 2 * int(i / 400), i
 }' > board
 expect_summary 1 '50,000 pads in 50,000 groups, checked against 1 net: 0 shorts and 49,999 breaks.'
+expect_plan '0 cuts and 49,999 bridges'
 
 # A hatched plane that shorts 2,000 nets, each of which also has a pad that's cut off.
 awk 'BEGIN {
@@ -68,6 +97,7 @@ awk 'BEGIN {
 }' > board
 expect_summary 1 '2 pads in 1 group, checked against 2 nets: 1 short and 0 breaks.'
 [ "$(grep '^  top line ' out | sort -u | wc -l)" -eq 100000 ]
+expect_plan '1 cut and 0 bridges'
 
 # Two planes that are pads, with no clearance around any of the 90,000 holes through them.
 awk 'BEGIN {
@@ -75,6 +105,7 @@ awk 'BEGIN {
   for (i = 0; i < 90000; i++) printf "hole %d,%d 1\n", 3 * (i % 300), 3 * int(i / 300)
 }' > board
 expect_summary 1 '2 pads in 1 group, checked against 2 nets: 90,000 shorts and 0 breaks.'
+expect_plan '90,000 cuts and 0 bridges'
 
 # Diameters in the wrong unit, so that every pad overlaps every other. Each is shown just once.
 awk 'BEGIN {
