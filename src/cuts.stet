@@ -1,8 +1,10 @@
 // Chooses what to cut so that no two nets are joined, by putting the items back one at a time.
 import ./board { Board, NetId }
-import ./circuit { NodeId }
+import ./circuit { NodeId, describes, follows_list, has_short, is_called_for, reaches }
 import ./links { Links }
 import ./needs
+
+part proofs/cuts
 
 pub data Choice {
   cuts: List<NodeId>,    // in order
@@ -13,22 +15,45 @@ pub data Choice {
 pub data JoinedByPads { nets: (NetId, NetId) }
 
 pub fn choose(traced: Board, linked: Links) -> Choice {
-  items =
-    List.filled_by(linked.size, node => NodeId(node)).filter(node => circuit.is_item(traced, node))
+  proved require describes(linked, traced)
+  claim fails == has_short(traced, circuit.items(traced))
+  claim if succeeds { not has_short(traced, result.cuts) }
+  claim if succeeds {
+    every cut in result.cuts {
+      circuit.items(traced).has(cut) and is_called_for(traced, result.cuts, cut)
+    }
+  }
+
+  items = circuit.items(traced)
   var rebuilt = Rebuild.of(traced, linked, Set.of(items))
+  proof circuit.fewer_cuts_part_nothing(traced, items, rebuilt.cuts())
+  proof circuit.fewer_cuts_part_nothing(traced, rebuilt.cuts(), items)
   if rebuilt.first_joined(traced) is some(nets) { fail JoinedByPads { nets } }
 
   needed_by = needs.find(traced, linked)
   order = items.sorted_by(item => rank(traced, item, needed_by[item] is not none))
-  for item in order { rebuilt.put_back(linked, item, needed_by[item]) }
-
-  // From here on, only listed pads count.
-  var retried = Rebuild.of(traced, linked, rebuilt.left_out)
   for item in order {
-    if retried.left_out.has(item) { retried.put_back(linked, item, none) }
+    invariant rebuilt.is_sound(traced, linked) and follows_list(rebuilt.owners, traced)
+
+    rebuilt.put_back(traced, linked, item, needed_by[item])
   }
 
-  Choice { cuts: retried.left_out.keys().sorted(), owners: retried.owners }
+  // From here on, only listed pads count.
+  proof sound_has_no_short(rebuilt, traced, linked)
+  var retried = Rebuild.of(traced, linked, rebuilt.left_out)
+  for at, item in order {
+    invariant retried.is_sound(traced, linked) and follows_list(retried.owners, traced)
+    invariant retried.is_from_pads(traced)
+    invariant every done in order[..at] {
+      if retried.left_out.has(done) { touches_two_nets(retried.owners, linked, done) }
+    }
+
+    retried.put_back(traced, linked, item, none)
+  }
+
+  cuts = retried.left_out.keys().sorted()
+  proof none_is_spare(retried, traced, linked, cuts)
+  Choice { cuts, owners: retried.owners }
 }
 
 // The needed items come first, then other holes, and then the rest, with the widest first in each.
@@ -50,40 +75,95 @@ fn width(traced: Board, item: NodeId) -> Int {
 type Rebuild { left_out: Set<NodeId>, owners: List<NetId?> }
 
 // Each node goes to the first net that has a listed pad connected to it.
-fn Rebuild.of(traced: Board, linked: Links, take left_out: Set<NodeId>) -> Rebuild {
+fn Rebuild.of(traced: Board, linked: Links, left_out: Set<NodeId>) -> Rebuild {
+  proved require describes(linked, traced), are_items(left_out, traced, linked)
+  claim result.is_sound(traced, linked) and result.is_from_pads(traced)
+  claim identical(result.left_out, left_out)
+  claim follows_list(result.owners, traced) == not has_short(traced, left_out.keys())
+
   var rebuilt = Rebuild { left_out, owners: List.filled(linked.size, none) }
-  for pad in traced.listed_pads().sorted_by(pad => traced.net_of(pad)) {
-    if rebuilt.owners[pad] is none { rebuilt.spread(linked, pad, traced.net_of(pad)) }
+  pads = traced.listed_pads().sorted_by(pad => traced.net_of(pad))
+  for at, pad in pads {
+    invariant rebuilt.is_sound(traced, linked) and rebuilt.is_from_pads(traced)
+    invariant identical(rebuilt.left_out, left_out)
+    invariant every done in pads[..at] { rebuilt.owners[done] is not none }
+
+    proof circuit.reaches_its_pad(traced, rebuilt.cuts(), traced.net_of(pad), pad)
+    if rebuilt.owners[pad] is none { rebuilt.spread(traced, linked, pad, traced.net_of(pad)) }
   }
 
+  proof owners_show_shorts(rebuilt, traced, linked)
   rebuilt
 }
 
 fn Rebuild.first_joined(self, traced: Board) -> (NetId, NetId)? {
-  traced.listed_pads()
-    .filter_map(pad => {
-      owner = @owners[pad] else panic("a listed pad has an owner")
-      if owner == traced.net_of(pad) { none } else { (owner, traced.net_of(pad)) }
-    })
+  claim (result is none) == follows_list(@owners, traced)
+
+  strays = traced.listed_pads().filter(pad => @owners[pad] != traced.net_of(pad))
+  strays
+    .map(pad => (@owners[pad] else panic("a listed pad has an owner"), traced.net_of(pad)))
     .min()
 }
 
 // Leaves the item out if it would join two nets. It counts as a pad of `own_net`, if there is one.
-fn Rebuild.put_back(edit self, linked: Links, item: NodeId, own_net: NetId?) {
+fn Rebuild.put_back(edit self, traced: Board, linked: Links, item: NodeId, own_net: NetId?) {
+  proved require describes(linked, traced), @is_sound(traced, linked)
+  claim @is_sound(traced, linked) and keeps_owners(@owners, old @owners)
+  claim every node in @left_out { (old @left_out).has(node) }
+  claim if own_net is none and (old self).is_from_pads(traced) { @is_from_pads(traced) }
+  claim if own_net is none and @left_out.has(item) { touches_two_nets(@owners, linked, item) }
+
+  if not @left_out.has(item) { return }
   touched = linked[item].filter_map(node => @owners[node])
   owner = own_net else touched.first()
   if touched.any(net => net != owner) { return }
 
+  spec before = self
   @left_out.swap_remove(item)
-  if owner is some(net) { @spread(linked, item, net) }
+  proof item_is_reached(before, traced, linked, @cuts(), item)
+  if owner is some(net) { @spread(traced, linked, item, net) }
 }
 
 // Gives the net `start`, and all that's connected to it and has no owner yet.
-fn Rebuild.spread(edit self, linked: Links, start: NodeId, net: NetId) {
+fn Rebuild.spread(edit self, traced: Board, linked: Links, start: NodeId, net: NetId) {
+  proved require describes(linked, traced), @owners.size == linked.size
+  proved require start < linked.size, @owners[start] is none, not @left_out.has(start)
+  claim identical(@left_out, old @left_out) and @owners.size == linked.size
+  claim @owners[start] == net
+  claim every node in 0..linked.size {
+    @owners[node] == (old @owners)[node]
+      or (@has_gained(old @owners, traced, start, net, node) and @is_surrounded(linked, node))
+  }
+
+  @owners[start] = net
   var waiting: List<NodeId> = [start]
   while waiting.pop() is some(node) {
-    if @owners[node] is not none or @left_out.has(node) { continue }
-    @owners[node] = net
-    waiting.extend(linked[node])
+    invariant @owners.size == linked.size and @owners[start] == net
+    invariant every other in waiting { @has_gained(old @owners, traced, start, net, other) }
+    invariant every other in 0..linked.size {
+      @owners[other] == (old @owners)[other]
+        or (@has_gained(old @owners, traced, start, net, other)
+          and (waiting.has(other) or @is_surrounded(linked, other)))
+    }
+
+    for at, next in linked[node] {
+      invariant @owners.size == linked.size and @owners[start] == net
+      invariant @has_gained(old @owners, traced, start, net, node)
+      invariant every done in linked[node][..at] {
+        @owners[done] is not none or @left_out.has(done)
+      }
+
+      invariant every other in waiting { @has_gained(old @owners, traced, start, net, other) }
+      invariant every other in 0..linked.size {
+        @owners[other] == (old @owners)[other]
+          or (@has_gained(old @owners, traced, start, net, other)
+            and (other == node or waiting.has(other) or @is_surrounded(linked, other)))
+      }
+
+      if @owners[next] is not none or @left_out.has(next) { continue }
+      proof circuit.reaches_next(traced, @cuts(), net, node, next)
+      @owners[next] = net
+      waiting.push(next)
+    }
   }
 }

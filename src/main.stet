@@ -55,7 +55,7 @@ fn answer(traced: Board, found: Findings, options: Options) -> Text {
   }
 
   plan = Plan.of(traced) catch joined {
-    return report.write_up(traced, found, options.faults_only) + report.no_plan(traced, joined.nets)
+    return report.write_without_plan(traced, found, options.faults_only, joined.nets)
   }
 
   report.write_plan(traced, plan)
@@ -82,17 +82,23 @@ fn run(options: Options) -> Outcome {
     any report.write_up(_, _, _) returned text { io.printed() == text.bytes }
   }
 
-  // So is a plan, which is for the board that was read. If there's none, the report says why.
+  // So is a plan, which is for the board that was read.
+  claim before report.write_plan(described, shown) {
+    any read_board(_) returned loaded {
+      any Plan.of(planned) returned made {
+        planned == loaded and described == loaded and identical(made, shown)
+      }
+    }
+  }
+
   claim if result is :no_faults | :faults and options.repair {
     any read_board(_) returned loaded {
-      (any Plan.of(planned) returned made {
-        planned == loaded and any report.write_plan(described, shown) returned text {
-          described == loaded and shown == made and io.printed() == text.bytes
-        }
-      })
-        or any report.write_up(_, _, _) returned text {
-          any report.no_plan(_, _) returned reason { io.printed() == text.bytes + reason.bytes }
-        }
+      if loaded.net_names.is_empty() {
+        any report.write_up(_, _, _) returned text { io.printed() == text.bytes }
+      } else {
+        (any report.write_plan(_, _) returned text { io.printed() == text.bytes })
+          or any report.write_without_plan(_, _, _, _) returned text { io.printed() == text.bytes }
+      }
     }
   }
 

@@ -1,6 +1,6 @@
 // Plans a board's repair: what to cut, and then what to bridge.
 import ./board { Board, NetId, ShapeId }
-import ./circuit { NodeId }
+import ./circuit { NodeId, has_short, is_called_for }
 import ./cuts
 import ./findings { Findings }
 import ./links { Index, Links }
@@ -24,7 +24,25 @@ pub data Plan {
   remaining: Board,       // the board once the cuts are made
 }
 
+pub spec fn Plan.cut_items(self) -> [NodeId] { @cuts.map(cut => cut.item) }
+
 pub fn Plan.of(traced: Board) -> Plan {
+  // There's a plan unless cutting everything but the pads would still leave a short.
+  claim fails == has_short(traced, circuit.items(traced))
+
+  // The cuts leave no short, and none is spare.
+  claim if succeeds { not has_short(traced, result.cut_items()) }
+  claim if succeeds {
+    every item in result.cut_items() { is_called_for(traced, result.cut_items(), item) }
+  }
+
+  // No pad is cut, and a board with no short gets no cuts.
+  claim if succeeds {
+    every cut in result.cuts { traced.shapes.get(cut.item)?.kind is not some(:pad(_, _)) }
+  }
+
+  claim if succeeds and not has_short(traced, []) { result.cuts.is_empty() }
+
   linked = circuit.link(traced, Index.of(traced))
   choice = cuts.choose(traced, linked)
   remaining = circuit.without(traced, Set.of(choice.cuts))
@@ -33,11 +51,18 @@ pub fn Plan.of(traced: Board) -> Plan {
   })
 
   mark_crossings(edit bridges, remaining)
-  Plan {
+  plan = Plan {
     cuts: choice.cuts.map(item => Cut { item, contacts: contacts(traced, linked, choice, item) }),
     bridges,
     remaining,
   }
+
+  prove plan.cut_items() == choice.cuts
+  prove every item in choice.cuts { has_short(traced, []) } by {
+    circuit.fewer_cuts_part_nothing(traced, choice.cuts.filter(other => other != item), [])
+  }
+
+  plan
 }
 
 fn contacts(traced: Board, linked: Links, choice: cuts.Choice, item: NodeId) -> List<Contact> {

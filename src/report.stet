@@ -103,9 +103,14 @@ pub fn write_plan(traced: Board, plan: Plan) -> Text {
   text + "Repair plan: {counts}.\n"
 }
 
-pub fn no_plan(traced: Board, joined: (NetId, NetId)) -> Text {
-  (first, second) = joined
-  "No repair plan, since pads alone join {traced.net_names[first]} and {traced.net_names[second]}.\n"
+pub fn write_without_plan(
+  traced: Board,
+  found: Findings,
+  faults_only: Bool,
+  joined: (NetId, NetId),
+) -> Text {
+  nets = "{traced.net_names[joined.0]} and {traced.net_names[joined.1]}"
+  write_up(traced, found, faults_only) + "No repair plan, since pads alone join {nets}.\n"
 }
 
 fn cut_text(traced: Board, cut: Cut) -> Text {
