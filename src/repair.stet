@@ -1,5 +1,5 @@
 // Plans a board's repair: what to cut, and then what to bridge.
-import ./board { Board, NetId, ShapeId }
+import ./board { Board, NetId, Shape, ShapeId }
 import ./circuit { NodeId, has_short, is_called_for }
 import ./cuts
 import ./findings { Findings }
@@ -43,6 +43,9 @@ pub fn Plan.of(traced: Board) -> Plan {
 
   claim if succeeds and not has_short(traced, []) { result.cuts.is_empty() }
 
+  // No two nets' bare bridges touch.
+  claim if succeeds { are_apart(result.bridges, result.remaining) }
+
   linked = circuit.link(traced, Index.of(traced))
   choice = cuts.choose(traced, linked)
   remaining = circuit.without(traced, Set.of(choice.cuts))
@@ -76,11 +79,34 @@ fn contacts(traced: Board, linked: Links, choice: cuts.Choice, item: NodeId) -> 
 
 fn Bridge.is_bare(self) -> Bool { @route.obstacles.is_empty() and @crosses is none }
 
+fn Bridge.probe(self, remaining: Board) -> Shape { routes.probe(@route.gap, @route.way, remaining) }
+
+spec fn are_apart(bridges: [Bridge], remaining: Board) -> Bool {
+  every at, bridge in bridges {
+    every earlier in bridges[..at] {
+      if bridge.is_bare() and earlier.is_bare() and bridge.net != earlier.net {
+        not bridge.probe(remaining).is_in_contact(earlier.probe(remaining))
+      }
+    }
+  }
+}
+
 fn mark_crossings(edit bridges: List<Bridge>, remaining: Board) {
-  probes = bridges.map(bridge => routes.probe(bridge.route.gap, bridge.route.way, remaining))
-  laid = Board { shapes: probes, wires: [], net_names: [] }
+  claim are_apart(bridges, remaining)
+
+  laid = Board { shapes: bridges.map(bridge => bridge.probe(remaining)), wires: [], net_names: [] }
   index = Index.of(laid)
   for at in 0..bridges.size {
+    invariant bridges.size == laid.shapes.size
+    invariant every i, bridge in bridges { bridge.route == (old bridges)[i].route }
+    invariant every i in 0..at {
+      every j in 0..i {
+        if bridges[i].is_bare() and bridges[j].is_bare() and bridges[i].net != bridges[j].net {
+          not laid.shapes[i].is_in_contact(laid.shapes[j])
+        }
+      }
+    }
+
     if not bridges[at].is_bare() { continue }
     crossed = index.touching(laid, laid.shapes[at]).filter(other => {
       other < at and bridges[other].is_bare() and bridges[other].net != bridges[at].net

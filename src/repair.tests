@@ -1,4 +1,3 @@
-import ./board { Shape, Side }
 import ./figure { Figure }
 import ./mending { Model, mendable_board }
 import ./samples { are_on_one_side, load }
