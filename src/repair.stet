@@ -97,8 +97,6 @@ fn mark_crossings(edit bridges: List<Bridge>, remaining: Board) {
   laid = Board { shapes: bridges.map(bridge => bridge.probe(remaining)), wires: [], net_names: [] }
   index = Index.of(laid)
   for at in 0..bridges.size {
-    invariant bridges.size == laid.shapes.size
-    invariant every i, bridge in bridges { bridge.route == (old bridges)[i].route }
     invariant every i in 0..at {
       every j in 0..i {
         if bridges[i].is_bare() and bridges[j].is_bare() and bridges[i].net != bridges[j].net {

@@ -89,9 +89,8 @@ proof fn owners_show_shorts(rebuilt: Rebuild, traced: Board, linked: Links) {
       has_short(traced, rebuilt.cuts())
     }
   } by {
-    if traced.listed_net(pad) is some(net) and rebuilt.owners[pad] is some(owner) {
+    if traced.listed_net(pad) is some(net) {
       circuit.reaches_its_pad(traced, rebuilt.cuts(), net, pad)
-      circuit.two_nets_are_a_short(traced, rebuilt.cuts(), pad, net, owner)
     }
   }
 }

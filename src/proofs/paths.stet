@@ -70,11 +70,6 @@ proof fn path_keeps_owner(
   }
 }
 
-pub proof fn two_nets_are_a_short(traced: Board, cuts: [NodeId], node: NodeId, a: NetId, b: NetId) {
-  require a != b, reaches(traced, cuts, a, node), reaches(traced, cuts, b, node)
-  claim has_short(traced, cuts)
-}
-
 pub proof fn one_owner_is_no_short(traced: Board, cuts: [NodeId], owners: [NetId?]) {
   require is_even(owners, traced, cuts), follows_list(owners, traced)
   claim not has_short(traced, cuts)
