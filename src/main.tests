@@ -641,12 +641,15 @@ test "the report before a refused plan lists the groups" with scenarios {
 const example_copper: [u8] = embed "../example/copper.txt"
 const example_wiring: [u8] = embed "../example/wiring.txt"
 const example_report: [u8] = embed "../example/report.txt"
+const example_plan: [u8] = embed "../example/plan.txt"
 
-test "the example gives the report that's kept beside it" with scenarios {
+test "the example gives the report and the plan that are kept beside it" with scenarios {
   with_tool(() => {
     scenarios.write_file("example/copper.txt", example_copper)
     scenarios.write_file("example/wiring.txt", example_wiring)
     expect run_command("example/copper.txt example/wiring.txt")
       == CommandResult { exit_code: 1, stdout: example_report.utf8_lossy() }
+    expect run_command("--repair example/copper.txt example/wiring.txt")
+      == CommandResult { exit_code: 1, stdout: example_plan.utf8_lossy() }
   })
 }
