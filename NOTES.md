@@ -2,16 +2,17 @@
 
 ## Questions about the spec
 One is open.
-- **How near is touching, for two bridges in a repair plan?** Their ends are rounded, and each may be two millionths out. So two bridges count as touching if they come within four millionths, which errs toward insulated wire.
+- **What if two nets' bridges pass over the same loose copper?** The ticket on loose copper would leave both bare, but the copper would then short them, which rule 10 forbids. So the earlier is bare, and the later keeps its warning of that copper. That holds even if they touch different shapes of it, on different sides.
 
 The owner has settled all of these.
+- **How near is touching, for two bridges in a repair plan?** Their ends are rounded, and each may be two millionths out. So two bridges count as touching if they come within four millionths, which errs toward insulated wire.
 - **Can a rectangle be a pad?** The spec names only round pads, but edge connectors and first pins are rectangular. A rectangle that's given a name counts as a pad.
 - **What is a "listed wire"?** It's taken to be a real, insulated wire between two pads, listed with the copper. The wiring list only says what's expected, and never connects anything.
 - **How does a plated hole touch copper?** It counts as a solid disc of its diameter on both sides. So a shape that's drawn wholly inside the bore is joined to it, though a drill would have removed that shape.
 - **Is it a short if a net reaches a pad that's in no net?** No, since lists often leave out vias and a pin's second pad. To check that a pin is left unconnected, give it a net of its own.
 - **When are two shorts the same one?** Chains between two nets count as one if they share a shape other than their end pads, and so do a pad's overlaps with the pads of another net. So one stray shape is never reported twice for those nets. But two whiskers between the same two lines show as one short, however far apart they are, until the first is mended, though a repair plan cuts both. And a pad that's misplaced or in the wrong net can get a short for each line that it touches. Showing every place where the nets meet would catch more, but would repeat one fault many times on a hatched plane. Where three or more nets are joined, each is named, but not every pair of them.
 - **Can the nearest bridge go through the board?** Yes, since a lost plated hole is a break too. Gaps are measured as seen from above, with no thickness for the board.
-- **Should a bridge use loose copper?** It doesn't. So a line that's cracked twice, by 0.2 each time and 10 apart, gets one bridge of 10.2, with a warning that it passes over the middle part. Two bridges of 0.2 would be shorter, but loose copper could belong to any net.
+- **Should a bridge use loose copper?** It doesn't. So a line that's cracked twice, by 0.2 each time and 10 apart, gets one bridge of 10.2, and the report warns that it passes over the middle part. Two bridges of 0.2 would be shorter, but loose copper could belong to any net.
 - **Should a net whose name may be misspelled be refused?** No, since it can't be told from a new net. Nets of one pad, and names that differ only in case, are allowed.
 - **Which copper is stray?** The tracing can't settle that, so a repair plan guesses, by the rule below.
 - **Can a wiring list that's cut short be noticed?** No, since it can't be told from a shorter one.
@@ -44,7 +45,7 @@ The owner has settled all of these.
 - A gap is rounded up to a millionth of the unit, so only shapes that overlap have none. Printed positions may be two millionths out. Neither rounding affects what's connected.
 - Between gaps of the same length, one on a single side wins over one through the board, and then the shapes that were written first.
 - A bridge through the board also shows the nearest bridge between those pieces on one side, if they have a side in common.
-- A bridge that would pass over another group's copper says to use insulated wire, names the first such shape and counts the rest. A piece that's also shorted says to mend that first.
+- In the report, a bridge that would pass over another group's copper says to use insulated wire, names the first such shape and counts the rest. A piece that's also shorted says to mend that first.
 - Each link of a chain is shown in one way: as a contact if the shapes touch, and otherwise as the first wire between them.
 - `--repair` prints a plan in place of the report: all cuts, then all bridges, and then its counts. Mistakes and exit codes are those of the board as traced.
 - A cut removes one item: a rectangle, a hole, a wire or one straight part of a line. The cuts are chosen like this:
@@ -53,6 +54,8 @@ The owner has settled all of these.
   3. An item that would join two nets is left out. A needed item counts as a pad of its net, both when it's tried and once it's back.
   4. Those left out are tried once more, in the same order, counting only listed pads. What's still left out is cut.
 - Cut shapes are listed as they were written, and then the wires. A shape has a line for each net whose remaining copper it touches, in the nets' order, with the point that a chain would show from it to the first written shape that it touches there. Remaining copper is a net's if it's connected to one of its pads after the cuts, and before the bridges.
-- A plan's bridges are those that the report would give once the cuts are made, in its order and with its warnings, but with no pieces or alternatives.
+- A plan's bridges are those that the report would give once the cuts are made, in its order, but with no pieces or alternatives.
+- Copper is loose if it's connected to no pad once the cuts are made, on either side, whether in a net or not. A plan's warnings are the report's, with loose shapes neither named nor counted. So a bridge over nothing but loose copper has a clear way.
 - A bridge with no warning is bare. One that would be bare, but touches an earlier bare bridge of another net on a side that they share, says to use insulated wire and names the first such step. A bridge through the board, or on either side, is on both.
+- A bare bridge makes the loose copper that it touches live, with all that's connected to it. A later bridge of another net that would otherwise be bare, but passes over that copper, says to use insulated wire, names the first such shape and counts the rest.
 - If touching pads alone join two nets, even by way of other pads, `--repair` prints the usual report and then names the first such pair in the nets' order. With no nets, it prints just the usual report. `--faults-only` shortens those reports, and doesn't change a plan.
