@@ -614,6 +614,241 @@ test "a bridge on either side is on both, and its step is counted after the cuts
   expect_faults("--repair -", input, stdout)
 }
 
+test "a bridge over nothing but loose copper is bare" with scenarios {
+  input = """
+    pad A1 top 0,0 1
+    pad A2 top 20,0 1
+    line top 0,0 4,0 0.4
+    line top 5,0 9,0 0.4
+    line top 10,0 15,0 0.4
+    line top 16,0 20,0 0.4
+    net D0 A1 A2
+    """
+
+  stdout = """
+    1. Bridge D0 on the top, across a gap of 11.6:
+        from 4.2,0 on top line from 0,0 to 4,0 (stdin:3)
+        to 15.8,0 on top line from 16,0 to 20,0 (stdin:6)
+
+    Repair plan: 0 cuts and 1 bridge.
+
+    """
+
+  expect_faults("--repair -", input, stdout)
+}
+
+test "a plan's warning neither names nor counts loose copper" with scenarios {
+  input = """
+    pad A1 top 0,0 1
+    pad A2 top 20,0 1
+    line top 2,0 4,0 6,0 0.4
+    pad G1 top 14,5 1
+    line top 14,5 14,-5 1
+    pad V1 top 10,5 1
+    line top 10,5 10,-5 1
+    rect top 16,-1 18,1
+    net D0 A1 A2
+    net GND G1
+    net VCC V1
+    """
+
+  stdout = """
+    1. Bridge D0 on the top, across a gap of 19:
+        from 0.5,0 on top pad A1 at 0,0 (stdin:1)
+        to 19.5,0 on top pad A2 at 20,0 (stdin:2)
+        Use insulated wire, as it passes over top line from 14,5 to 14,-5 (stdin:5) and 1 other shape
+
+    Repair plan: 0 cuts and 1 bridge.
+
+    """
+
+  expect_faults("--repair -", input, stdout)
+}
+
+test "copper isn't loose if it reaches a pad in no net, on the other side" with scenarios {
+  input = """
+    pad A1 top 0,0 1
+    pad A2 top 20,0 1
+    line top 2,0 6,0 0.4
+    line top 10,-2 10,5 0.4
+    hole 10,5 0.8
+    pad X bottom 10,5 1.5
+    net D0 A1 A2
+    """
+
+  stdout = """
+    1. Bridge D0 on the top, across a gap of 19:
+        from 0.5,0 on top pad A1 at 0,0 (stdin:1)
+        to 19.5,0 on top pad A2 at 20,0 (stdin:2)
+        Use insulated wire, as it passes over top line from 10,-2 to 10,5 (stdin:4)
+
+    Repair plan: 0 cuts and 1 bridge.
+
+    """
+
+  expect_faults("--repair -", input, stdout)
+}
+
+test "copper that a cut parts from its pads is loose" with scenarios {
+  input = """
+    pad A1 top 0,0 1
+    pad A2 top 20,0 1
+    pad G1 top 9,6 2
+    pad V1 top 11.2,6 2
+    line top 10.1,6 10.1,3 10.1,-1 0.2
+    net D0 A1 A2
+    net GND G1
+    net VCC V1
+    """
+
+  stdout = """
+    1. Remove top line from 10.1,6 to 10.1,3 (stdin:5)
+        touches GND at 10,6
+        touches VCC at 10.2,6
+    2. Bridge D0 on the top, across a gap of 19:
+        from 0.5,0 on top pad A1 at 0,0 (stdin:1)
+        to 19.5,0 on top pad A2 at 20,0 (stdin:2)
+
+    Repair plan: 1 cut and 1 bridge.
+
+    """
+
+  expect_faults("--repair -", input, stdout)
+}
+
+test "a bridge over loose copper can cross another, and be crossed" with scenarios {
+  input = """
+    pad A1 top 0,0 1
+    pad A2 top 20,0 1
+    line top 2,0 6,0 0.4
+    pad B1 top 10,-4 1
+    pad B2 top 10,4 1
+    pad C1 top 15,-4 1
+    pad C2 top 15,4 1
+    line top 15,1.5 15,2.5 0.4
+    net D0 A1 A2
+    net D1 B1 B2
+    net D2 C1 C2
+    """
+
+  stdout = """
+    1. Bridge D0 on the top, across a gap of 19:
+        from 0.5,0 on top pad A1 at 0,0 (stdin:1)
+        to 19.5,0 on top pad A2 at 20,0 (stdin:2)
+    2. Bridge D1 on the top, across a gap of 7:
+        from 10,-3.5 on top pad B1 at 10,-4 (stdin:4)
+        to 10,3.5 on top pad B2 at 10,4 (stdin:5)
+        Use insulated wire, as it crosses step 1
+    3. Bridge D2 on the top, across a gap of 7:
+        from 15,-3.5 on top pad C1 at 15,-4 (stdin:6)
+        to 15,3.5 on top pad C2 at 15,4 (stdin:7)
+        Use insulated wire, as it crosses step 1
+
+    Repair plan: 0 cuts and 3 bridges.
+
+    """
+
+  expect_faults("--repair -", input, stdout)
+}
+
+test "a bridge through the board is bare over a loose hole and its lines" with scenarios {
+  input = """
+    pad A1 top 0,0 1
+    pad A2 bottom 10,0 1
+    line top 2,0 5,0 0.4
+    hole 5,0 0.8
+    line bottom 5,0 8,0 0.4
+    net D0 A1 A2
+    """
+
+  stdout = """
+    1. Bridge D0 through the board, across a gap of 9:
+        from 0.5,0 on top pad A1 at 0,0 (stdin:1)
+        to 9.5,0 on bottom pad A2 at 10,0 (stdin:2)
+
+    Repair plan: 0 cuts and 1 bridge.
+
+    """
+
+  expect_faults("--repair -", input, stdout)
+}
+
+test "the report still warns of loose copper" with scenarios {
+  input = """
+    pad A1 top 0,0 1
+    pad A2 top 20,0 1
+    line top 0,0 4,0 0.4
+    line top 5,0 9,0 0.4
+    line top 10,0 15,0 0.4
+    line top 16,0 20,0 0.4
+    net D0 A1 A2
+    """
+
+  stdout = """
+    Group 1 (D0): A1
+    Group 2 (D0): A2
+
+    Net D0 is broken into 2 pieces:
+      Piece 1: A1
+      Piece 2: A2
+      Bridge pieces 1 and 2 on the top, across a gap of 11.6:
+        from 4.2,0 on top line from 0,0 to 4,0 (stdin:3)
+        to 15.8,0 on top line from 16,0 to 20,0 (stdin:6)
+        Use insulated wire, as it passes over top line from 5,0 to 9,0 (stdin:4) and 1 other shape
+
+    2 pads in 2 groups, checked against 1 net: 0 shorts and 1 break.
+
+    """
+
+  expect_faults("-", input, stdout)
+}
+
+test "two nets' bridges aren't both bare on the same loose copper" with scenarios {
+  input = """
+    pad A1 top 0,0 1
+    pad A2 top 20,0 1
+    pad B1 top 0,4 1
+    pad B2 top 20,4 1
+    line top 2,4 6,4 0.4
+    line top 10,-1 10,5 0.4
+    net D0 A1 A2
+    net D1 B1 B2
+    """
+
+  stdout = """
+    1. Bridge D0 on the top, across a gap of 19:
+        from 0.5,0 on top pad A1 at 0,0 (stdin:1)
+        to 19.5,0 on top pad A2 at 20,0 (stdin:2)
+    2. Bridge D1 on the top, across a gap of 19:
+        from 0.5,4 on top pad B1 at 0,4 (stdin:3)
+        to 19.5,4 on top pad B2 at 20,4 (stdin:4)
+        Use insulated wire, as it passes over top line from 10,-1 to 10,5 (stdin:6)
+
+    Repair plan: 0 cuts and 2 bridges.
+
+    """
+
+  expect_faults("--repair -", input, stdout)
+}
+
+test "the report before a refused plan still warns of loose copper" with scenarios {
+  input = """
+    pad A1 top 0,0 1
+    pad A2 top 20,0 1
+    pad B top 0,1 1
+    line top 5,0 9,0 0.4
+    net D0 A1 A2
+    net D1 B
+    """
+
+  with_tool(() => {
+    stdout =
+      run_command("-", input: input).stdout + "No repair plan, since pads alone join D0 and D1.\n"
+    expect stdout.contains("as it passes over top line from 5,0 to 9,0 (stdin:4)\n")
+    expect run_command("--repair -", input: input) == CommandResult { exit_code: 1, stdout }
+  })
+}
+
 test "a good board's plan is just its counts" with scenarios {
   with_tool(() => {
     expect run_command("--repair copper nets")

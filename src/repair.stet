@@ -3,6 +3,7 @@ import ./board { Board, NetId, Shape, ShapeId }
 import ./circuit { NodeId, has_short, is_called_for }
 import ./cuts
 import ./findings { Findings }
+import ./groups { GroupId }
 import ./links { Index, Links }
 import ./routes { Route }
 
@@ -14,7 +15,7 @@ pub data Cut { item: NodeId, contacts: List<Contact> }
 
 pub data Bridge {
   net: NetId,
-  route: Route,
+  route: Route,           // Its obstacles are just those that the plan warns of.
   crosses: Size? = none,  // the position of the first bare bridge of another net that it touches
 }
 
@@ -49,11 +50,12 @@ pub fn Plan.of(traced: Board) -> Plan {
   linked = circuit.link(traced, Index.of(traced))
   choice = cuts.choose(traced, linked)
   remaining = circuit.without(traced, Set.of(choice.cuts))
-  var bridges = Findings.of(remaining).breaks.flat_map(fault => {
+  found = Findings.of(remaining)
+  var bridges = found.breaks.flat_map(fault => {
     fault.bridges.map(bridge => Bridge { net: fault.net, route: bridge.route })
   })
 
-  mark_crossings(edit bridges, remaining)
+  settle_warnings(edit bridges, remaining, found.group_of)
   plan = Plan {
     cuts: choice.cuts.map(item => Cut { item, contacts: contacts(traced, linked, choice, item) }),
     bridges,
@@ -91,11 +93,14 @@ spec fn are_apart(bridges: [Bridge], remaining: Board) -> Bool {
   }
 }
 
-fn mark_crossings(edit bridges: List<Bridge>, remaining: Board) {
+// Lays the bridges in order, and leaves each with its first reason to be insulated, if it has one.
+fn settle_warnings(edit bridges: List<Bridge>, remaining: Board, group_of: [GroupId]) {
   claim are_apart(bridges, remaining)
 
   laid = Board { shapes: bridges.map(bridge => bridge.probe(remaining)), wires: [], net_names: [] }
   index = Index.of(laid)
+  with_pads = Set.of(remaining.pads().map(pad => group_of[pad]))  // The other groups are loose.
+  var made_live = Map<GroupId, NetId>()  // the loose groups under the bare bridges so far
   for at in 0..bridges.size {
     invariant every i in 0..at {
       every j in 0..i {
@@ -105,11 +110,23 @@ fn mark_crossings(edit bridges: List<Bridge>, remaining: Board) {
       }
     }
 
+    net = bridges[at].net
+    passed = replace(edit bridges[at].route.obstacles, [])
+    bridges[at].route.obstacles = passed.filter(shape => with_pads.has(group_of[shape]))
     if not bridges[at].is_bare() { continue }
+
     crossed = index.touching(laid, laid.shapes[at]).filter(other => {
-      other < at and bridges[other].is_bare() and bridges[other].net != bridges[at].net
+      other < at and bridges[other].is_bare() and bridges[other].net != net
     })
 
     bridges[at].crosses = crossed.min()
+    if not bridges[at].is_bare() { continue }
+
+    // Loose copper would short two nets if both of their bridges were bare on it.
+    bridges[at].route.obstacles =
+      passed.filter(shape => made_live.get(group_of[shape]) is some(other) and other != net)
+    if not bridges[at].is_bare() { continue }
+
+    for shape in passed { made_live[group_of[shape]] = net }
   }
 }

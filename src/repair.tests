@@ -35,6 +35,60 @@ test "a bridge names the first bare bridge that it crosses, and may cross an ins
   expect crossings([low, upright, high]) == [none, 0, none]
 }
 
+// Three nets' bridges run side by side from x = 0 to 20: at y = 0 and 4 on the top, and at y = 8 on
+// the bottom. Returns the shapes of `copper` that each is warned of.
+fn warnings_over(copper: Str) -> List<List<ShapeId>> {
+  var text = "{copper}\n"
+  for net, side in ["top", "top", "bottom"] {
+    text.add("pad A{net} {side} 0,{4 * net} 1\npad B{net} {side} 20,{4 * net} 1\n")
+    text.add("net N{net} A{net} B{net}\n")
+  }
+
+  Plan.of(load(text)).bridges.map(bridge => bridge.route.obstacles)
+}
+
+test "a bare bridge makes all of a scrap live, on both sides" {
+  expect warnings_over("line top 5,0 5,2 5,4 5,6 1\nhole 5,6 1\nline bottom 5,6 5,8 1")
+    == [[], [1, 2], [4]]
+}
+
+test "an insulated bridge leaves a scrap free for a later one" {
+  scrap = "line top 5,0 5,4 1"
+  expect warnings_over("{scrap}\npad X top 9,0 1") == [[1], [], []]
+  expect warnings_over("{scrap}\nhole 9,4 1\nline bottom 9,4 9,8 1") == [[], [0], []]
+}
+
+test "a live scrap doesn't hide copper that reaches a pad" {
+  expect warnings_over("line top 5,0 5,4 1\npad X top 9,4 1") == [[], [1], []]
+}
+
+test "bridges that cross on a scrap are just said to cross" {
+  plan = Plan.of(load("""
+    rect top 4,-1 6,1
+    pad A1 top 0,0 1
+    pad A2 top 10,0 1
+    pad B1 top 5,-4 1
+    pad B2 top 5,4 1
+    net M A1 A2
+    net N B1 B2
+    """))
+
+  expect plan.bridges.map(bridge => bridge.crosses) == [none, 0]
+  expect plan.bridges.all(bridge => bridge.route.obstacles.is_empty())
+}
+
+test "one net's bridges can all be bare on the same scrap" {
+  plan = Plan.of(load("""
+    line top 5,0 10,5 15,0 1
+    pad A top 0,0 1
+    pad B top 10,0 1
+    pad C top 20,0 1
+    net N A B C
+    """))
+
+  expect plan.bridges.map(bridge => bridge.is_bare()) == [true, true]
+}
+
 // The bridge as a thin line, which is a hole's kind if it's on both sides.
 fn laid_shape(plan: Plan, bridge: Bridge, width: Int) -> Shape {
   from = plan.remaining.shapes[bridge.route.gap.from]
@@ -106,25 +160,33 @@ fn check_bridges(plan: Plan) -> Int {
   reported = Findings.of(plan.remaining).breaks
     .flat_map(fault => { fault.bridges.map(bridge => (fault.net, copy bridge.route)) })
 
-  expect plan.bridges.map(bridge => (bridge.net, copy bridge.route)) == reported
+  expect plan.bridges.size == reported.size
+
+  group_of = Model.of(plan.remaining).groups([])
+  pads = plan.remaining.pads()
 
   // Each may be two millionths out.
   laid = plan.bridges.map(bridge => laid_shape(plan, bridge, 4))
   var bare = List<Size>()
-  for at, bridge in plan.bridges {
-    is_clear = bridge.route.obstacles.is_empty()
-    first = copy bare.first_where(other => {
-      is_clear and plan.bridges[other].net != bridge.net and meet(laid[other], laid[at])
-    })
+  for at, (net, route) in reported {
+    rivals = bare.filter(other => plan.bridges[other].net != net)
+    not_loose = route.obstacles.filter(shape => pads.any(pad => group_of[pad] == group_of[shape]))
+    crosses = copy rivals.first_where(other => not_loose.is_empty() and meet(laid[other], laid[at]))
+    under_rivals = rivals.flat_map(other => reported[other].1.obstacles)
+    obstacles = if not_loose.is_empty() and crosses is none {
+      route.obstacles.filter(shape => under_rivals.any(live => group_of[live] == group_of[shape]))
+    } else {
+      not_loose
+    }
 
-    expect bridge.crosses == first
-    if is_clear and first is none { bare.push(at) }
+    expect plan.bridges[at] == Bridge { net, route: Route { ..route, obstacles }, crosses }
+    if obstacles.is_empty() and crosses is none { bare.push(at) }
   }
 
   plan.bridges.count(bridge => bridge.crosses is not none)
 }
 
-test "the bridges are the report's, and cross as a search of all pairs finds" (seed: u32) {
+test "the bridges are the report's, and are warned as a search of all pairs finds" (seed: u32) {
   _ = check_bridges(Plan.of(mendable_board(seed)))
 }
 
