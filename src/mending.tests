@@ -2,7 +2,7 @@
 import random
 import ./board { Board, NetId, Shape, Side, Source, Wire }
 import ./figure { Figure }
-import ./samples { are_on_one_side, random_board }
+import ./samples { are_on_one_side, load, random_board }
 import ./sketches { at }
 
 // Half are tangles of any shapes. The others are tracks between pads that don't touch, with strays.
@@ -49,6 +49,26 @@ pub fn faulty_board(seed: u32) -> Board {
   }
 
   sample
+}
+
+// Each net is a row whose track has rotted away, and scraps lie in and across the rows.
+pub fn rotted_board(seed: u32) -> Board {
+  var rng = random.new(seed), text = ""
+  rows = 2 + rng.below(4)
+  for y in 0..rows {
+    for x in [0, 1 + rng.below(9), 10] {
+      text.add("pad P{x}.{y} {Side.all[rng.below(4) / 3]} {x},{y} 0.4\nnet N{y} P{x}.{y}\n")
+    }
+  }
+
+  for _ in 0..rng.below(20) {
+    (x, y) = (1 + rng.below(8), rng.below(rows))
+    if rng.below(4) == 0 { text.add("hole {x},{y} 0.2\n") }
+    end = "{x + rng.below(2)},{y + rng.below(3)}"
+    text.add("line {Side.all[rng.below(2)]} {x},{y} {end} 0.2\n")
+  }
+
+  load(text)
 }
 
 // Its nodes are the shapes and then the wires.

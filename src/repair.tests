@@ -1,5 +1,5 @@
 import ./figure { Figure }
-import ./mending { Model, mendable_board }
+import ./mending { Model, mendable_board, rotted_board }
 import ./samples { are_on_one_side, load }
 import ./sketches { are_within }
 
@@ -103,8 +103,7 @@ fn laid_shape(plan: Plan, bridge: Bridge, width: Int) -> Shape {
 
 fn meet(a: Shape, b: Shape) -> Bool { are_on_one_side(a, b) and are_within(a.figure, b.figure, 0) }
 
-test "a board matches its list once every step is done, with bare bridges as copper" (seed: u32) {
-  plan = Plan.of(mendable_board(seed))
+fn check_mended(plan: Plan) {
   var mended = copy plan.remaining
   for bridge in plan.bridges {
     gap = bridge.route.gap
@@ -123,6 +122,14 @@ test "a board matches its list once every step is done, with bare bridges as cop
       expect (group_of[a] == group_of[b]) == (mended.net_of(a) == mended.net_of(b))
     }
   }
+}
+
+test "a board matches its list once every step is done, with bare bridges as copper" (seed: u32) {
+  check_mended(Plan.of(mendable_board(seed)))
+}
+
+test "bare bridges over a rotted board's scraps never short two nets" (seed: u32) {
+  check_mended(Plan.of(rotted_board(seed)))
 }
 
 test "what remains is all that isn't cut, and each cut has its nets' first shapes" (seed: u32) {
@@ -199,4 +206,8 @@ test "bridges between scattered pads often cross, and each is right" {
   }
 
   expect crossing > 50
+}
+
+test "a rotted board's bridges are warned as a search of all pairs finds" (seed: u32) {
+  _ = check_bridges(Plan.of(rotted_board(seed)))
 }

@@ -71,6 +71,18 @@ awk 'BEGIN {
 expect_plan '1,000 cuts and 0 bridges'
 [ "$(awk '/Remove/ && $NF == "(board:" $1 + 0 ")"' out | wc -l)" -eq 1000 ]
 
+# 45,000 rotted tracks. Each has a scrap of its own, and shares another with the track beside it.
+awk 'BEGIN {
+  for (i = 0; i < 45000; i++) {
+    x = 12 * int(i / 300); y = 3 * (i % 300)
+    printf "pad A%d top %d,%d 1\npad B%d top %d,%d 1\nnet N%d A%d B%d\n", i, x, y, i, x + 9, y, i, i, i
+    printf "line top %d,%d %d,%d 0.4\n", x + 2, y, x + 4, y
+    if (i % 2 == 0) printf "line top %d,%d %d,%d 0.4\n", x + 6, y, x + 6, y + 3
+  }
+}' > board
+expect_plan '0 cuts and 45,000 bridges'
+[ "$(awk '/Bridge/ { step++ } /insulated/ { n[step % 2]++ } END { print n[1] + 0, n[0] }' out)" = '0 22500' ]
+
 # One net with no copper between its pads, which lie in two patches far apart.
 awk 'BEGIN {
   for (i = 0; i < 50000; i++)
