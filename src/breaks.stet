@@ -92,6 +92,9 @@ pub fn find(traced: Board, index: Index, group_of: [GroupId]) -> List<Break> {
 
   claim every fault in result { are_pieces_of(fault.pieces, traced, group_of, fault.net) }
   claim every fault in result { fault.has_shortest_bridges(traced, group_of) }
+  claim every fault in result {
+    every bridge in fault.bridges { bridge.route.lists_obstacles(traced, group_of) }
+  }
 
   broken = broken_nets(traced, group_of)
   copper = copper_of_pieces(traced, group_of, broken)
@@ -124,6 +127,7 @@ fn bridge_across(
 ) -> Bridge {
   proved require index.covers(traced), every piece in pieces { piece.is_from(traced) }
   claim result.span() == span
+  claim result.route.lists_obstacles(traced, group_of)
 
   other_gap = if span.gap.is_through_board {
     pieces[span.from].nearest_on_one_side(pieces[span.to], traced)

@@ -85,6 +85,11 @@ pub fn Findings.of(traced: Board) -> Findings {
       and fault.has_shortest_bridges(traced, result.group_of)
   }
 
+  // Each bridge lists just the other groups' copper that's in its way.
+  claim every fault in result.breaks {
+    every bridge in fault.bridges { bridge.route.lists_obstacles(traced, result.group_of) }
+  }
+
   // A board passes just when it matches its wiring list.
   claim result.has_faults() == not matches_list(traced, result.group_of)
 
