@@ -7,6 +7,8 @@ import ./groups { GroupId }
 import ./links { Index, Links }
 import ./routes { Route }
 
+part proofs/loose
+
 // The first written shape that a cut one touches, of a net's remaining copper.
 pub data Contact { net: NetId, shape: ShapeId }
 
@@ -27,6 +29,72 @@ pub data Plan {
 
 pub spec fn Plan.cut_items(self) -> [NodeId] { @cuts.map(cut => cut.item) }
 
+spec fn is_loose(remaining: Board, shape: ShapeId) -> Bool {
+  opaque
+  every id, pad in remaining.shapes {
+    if pad.kind is :pad(_, _) { not links.conducts(remaining, id, shape) }
+  }
+}
+
+// Whether the bridge passes over the shape, and neither of its ends is connected to it.
+spec fn Bridge.would_join(self, remaining: Board, shape: ShapeId) -> Bool {
+  @route.passes_over(remaining, shape)
+    and not links.conducts(remaining, @route.gap.from, shape)
+    and not links.conducts(remaining, @route.gap.to, shape)
+}
+
+// Whether the bridge is bare, and lies on other copper that's connected to the shape.
+spec fn Bridge.makes_live(self, remaining: Board, shape: ShapeId) -> Bool {
+  @is_bare() and any under in 0..remaining.shapes.size {
+    @would_join(remaining, under) and links.conducts(remaining, under, shape)
+  }
+}
+
+// Whether each bridge is warned of all the copper in its way that isn't loose.
+spec fn warn_of_pads_copper(bridges: [Bridge], remaining: Board) -> Bool {
+  opaque
+  every bridge in bridges {
+    every shape in 0..remaining.shapes.size {
+      if not is_loose(remaining, shape) {
+        bridge.route.obstacles.has(shape) == bridge.would_join(remaining, shape)
+      }
+    }
+  }
+}
+
+// Whether no bare bridge lies on copper that an earlier one of another net has made live.
+spec fn share_no_copper(bridges: [Bridge], remaining: Board) -> Bool {
+  opaque
+  every at, bridge in bridges {
+    every earlier in 0..at {
+      every shape in 0..remaining.shapes.size {
+        if bridge.is_bare()
+            and bridge.would_join(remaining, shape)
+            and bridges[earlier].makes_live(remaining, shape) {
+          bridges[earlier].net == bridge.net
+        }
+      }
+    }
+  }
+}
+
+// Whether a bridge is only warned of loose copper that another net has made live, and only if it
+// has no other warning.
+spec fn leave_out_loose(bridges: [Bridge], remaining: Board) -> Bool {
+  opaque
+  every at, bridge in bridges {
+    every shape in bridge.route.obstacles {
+      if is_loose(remaining, shape) {
+        bridge.crosses is none
+          and (every other in bridge.route.obstacles { is_loose(remaining, other) })
+          and any earlier in 0..at {
+            bridges[earlier].net != bridge.net and bridges[earlier].makes_live(remaining, shape)
+          }
+      }
+    }
+  }
+}
+
 pub fn Plan.of(traced: Board) -> Plan {
   // There's a plan unless cutting everything but the pads would still leave a short.
   claim fails == has_short(traced, circuit.items(traced))
@@ -46,6 +114,13 @@ pub fn Plan.of(traced: Board) -> Plan {
 
   // No two nets' bare bridges touch.
   claim if succeeds { are_apart(result.bridges, result.remaining) }
+
+  // Nor does any copper that they pass over join them.
+  claim if succeeds { share_no_copper(result.bridges, result.remaining) }
+
+  // Loose copper is left out of the warnings where that's safe, and no other copper is.
+  claim if succeeds { leave_out_loose(result.bridges, result.remaining) }
+  claim if succeeds { warn_of_pads_copper(result.bridges, result.remaining) }
 
   linked = circuit.link(traced, Index.of(traced))
   choice = cuts.choose(traced, linked)
@@ -95,13 +170,37 @@ spec fn are_apart(bridges: [Bridge], remaining: Board) -> Bool {
 
 // Lays the bridges in order, and leaves each with its first reason to be insulated, if it has one.
 fn settle_warnings(edit bridges: List<Bridge>, remaining: Board, group_of: [GroupId]) {
+  proved require group_of.size == remaining.shapes.size,
+    findings.follows_copper(remaining, group_of)
+  proved require every bridge in bridges { bridge.route.lists_obstacles(remaining, group_of) }
   claim are_apart(bridges, remaining)
+  claim share_no_copper(bridges, remaining)
+  claim leave_out_loose(bridges, remaining)
+  claim warn_of_pads_copper(bridges, remaining)
 
   laid = Board { shapes: bridges.map(bridge => bridge.probe(remaining)), wires: [], net_names: [] }
   index = Index.of(laid)
   with_pads = Set.of(remaining.pads().map(pad => group_of[pad]))  // The other groups are loose.
   var made_live = Map<GroupId, NetId>()  // the loose groups under the bare bridges so far
+  spec reported = bridges
   for at in 0..bridges.size {
+    invariant bridges.size == reported.size
+    invariant every i in at..bridges.size { bridges[i] == reported[i] }
+    invariant every i in 0..at { is_settled(bridges, reported, i, group_of, with_pads) }
+    invariant every i in 0..at {
+      if bridges[i].is_bare() {
+        every shape in reported[i].route.obstacles {
+          made_live.get(group_of[shape]) == bridges[i].net
+        }
+      }
+    }
+
+    invariant every group, net in made_live {
+      any i in 0..at {
+        bridges[i].net == net and lies_on(bridges[i], reported[i], group_of, group)
+      }
+    }
+
     invariant every i in 0..at {
       every j in 0..i {
         if bridges[i].is_bare() and bridges[j].is_bare() and bridges[i].net != bridges[j].net {
@@ -127,6 +226,20 @@ fn settle_warnings(edit bridges: List<Bridge>, remaining: Board, group_of: [Grou
       passed.filter(shape => made_live.get(group_of[shape]) is some(other) and other != net)
     if not bridges[at].is_bare() { continue }
 
-    for shape in passed { made_live[group_of[shape]] = net }
+    spec live_before = made_live
+    for done, shape in passed {
+      invariant every group: GroupId {
+        made_live.get(group)
+          == if passed[..done].any(under => group_of.get(under) == group) {
+            some(net)
+          } else {
+            live_before.get(group)
+          }
+      }
+
+      made_live[group_of[shape]] = net
+    }
   }
+
+  proof warnings_follow_copper(bridges, reported, remaining, group_of, with_pads)
 }
