@@ -184,7 +184,6 @@ fn settle_warnings(edit bridges: List<Bridge>, remaining: Board, group_of: [Grou
   var made_live = Map<GroupId, NetId>()  // the loose groups under the bare bridges so far
   spec reported = bridges
   for at in 0..bridges.size {
-    invariant bridges.size == reported.size
     invariant every i in at..bridges.size { bridges[i] == reported[i] }
     invariant every i in 0..at { is_settled(bridges, reported, i, group_of, with_pads) }
     invariant every i in 0..at {
