@@ -873,6 +873,64 @@ test "the report before a refused plan lists the groups" with scenarios {
   })
 }
 
+test "a plan that goes through the board also shows the crack" with scenarios {
+  input = """
+    pad A top 0,0 1.6
+    line top 0,0 9.4,0 0.4
+    line top 10,0 20,0 20,5 0.4
+    hole 20,5 0.8
+    line bottom 20,5 5,5 5,-5 0.4
+    pad B bottom 5,-5 1.6
+    net D0 A B
+    """
+
+  stdout = """
+    1. Bridge D0 through the board, where they overlap:
+        from 5,0 on top line from 0,0 to 9.4,0 (stdin:2)
+        to 5,0 on bottom line from 5,5 to 5,-5 (stdin:5)
+      Or bridge it on the top, with insulated wire, across a gap of 0.2:
+        from 9.6,0 on top line from 0,0 to 9.4,0 (stdin:2)
+        to 9.8,0 on top line from 10,0 to 20,0 (stdin:3)
+
+    Repair plan: 0 cuts and 1 bridge.
+
+    """
+
+  expect_faults("--repair -", input, stdout)
+}
+
+test "a plan's alternative changes no later step that crosses it" with scenarios {
+  input = """
+    pad A top 0,0 1.6
+    line top 0,0 8,0 0.4
+    line top 12,0 20,0 20,5 0.4
+    hole 20,5 0.8
+    line bottom 20,5 5,5 5,-5 0.4
+    pad B bottom 5,-5 1.6
+    pad E1 top 10,-3 1
+    pad E2 top 10,3 1
+    net D0 A B
+    net E E1 E2
+    """
+
+  stdout = """
+    1. Bridge D0 through the board, where they overlap:
+        from 5,0 on top line from 0,0 to 8,0 (stdin:2)
+        to 5,0 on bottom line from 5,5 to 5,-5 (stdin:5)
+      Or bridge it on the top, with insulated wire, across a gap of 3.6:
+        from 8.2,0 on top line from 0,0 to 8,0 (stdin:2)
+        to 11.8,0 on top line from 12,0 to 20,0 (stdin:3)
+    2. Bridge E on the top, across a gap of 5:
+        from 10,-2.5 on top pad E1 at 10,-3 (stdin:7)
+        to 10,2.5 on top pad E2 at 10,3 (stdin:8)
+
+    Repair plan: 0 cuts and 2 bridges.
+
+    """
+
+  expect_faults("--repair -", input, stdout)
+}
+
 const example_copper: [u8] = embed "../example/copper.txt"
 const example_wiring: [u8] = embed "../example/wiring.txt"
 const example_report: [u8] = embed "../example/report.txt"
