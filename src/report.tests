@@ -30,7 +30,7 @@ test "a plan shows all its steps, and nothing else" (seed: u32) {
 
 test "the first 200 plans have every kind of line between them, and each is right" {
   plans = List.filled_by(200, seed => check_plan(mendable_board(u32(seed))))
-  for phrase in ["Remove wire", "Remove plated hole", "touches N", "passes over"] {
+  for phrase in ["Remove wire", "Remove plated hole", "touches N", "passes over", "Or bridge it"] {
     expect plans.any(plan => plan.contains(phrase))
   }
 
@@ -129,6 +129,11 @@ fn Reader.check_break(edit self, fault: Break) {
 }
 
 fn Reader.check_route(edit self, heading: Str, route: Route) {
+  @check_way(heading, route)
+  @check_warning(route.obstacles)
+}
+
+fn Reader.check_way(edit self, heading: Str, route: Route, wire: Str = "") {
   from = @traced.shapes[route.gap.from]
   to = @traced.shapes[route.gap.to]
   side = match Set.of([from.side(), to.side()].filter_map(side => side)).keys() {
@@ -137,7 +142,7 @@ fn Reader.check_route(edit self, heading: Str, route: Route) {
     else => "through the board"
   }
 
-  size = @next("{heading} {side}, ")
+  size = @next("{heading} {side}, {wire}")
   if route.gap.length == 0 {
     expect size == "where they overlap:"
   } else {
@@ -146,7 +151,6 @@ fn Reader.check_route(edit self, heading: Str, route: Route) {
 
   expect @next("    from {point_text(route.way.from)} on ") == description(from)
   expect @next("    to {point_text(route.way.to)} on ") == description(to)
-  @check_warning(route.obstacles)
 }
 
 fn Reader.check_warning(edit self, obstacles: [ShapeId]) {
@@ -184,13 +188,19 @@ fn check_plan(traced: Board) -> Text {
   }
 
   reader.traced = plan.remaining
+  reported = Findings.of(plan.remaining).breaks.flat_map(fault => fault.bridges)
   var bridge_steps = List<Int>()
-  for bridge in plan.bridges {
+  for at, bridge in plan.bridges {
     step += 1
     bridge_steps.push(step)
     reader.check_route("{step}. Bridge N{bridge.net}", bridge.route)
     if bridge.crosses is some(other) {
       expect reader.next() == "    Use insulated wire, as it crosses step {bridge_steps[other]}"
+    }
+
+    // A plan hides no choice that the report would give.
+    if reported[at].alternative is some(route) {
+      reader.check_way("  Or bridge it", route, wire: "with insulated wire, ")
     }
   }
 
