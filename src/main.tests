@@ -931,6 +931,40 @@ test "a plan's alternative changes no later step that crosses it" with scenarios
   expect_faults("--repair -", input, stdout)
 }
 
+test "a plan's alternative follows its bridge's warning, and has none of its own" with scenarios {
+  input = """
+    hole 0,0 1
+    hole 10,0 1
+    pad A top 0,0 1
+    pad B bottom 10,0 1
+    line top 0,0 0,20 30,20 0.4
+    line bottom 10,0 20,0 20,16 0.4
+    pad X top 5,0 1
+    pad E1 bottom 18,18 1
+    pad E2 bottom 22,18 1
+    net E E1 E2
+    net D0 A B
+    """
+
+  stdout = """
+    1. Bridge E on the bottom, across a gap of 3:
+        from 18.5,18 on bottom pad E1 at 18,18 (stdin:8)
+        to 21.5,18 on bottom pad E2 at 22,18 (stdin:9)
+    2. Bridge D0 through the board, across a gap of 3.6:
+        from 20,19.8 on top line from 0,20 to 30,20 (stdin:5)
+        to 20,16.2 on bottom line from 20,0 to 20,16 (stdin:6)
+        Use insulated wire, as it crosses step 1
+      Or bridge it on either side, with insulated wire, across a gap of 9:
+        from 0.5,0 on plated hole at 0,0 (stdin:1)
+        to 9.5,0 on plated hole at 10,0 (stdin:2)
+
+    Repair plan: 0 cuts and 2 bridges.
+
+    """
+
+  expect_faults("--repair -", input, stdout)
+}
+
 const example_copper: [u8] = embed "../example/copper.txt"
 const example_wiring: [u8] = embed "../example/wiring.txt"
 const example_report: [u8] = embed "../example/report.txt"

@@ -19,6 +19,9 @@ pub data Bridge {
   net: NetId,
   route: Route,           // Its obstacles are just those that the plan warns of.
   crosses: Size? = none,  // the position of the first bare bridge of another net that it touches
+
+  // This is always insulated, so it has no warning, and causes none.
+  alternative: Route?,
 }
 
 pub data Plan {
@@ -127,7 +130,11 @@ pub fn Plan.of(traced: Board) -> Plan {
   remaining = circuit.without(traced, Set.of(choice.cuts))
   found = Findings.of(remaining)
   var bridges = found.breaks.flat_map(fault => {
-    fault.bridges.map(bridge => Bridge { net: fault.net, route: bridge.route })
+    fault.bridges.map(bridge => Bridge {
+      net: fault.net,
+      route: bridge.route,
+      alternative: bridge.alternative,
+    })
   })
 
   settle_warnings(edit bridges, remaining, found.group_of)

@@ -1,3 +1,4 @@
+import random
 import ./figure { Figure }
 import ./mending { Model, mendable_board, rotted_board }
 import ./samples { are_on_one_side, load }
@@ -103,13 +104,23 @@ fn laid_shape(plan: Plan, bridge: Bridge, width: Int) -> Shape {
 
 fn meet(a: Shape, b: Shape) -> Bool { are_on_one_side(a, b) and are_within(a.figure, b.figure, 0) }
 
-fn check_mended(plan: Plan) {
+// Takes none of the alternatives, then all of them, and then some.
+fn check_mended(plan: Plan, seed: u32) {
+  var rng = random.new(seed)
+  check_mended_with(plan, plan.bridges.map(_ => false))
+  if plan.bridges.all(bridge => bridge.alternative is none) { return }
+  check_mended_with(plan, plan.bridges.map(_ => true))
+  check_mended_with(plan, plan.bridges.map(_ => rng.below(2) == 0))
+}
+
+fn check_mended_with(plan: Plan, takes_alternative: [Bool]) {
   var mended = copy plan.remaining
-  for bridge in plan.bridges {
-    gap = bridge.route.gap
+  for at, bridge in plan.bridges {
+    other_gap = if takes_alternative[at] { bridge.alternative?.gap } else { none }
+    gap = other_gap else bridge.route.gap
     laid = laid_shape(plan, bridge, 0)
     mended.wires.push(board.Wire { from: gap.from, to: gap.to, source: laid.source })
-    if bridge.route.obstacles.is_empty() and bridge.crosses is none {
+    if other_gap is none and bridge.route.obstacles.is_empty() and bridge.crosses is none {
       // Its ends are rounded, so this makes sure that it's live.
       mended.wires.push(board.Wire { from: gap.from, to: mended.shapes.size, source: laid.source })
       mended.shapes.push(laid)
@@ -125,11 +136,11 @@ fn check_mended(plan: Plan) {
 }
 
 test "a board matches its list once every step is done, with bare bridges as copper" (seed: u32) {
-  check_mended(Plan.of(mendable_board(seed)))
+  check_mended(Plan.of(mendable_board(seed)), seed)
 }
 
 test "bare bridges over a rotted board's scraps never short two nets" (seed: u32) {
-  check_mended(Plan.of(rotted_board(seed)))
+  check_mended(Plan.of(rotted_board(seed)), seed)
 }
 
 test "what remains is all that isn't cut, and each cut has its nets' first shapes" (seed: u32) {
@@ -164,8 +175,9 @@ test "what remains is all that isn't cut, and each cut has its nets' first shape
 
 // Returns how many bridges cross another.
 fn check_bridges(plan: Plan) -> Int {
-  reported = Findings.of(plan.remaining).breaks
-    .flat_map(fault => { fault.bridges.map(bridge => (fault.net, copy bridge.route)) })
+  reported = Findings.of(plan.remaining).breaks.flat_map(fault => {
+    fault.bridges.map(bridge => (fault.net, copy bridge.route, copy bridge.alternative))
+  })
 
   expect plan.bridges.size == reported.size
 
@@ -175,7 +187,7 @@ fn check_bridges(plan: Plan) -> Int {
   // Each may be two millionths out.
   laid = plan.bridges.map(bridge => laid_shape(plan, bridge, 4))
   var bare = List<Size>()
-  for at, (net, route) in reported {
+  for at, (net, route, alternative) in reported {
     rivals = bare.filter(other => plan.bridges[other].net != net)
     not_loose = route.obstacles.filter(shape => pads.any(pad => group_of[pad] == group_of[shape]))
     crosses = copy rivals.first_where(other => not_loose.is_empty() and meet(laid[other], laid[at]))
@@ -186,7 +198,8 @@ fn check_bridges(plan: Plan) -> Int {
       not_loose
     }
 
-    expect plan.bridges[at] == Bridge { net, route: Route { ..route, obstacles }, crosses }
+    expect plan.bridges[at]
+      == Bridge { net, route: Route { ..route, obstacles }, crosses, alternative }
     if obstacles.is_empty() and crosses is none { bare.push(at) }
   }
 

@@ -96,6 +96,11 @@ pub fn write_plan(traced: Board, plan: Plan) -> Text {
     if bridge.crosses is some(other) {
       text.add("    Use insulated wire, as it crosses step {first_bridge + other}\n")
     }
+
+    if bridge.alternative is some(route) {
+      text.add("  Or bridge it {side_text(plan.remaining, route)}, with insulated wire, ")
+      text.add(way_text(plan.remaining, route))
+    }
   }
 
   if not text.is_empty() { text.add("\n") }
@@ -130,22 +135,7 @@ fn cut_text(traced: Board, cut: Cut) -> Text {
 }
 
 fn route_text(traced: Board, route: Route) -> Text {
-  gap = route.gap
-  side = match gap.side(traced) {
-    some(its_side) => "on the {its_side.name}"
-    none if gap.is_through_board => "through the board"
-    none => "on either side"
-  }
-
-  size = if gap.length == 0 {
-    "where they overlap"
-  } else {
-    "across a gap of {lengths.text(gap.length)}"
-  }
-
-  var text = "{side}, {size}:\n"
-  text.add("    from {point_text(route.way.from)} on {shape_text(traced.shapes[gap.from])}\n")
-  text.add("    to {point_text(route.way.to)} on {shape_text(traced.shapes[gap.to])}\n")
+  var text = "{side_text(traced, route)}, {way_text(traced, route)}"
   if route.obstacles.first() is some(first) {
     others = route.obstacles.size - 1
     more = if others == 0 { "" } else { " and {others.with_noun("other shape")}" }
@@ -153,6 +143,28 @@ fn route_text(traced: Board, route: Route) -> Text {
   }
 
   text
+}
+
+fn side_text(traced: Board, route: Route) -> Text {
+  match route.gap.side(traced) {
+    some(side) => "on the {side.name}"
+    none if route.gap.is_through_board => "through the board"
+    none => "on either side"
+  }
+}
+
+// The size of the gap, and then a line for each end.
+fn way_text(traced: Board, route: Route) -> Text {
+  gap = route.gap
+  size = if gap.length == 0 {
+    "where they overlap"
+  } else {
+    "across a gap of {lengths.text(gap.length)}"
+  }
+
+  "{size}:\n"
+    + "    from {point_text(route.way.from)} on {shape_text(traced.shapes[gap.from])}\n"
+    + "    to {point_text(route.way.to)} on {shape_text(traced.shapes[gap.to])}\n"
 }
 
 fn shape_text(shape: Shape) -> Text {
