@@ -965,6 +965,55 @@ test "a plan's alternative follows its bridge's warning, and has none of its own
   expect_faults("--repair -", input, stdout)
 }
 
+test "a plan that cuts a pin's hole says not to solder the pin to both pads" with scenarios {
+  input = """
+    pad U1.7 top 0,0 1.6
+    pad U1.7b bottom 0,0 1.6
+    hole 0,0 0.8
+    pad G1 bottom -5,1 1
+    pad G2 bottom 5,1 1
+    line bottom -5,1 5,1 0.4
+    net D0 U1.7
+    net GND G1 G2
+    """
+
+  stdout = """
+    1. Remove plated hole at 0,0 (stdin:3)
+        touches D0 at 0,0
+        touches GND at 0,0
+        Don't solder a pin to both U1.7 and U1.7b
+
+    Repair plan: 1 cut and 0 bridges.
+
+    """
+
+  expect_faults("--repair -", input, stdout)
+}
+
+test "of several pads at a cut hole, a plan names the first on each side" with scenarios {
+  input = """
+    pad Y bottom 3,4 1.6
+    pad X bottom 3,4 1.2
+    pad W top 3,4 1.2
+    pad V top 3,4 1.6
+    hole 3,4 0.8
+    net GND X
+    net D0 V
+    """
+
+  stdout = """
+    1. Remove plated hole at 3,4 (stdin:5)
+        touches GND at 3,4
+        touches D0 at 3,4
+        Don't solder a pin to both W and Y
+
+    Repair plan: 1 cut and 0 bridges.
+
+    """
+
+  expect_faults("--repair -", input, stdout)
+}
+
 const example_copper: [u8] = embed "../example/copper.txt"
 const example_wiring: [u8] = embed "../example/wiring.txt"
 const example_report: [u8] = embed "../example/report.txt"
