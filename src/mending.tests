@@ -71,6 +71,35 @@ pub fn rotted_board(seed: u32) -> Board {
   load(text)
 }
 
+// Holes with up to four pads around them on each side, none of which touch. A pad may be listed,
+// wired to a net's pad, or in no net at all.
+pub fn pinned_board(seed: u32) -> Board {
+  var rng = random.new(seed), lines = List<Text>()
+  nets = List.filled_by(2 + rng.below(2), net => "pad A{net} top {net},9 0.4\nnet N{net} A{net}")
+  for x in [0, 10, 20] {
+    lines.push("hole {x},0 2")
+    for side in Side.all {
+      for (across, up) in [(1, 0), (0, 1), (-1, 0), (0, -1)] {
+        if rng.below(2) == 0 { continue }
+        (pad, net) = ("P{lines.size}", rng.below(nets.size))
+        lines.push("pad {pad} {side} {x + across},{up} 0.4")
+        match rng.below(3) {
+          0 => lines.push("net N{net} {pad}")
+          1 => lines.push("wire A{net} {pad}")
+          else => {}
+        }
+
+        if rng.below(4) == 0 {
+          lines.push("line {side} {x + across},{up} {x + 2 * across},{2 * up} 0.2")
+        }
+      }
+    }
+  }
+
+  rng.shuffle(edit lines)
+  load((nets + lines).join("\n"))
+}
+
 // Its nodes are the shapes and then the wires.
 pub data Model { traced: Board, neighbors: List<List<Size>> }
 

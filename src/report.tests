@@ -1,7 +1,7 @@
 // Reads the reports of random boards line by line, and checks each line against what was found.
 import ./board { Source }
 import ./figure { Figure }
-import ./mending { mendable_board }
+import ./mending { Model, mendable_board, pinned_board }
 import ./plane { Point }
 import ./samples { are_on_one_side, random_board }
 import ./sketches { are_within }
@@ -35,6 +35,15 @@ test "the first 200 plans have every kind of line between them, and each is righ
   }
 
   expect plans.any(plan => plan.starts_with("1. Remove") and plan.contains("crosses step"))
+}
+
+test "a plan warns of just the pins that would short two nets if they were soldered" (seed: u32) {
+  _ = check_plan(pinned_board(seed))
+}
+
+test "of the first 50 boards' cut holes, some need that warning and some don't" {
+  plans = List.filled_by(50, seed => check_plan(pinned_board(u32(seed)))).join("")
+  expect 0 < plans.count("Don't solder") < plans.count("Remove plated hole")
 }
 
 // As on a real board, shapes come from several files, and some share a line.
@@ -182,9 +191,12 @@ fn check_plan(traced: Board) -> Text {
   text = write_plan(traced, plan)
   lines = text.lines().map(line => copy line)
   var reader = Reader { traced, found: Findings.of(traced), lines }, step = 0
+  model = Model.of(traced)
+  group_of = model.groups(plan.cuts.map(cut => cut.item))
   for cut in plan.cuts {
     step += 1
     reader.check_cut("{step}. Remove ", cut)
+    reader.check_pin(model, group_of, cut.item)
   }
 
   reader.traced = plan.remaining
@@ -215,7 +227,7 @@ fn Reader.check_cut(edit self, heading: Str, cut: Cut) {
     wire = @traced.wires[cut.item - @traced.shapes.size]
     [from, to] = [wire.from, wire.to].map(pad => copy (@traced.shapes[pad].pad_name() else ""))
       else panic("a wire has two ends")
-    expect @next(heading) == "wire from {from} to {to} (wires:{wire.source.line})"
+    expect @next(heading) == "wire from {from} to {to} ({wire.source.file}:{wire.source.line})"
     return
   }
 
@@ -224,6 +236,25 @@ fn Reader.check_cut(edit self, heading: Str, cut: Cut) {
   for contact in cut.contacts {
     point = read_point(@next("    touches N{contact.net} at "))
     expect point == shape.figure.way_to(@traced.shapes[contact.shape].figure).from
+  }
+}
+
+// Tries a pin between each top and bottom pad that the cut item touches.
+fn Reader.check_pin(edit self, model: Model, group_of: [Size], item: Size) {
+  shapes = model.traced.shapes
+  listed = model.traced.listed_pads()
+  for top in model.neighbors[item] {
+    for bottom in model.neighbors[item] {
+      if shapes.get(item)?.kind == :hole
+          and shapes[top].kind is :pad(top_name, :top)
+          and shapes[bottom].kind is :pad(bottom_name, :bottom) {
+        joined = listed.filter(pad => [group_of[top], group_of[bottom]].has(group_of[pad]))
+        if Set.of(joined.map(pad => model.traced.net_of(pad))).size > 1 {
+          expect @next() == "    Don't solder a pin to both {top_name} and {bottom_name}"
+          return
+        }
+      }
+    }
   }
 }
 
