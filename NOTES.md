@@ -54,6 +54,7 @@ The owner has settled all of these.
   3. An item that would join two nets is left out. A needed item counts as a pad of its net, both when it's tried and once it's back.
   4. Those left out are tried once more, in the same order, counting only listed pads. What's still left out is cut.
 - Cut shapes are listed as they were written, and then the wires. A shape has a line for each net whose remaining copper it touches, in the nets' order, with the point that a chain would show from it to the first written shape that it touches there. Remaining copper is a net's if it's connected to one of its pads after the cuts, and before the bridges.
+- If a cut hole touches a top pad and a bottom pad that are different nets' remaining copper, its step ends by saying not to solder a pin to both. Of several such pairs, it takes the first written top pad, and then the first written bottom pad.
 - A plan's bridges are those that the report would give once the cuts are made, in its order, but with no pieces. An alternative comes after its bridge's warning. It's always insulated, has no warning or number, isn't counted, and changes no other step.
 - Copper is loose if it's connected to no pad once the cuts are made, on either side, whether in a net or not. A plan's warnings are the report's, with loose shapes neither named nor counted. So a bridge over nothing but loose copper has a clear way.
 - A bridge with no warning is bare. One that would be bare, but touches an earlier bare bridge of another net on a side that they share, says to use insulated wire and names the first such step. A bridge through the board, or on either side, is on both.

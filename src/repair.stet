@@ -12,8 +12,14 @@ part proofs/loose
 // The first written shape that a cut one touches, of a net's remaining copper.
 pub data Contact { net: NetId, shape: ShapeId }
 
-// A wire has no contacts.
-pub data Cut { item: NodeId, contacts: List<Contact> }
+// Two pads that a pin through a hole could be soldered to.
+pub data Pin { top: ShapeId, bottom: ShapeId }
+
+pub data Cut {
+  item: NodeId,
+  contacts: List<Contact>,  // A wire has none.
+  unsafe_pin: Pin?,         // the first that would join two nets again, if the item is a hole
+}
 
 pub data Bridge {
   net: NetId,
@@ -139,7 +145,11 @@ pub fn Plan.of(traced: Board) -> Plan {
 
   settle_warnings(edit bridges, remaining, found.group_of)
   plan = Plan {
-    cuts: choice.cuts.map(item => Cut { item, contacts: contacts(traced, linked, choice, item) }),
+    cuts: choice.cuts.map(item => Cut {
+      item,
+      contacts: contacts(traced, linked, choice, item),
+      unsafe_pin: unsafe_pin(traced, linked, choice, item),
+    }),
     bridges,
     remaining,
   }
@@ -159,6 +169,21 @@ fn contacts(traced: Board, linked: Links, choice: cuts.Choice, item: NodeId) -> 
   found.sort_by(contact => (contact.net, contact.shape))
   found.dedup_by(contact => contact.net)
   found
+}
+
+fn unsafe_pin(traced: Board, linked: Links, choice: cuts.Choice, item: NodeId) -> Pin? {
+  if traced.shapes.get(item)?.kind != :hole { return none }
+  owners = choice.owners
+  live = linked[item].filter(shape => owners[shape] is not none)
+  tops = live.filter(shape => traced.shapes[shape].kind is :pad(_, :top))
+  bottoms = live.filter(shape => traced.shapes[shape].kind is :pad(_, :bottom))
+  first = Pin { top: try tops.min(), bottom: try bottoms.min() }
+  if bottoms.filter(pad => owners[pad] != owners[first.top]).min() is some(bottom) {
+    return Pin { ..first, bottom }
+  }
+
+  // All the bottom pads are in the first top pad's net.
+  Pin { ..first, top: try tops.filter(pad => owners[pad] != owners[first.top]).min() }
 }
 
 fn Bridge.is_bare(self) -> Bool { @route.obstacles.is_empty() and @crosses is none }

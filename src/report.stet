@@ -131,6 +131,11 @@ fn cut_text(traced: Board, cut: Cut) -> Text {
     text.add("    touches {traced.net_names[contact.net]} at {point}\n")
   }
 
+  if cut.unsafe_pin is some(pin) {
+    pads = "{pad_name(traced, pin.top)} and {pad_name(traced, pin.bottom)}"
+    text.add("    Don't solder a pin to both {pads}\n")
+  }
+
   text
 }
 
