@@ -1014,6 +1014,125 @@ test "of several pads at a cut hole, a plan names the first on each side" with s
   expect_faults("--repair -", input, stdout)
 }
 
+test "the report warns of a bridge that crosses an earlier bare one on its side" with scenarios {
+  input = """
+    pad A1 top 0,0 1
+    pad A2 top 10,0 1
+    pad B1 top 5,-5 1
+    pad B2 top 5,5 1
+    pad C1 top 0,3 1
+    pad C2 top 10,3 1
+    pad D1 bottom 8,-5 1
+    pad D2 bottom 8,5 1
+    net A A1 A2
+    net B B1 B2
+    net C C1 C2
+    net D D1 D2
+    """
+
+  stdout = """
+    Net A is broken into 2 pieces:
+      Piece 1: A1
+      Piece 2: A2
+      Bridge pieces 1 and 2 on the top, across a gap of 9:
+        from 0.5,0 on top pad A1 at 0,0 (stdin:1)
+        to 9.5,0 on top pad A2 at 10,0 (stdin:2)
+
+    Net B is broken into 2 pieces:
+      Piece 1: B1
+      Piece 2: B2
+      Bridge pieces 1 and 2 on the top, across a gap of 9:
+        from 5,-4.5 on top pad B1 at 5,-5 (stdin:3)
+        to 5,4.5 on top pad B2 at 5,5 (stdin:4)
+        Use insulated wire, as it crosses a bridge of A
+
+    Net C is broken into 2 pieces:
+      Piece 1: C1
+      Piece 2: C2
+      Bridge pieces 1 and 2 on the top, across a gap of 9:
+        from 0.5,3 on top pad C1 at 0,3 (stdin:5)
+        to 9.5,3 on top pad C2 at 10,3 (stdin:6)
+
+    Net D is broken into 2 pieces:
+      Piece 1: D1
+      Piece 2: D2
+      Bridge pieces 1 and 2 on the bottom, across a gap of 9:
+        from 8,-4.5 on bottom pad D1 at 8,-5 (stdin:7)
+        to 8,4.5 on bottom pad D2 at 8,5 (stdin:8)
+
+    8 pads in 8 groups, checked against 4 nets: 0 shorts and 4 breaks.
+
+    """
+
+  expect_faults("--faults-only -", input, stdout)
+}
+
+test "the report warns of a bridge that crosses an earlier alternative" with scenarios {
+  input = """
+    pad A top 0,0 1.6
+    line top 0,0 8,0 0.4
+    line top 12,0 20,0 20,5 0.4
+    hole 20,5 0.8
+    line bottom 20,5 5,5 5,-5 0.4
+    pad B bottom 5,-5 1.6
+    pad E1 top 10,-3 1
+    pad E2 top 10,3 1
+    net D0 A B
+    net E E1 E2
+    """
+
+  stdout = """
+    Net D0 is broken into 2 pieces:
+      Piece 1: A
+      Piece 2: B
+      Bridge pieces 1 and 2 through the board, where they overlap:
+        from 5,0 on top line from 0,0 to 8,0 (stdin:2)
+        to 5,0 on bottom line from 5,5 to 5,-5 (stdin:5)
+      Or bridge them on the top, across a gap of 3.6:
+        from 8.2,0 on top line from 0,0 to 8,0 (stdin:2)
+        to 11.8,0 on top line from 12,0 to 20,0 (stdin:3)
+
+    Net E is broken into 2 pieces:
+      Piece 1: E1
+      Piece 2: E2
+      Bridge pieces 1 and 2 on the top, across a gap of 5:
+        from 10,-2.5 on top pad E1 at 10,-3 (stdin:7)
+        to 10,2.5 on top pad E2 at 10,3 (stdin:8)
+        Use insulated wire, as it crosses a bridge of D0
+
+    4 pads in 4 groups, checked against 2 nets: 0 shorts and 2 breaks.
+
+    """
+
+  expect_faults("--faults-only -", input, stdout)
+}
+
+test "the report before a refused plan warns of bridges that cross" with scenarios {
+  input = """
+    pad A1 top 0,0 1
+    pad A2 top 10,0 1
+    pad B1 top 5,-5 1
+    pad B2 top 5,5 1
+    pad C top 5,6 1
+    net A A1 A2
+    net B B1 B2
+    net D0 C
+    """
+
+  ending = """
+        to 5,4.5 on top pad B2 at 5,5 (stdin:4)
+        Use insulated wire, as it crosses a bridge of A
+
+    5 pads in 4 groups, checked against 3 nets: 1 short and 2 breaks.
+    No repair plan, since pads alone join B and D0.
+
+    """
+
+  with_tool(() => {
+    expect run_command("--repair -", input: input).stdout.ends_with(ending)
+  })
+}
+
 const example_copper: [u8] = embed "../example/copper.txt"
 const example_wiring: [u8] = embed "../example/wiring.txt"
 const example_report: [u8] = embed "../example/report.txt"
