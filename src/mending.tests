@@ -2,8 +2,9 @@
 import random
 import ./board { Board, NetId, Shape, Side, Source, Wire }
 import ./figure { Figure }
+import ./routes { Route }
 import ./samples { are_on_one_side, load, random_board }
-import ./sketches { at }
+import ./sketches { are_within, at }
 
 // Half are tangles of any shapes. The others are tracks between pads that don't touch, with strays.
 pub fn faulty_board(seed: u32) -> Board {
@@ -98,6 +99,22 @@ pub fn pinned_board(seed: u32) -> Board {
 
   rng.shuffle(edit lines)
   load((nets + lines).join("\n"))
+}
+
+// The bridge as a thin line, which is a hole's kind if it's on both sides.
+pub fn laid_shape(traced: Board, route: Route, width: Int) -> Shape {
+  from = traced.shapes[route.gap.from]
+  to = traced.shapes[route.gap.to]
+  sides = Set.of([from.side(), to.side()].filter_map(side => side)).keys()
+  Shape {
+    kind: if sides is [only] { :line(only) } else { :hole },
+    figure: Figure.stroke(route.way.from, route.way.to, width),
+    source: from.source,
+  }
+}
+
+pub fn meet(a: Shape, b: Shape) -> Bool {
+  are_on_one_side(a, b) and are_within(a.figure, b.figure, 0)
 }
 
 // Its nodes are the shapes and then the wires.

@@ -1,8 +1,6 @@
 import random
-import ./figure { Figure }
-import ./mending { Model, mendable_board, rotted_board }
-import ./samples { are_on_one_side, load }
-import ./sketches { are_within }
+import ./mending { Model, laid_shape, meet, mendable_board, rotted_board }
+import ./samples { load }
 
 // Each pair of pads is a net, and is given as their two sides and places.
 fn crossings(nets: [(Str, Str)]) -> List<Size?> {
@@ -90,20 +88,6 @@ test "one net's bridges can all be bare on the same scrap" {
   expect plan.bridges.map(bridge => bridge.is_bare()) == [true, true]
 }
 
-// The bridge as a thin line, which is a hole's kind if it's on both sides.
-fn laid_shape(plan: Plan, bridge: Bridge, width: Int) -> Shape {
-  from = plan.remaining.shapes[bridge.route.gap.from]
-  to = plan.remaining.shapes[bridge.route.gap.to]
-  sides = Set.of([from.side(), to.side()].filter_map(side => side)).keys()
-  Shape {
-    kind: if sides is [only] { :line(only) } else { :hole },
-    figure: Figure.stroke(bridge.route.way.from, bridge.route.way.to, width),
-    source: from.source,
-  }
-}
-
-fn meet(a: Shape, b: Shape) -> Bool { are_on_one_side(a, b) and are_within(a.figure, b.figure, 0) }
-
 // Takes none of the alternatives, then all of them, and then some.
 fn check_mended(plan: Plan, seed: u32) {
   var rng = random.new(seed)
@@ -118,7 +102,7 @@ fn check_mended_with(plan: Plan, takes_alternative: [Bool]) {
   for at, bridge in plan.bridges {
     other_gap = if takes_alternative[at] { bridge.alternative?.gap } else { none }
     gap = other_gap else bridge.route.gap
-    laid = laid_shape(plan, bridge, 0)
+    laid = laid_shape(plan.remaining, bridge.route, 0)
     mended.wires.push(board.Wire { from: gap.from, to: gap.to, source: laid.source })
     if other_gap is none and bridge.route.obstacles.is_empty() and bridge.crosses is none {
       // Its ends are rounded, so this makes sure that it's live.
@@ -185,7 +169,7 @@ fn check_bridges(plan: Plan) -> Int {
   pads = plan.remaining.pads()
 
   // Each may be two millionths out.
-  laid = plan.bridges.map(bridge => laid_shape(plan, bridge, 4))
+  laid = plan.bridges.map(bridge => laid_shape(plan.remaining, bridge.route, 4))
   var bare = List<Size>()
   for at, (net, route, alternative) in reported {
     rivals = bare.filter(other => plan.bridges[other].net != net)

@@ -1,13 +1,25 @@
 // Reads the reports of random boards line by line, and checks each line against what was found.
 import ./board { Source }
 import ./figure { Figure }
-import ./mending { Model, mendable_board, pinned_board }
+import ./mending { Model, laid_shape, meet, mendable_board, pinned_board }
 import ./plane { Point }
 import ./samples { are_on_one_side, random_board }
 import ./sketches { are_within }
 
 test "a report shows all that was found, and nothing else" (seed: u32) {
   check_report(sample_board(seed))
+}
+
+test "no two nets' bare bridges touch in the report of a board that has lost its tracks" (
+  seed: u32,
+) {
+  sample = mendable_board(seed)
+  var shapes = sample.shapes.filter(shape => shape.net is not none or shape.kind == :hole)
+  for id in 0..shapes.size {
+    if shapes[id].side() is some(side) { shapes[id].kind = :pad("P{id}", side) }
+  }
+
+  check_report(Board { ..sample, shapes, wires: [] })
 }
 
 test "the first 200 boards have every kind of line between them, and each is right" {
@@ -18,7 +30,7 @@ test "the first 200 boards have every kind of line between them, and each is rig
   for phrase in [
     "(no net)", "touches at", "wire (", "Mend its short", "on the top", "on the bottom",
     "through the board", "on either side", "where they overlap", "Or bridge", "Use insulated wire",
-    "1 other shape", "2 other shapes",
+    "1 other shape", "2 other shapes", "crosses a bridge",
   ] {
     expect reports.contains(phrase)
   }
@@ -56,7 +68,13 @@ fn sample_board(seed: u32) -> Board {
   sample
 }
 
-type Reader { traced: Board, found: Findings, lines: List<Text>, at: Size = 0 }
+type Reader {
+  traced: Board,
+  found: Findings,
+  lines: List<Text>,
+  at: Size = 0,
+  bare: List<(NetId, Shape)> = [],  // the report's bridges so far that had no warning
+}
 
 fn check_report(traced: Board) {
   found = Findings.of(traced)
@@ -131,10 +149,25 @@ fn Reader.check_break(edit self, fault: Break) {
 
   for bridge in fault.bridges {
     @check_route("  Bridge pieces {bridge.from + 1} and {bridge.to + 1}", bridge.route)
-    if bridge.alternative is some(route) { @check_route("  Or bridge them", route) }
+    @check_crossing(fault.net, bridge.route)
+    if bridge.alternative is some(route) {
+      @check_route("  Or bridge them", route)
+      @check_crossing(fault.net, route)
+    }
   }
 
   expect @next() == ""
+}
+
+// A bridge is only left bare if it touches no other net's bare one.
+fn Reader.check_crossing(edit self, net: NetId, route: Route) {
+  if not route.obstacles.is_empty() { return }
+  laid = laid_shape(@traced, route, 4)  // Each may be two millionths out.
+  if @bare.find_where(other => other.0 != net and meet(other.1, laid)) is some(first) {
+    expect @next() == "    Use insulated wire, as it crosses a bridge of N{@bare[first].0}"
+  } else {
+    @bare.push((net, laid))
+  }
 }
 
 fn Reader.check_route(edit self, heading: Str, route: Route) {
