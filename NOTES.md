@@ -5,7 +5,7 @@ One is open.
 - **What if two nets' bridges pass over the same loose copper?** The ticket on loose copper would leave both bare, but the copper would then short them, which rule 10 forbids. So the earlier is bare, and the later keeps its warning of that copper. That holds even if they touch different shapes of it, on different sides.
 
 The owner has settled all of these.
-- **How near is touching, for two bridges in a repair plan?** Their ends are rounded, and each may be two millionths out. So two bridges count as touching if they come within four millionths, which errs toward insulated wire.
+- **How near is touching, for two bridges?** Their ends are rounded, and each may be two millionths out. So two bridges count as touching if they come within four millionths, which errs toward insulated wire.
 - **Can a rectangle be a pad?** The spec names only round pads, but edge connectors and first pins are rectangular. A rectangle that's given a name counts as a pad.
 - **What is a "listed wire"?** It's taken to be a real, insulated wire between two pads, listed with the copper. The wiring list only says what's expected, and never connects anything.
 - **How does a plated hole touch copper?** It counts as a solid disc of its diameter on both sides. So a shape that's drawn wholly inside the bore is joined to it, though a drill would have removed that shape.
@@ -31,6 +31,7 @@ The owner has settled all of these.
 10. Once I've done every step of a repair plan, the board matches its list, whichever alternatives I took, and no bare bridge touches another net's copper or bare bridge.
 11. No cut is spare: with all the others made, putting it back would join two nets.
 12. No pad is ever cut, and a board with no short gets no cuts.
+13. In a report, no two nets' bridges touch unless one says to use insulated wire.
 
 ## Other rules
 - Names are case-sensitive. No two pads have the same name, and a pad is listed at most once. Repeating a net's name adds pads to that net.
@@ -46,6 +47,7 @@ The owner has settled all of these.
 - Between gaps of the same length, one on a single side wins over one through the board, and then the shapes that were written first.
 - A bridge through the board also shows the nearest bridge between those pieces on one side, if they have a side in common.
 - In the report, a bridge that would pass over another group's copper says to use insulated wire, names the first such shape and counts the rest. A piece that's also shorted says to mend that first.
+- The report's bridges, alternatives included, are taken in printed order. One that would have no warning, but touches an earlier unwarned one of another net, says to use insulated wire and names the first such one's net. Touching is as in a plan. A piece's note about its short isn't a bridge's warning.
 - Each link of a chain is shown in one way: as a contact if the shapes touch, and otherwise as the first wire between them.
 - `--repair` prints a plan in place of the report: all cuts, then all bridges, and then its counts. Mistakes and exit codes are those of the board as traced.
 - A cut removes one item: a rectangle, a hole, a wire or one straight part of a line. The cuts are chosen like this:

@@ -34,6 +34,16 @@ pub fn Index.touching(self, board: Board, probe: Shape) -> List<ShapeId> {
     if probe.is_in_contact(shape) { result.has(id) }
   }
 
+  @near(board, probe).filter(id => probe.touches(board.shapes[id]))
+}
+
+// The shapes that touch `probe`, and others whose boxes do.
+pub fn Index.near(self, board: Board, probe: Shape) -> List<ShapeId> {
+  proved require @covers(board)
+  claim every id, shape in board.shapes {
+    if probe.is_in_contact(shape) { result.has(id) }
+  }
+
   var nearby = List<ShapeId>()
   if @tree is some(tree) { tree.find_overlapping(Bounds.of(probe.figure), edit nearby) }
   prove every id in 0..board.shapes.size {
@@ -46,7 +56,7 @@ pub fn Index.touching(self, board: Board, probe: Shape) -> List<ShapeId> {
     bounds.boxes_hide_no_contact(probe.figure, board.shapes[id].figure)
   }
 
-  nearby.filter(id => probe.touches(board.shapes[id]))
+  nearby
 }
 
 // For each shape, those that it's joined to. A shape touches itself, so it's among them.

@@ -2,6 +2,7 @@
 import ./board { Board, NetId, Shape, ShapeId }
 import ./breaks { Break }
 import ./circuit
+import ./crossings { Crossings }
 import ./findings { Findings }
 import ./groups { GroupId }
 import ./lengths { point_text }
@@ -24,8 +25,9 @@ fn groups_text(traced: Board, found: Findings) -> Text {
 }
 
 fn faults_text(traced: Board, found: Findings) -> Text {
+  crossed = crossings.find(traced, found.breaks)
   found.shorts.map(short => short_text(traced, short)).join("")
-    + found.breaks.map(fault => break_text(traced, fault, found.shorted_groups)).join("")
+    + found.breaks.map(fault => break_text(traced, fault, found.shorted_groups, crossed)).join("")
 }
 
 fn summary(traced: Board, found: Findings) -> Text {
@@ -65,7 +67,12 @@ fn link_text(traced: Board, from: ShapeId, to: ShapeId) -> Text {
 
 fn contact_text(from: Shape, to: Shape) -> Text { point_text(from.figure.way_to(to.figure).from) }
 
-fn break_text(traced: Board, fault: Break, shorted_groups: Set<GroupId>) -> Text {
+fn break_text(
+  traced: Board,
+  fault: Break,
+  shorted_groups: Set<GroupId>,
+  crossed: Crossings,
+) -> Text {
   var text = "Net {traced.net_names[fault.net]} is broken into {fault.pieces.size} pieces:\n"
   for index, piece in fault.pieces {
     text.add("  Piece {index + 1}: {pads_text(traced, piece.pads)}\n")
@@ -77,12 +84,19 @@ fn break_text(traced: Board, fault: Break, shorted_groups: Set<GroupId>) -> Text
   for bridge in fault.bridges {
     text.add("  Bridge pieces {bridge.from + 1} and {bridge.to + 1} ")
     text.add(route_text(traced, bridge.route))
+    text.add(crossing_text(traced, crossed, fault.net, bridge.route))
     if bridge.alternative is some(route) {
       text.add("  Or bridge them {route_text(traced, route)}")
+      text.add(crossing_text(traced, crossed, fault.net, route))
     }
   }
 
   text + "\n"
+}
+
+fn crossing_text(traced: Board, crossed: Crossings, net: NetId, route: Route) -> Text {
+  other = crossed.get((net, route.gap)) else return ""
+  "    Use insulated wire, as it crosses a bridge of {traced.net_names[other]}\n"
 }
 
 pub fn write_plan(traced: Board, plan: Plan) -> Text {
