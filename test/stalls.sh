@@ -1,0 +1,33 @@
+#!/bin/sh
+# Runs small boards that could take a great deal of work through the built program, $PROGRAM.
+set -eu
+
+# Each run gets 10 seconds of the processor, which other work on the machine doesn't use up.
+ulimit -t 10
+
+# Takes a pattern for the last line, and any flags, and runs the faulty board in the file `board`.
+expect_faults() {
+  pattern=$1
+  shift
+  code=0
+  "$PROGRAM" "$@" board > out || code=$?
+  if [ "$code" != 1 ] || ! tail -n 1 out | grep -qx "$pattern"; then
+    echo "expected 1 and '$pattern', but got $code and '$(tail -n 1 out)'"
+    exit 1
+  fi
+}
+
+# A hatched plane on the side $1, with a pad of each of 1,000 nets on it.
+hatched_plane() {
+  awk -v side="$1" 'BEGIN {
+    for (i = 0; i < 400; i++)
+      printf "line %s 0,%d 399,%d 0.3\nline %s %d,0 %d,399 0.3\n", side, i, i, side, i, i
+    for (i = 0; i < 1000; i++)
+      printf "pad %s%d %s %d,%d 1.6\nnet N%d %s%d\n", side, i, side, i % 40 * 10, int(i / 40) * 10, i, side, i
+  }'
+}
+
+# Every net is broken between the same two planes.
+{ hatched_plane top; hatched_plane bottom; } > board
+expect_faults '2,000 pads in 2 groups, checked against 1,000 nets: 5,868 shorts and 1,000 breaks.'
+expect_faults 'Repair plan: 130 cuts and 1,000 bridges.' --repair
