@@ -31,3 +31,36 @@ hatched_plane() {
 { hatched_plane top; hatched_plane bottom; } > board
 expect_faults '2,000 pads in 2 groups, checked against 1,000 nets: 5,868 shorts and 1,000 breaks.'
 expect_faults 'Repair plan: 130 cuts and 1,000 bridges.' --repair
+
+# One of two combs on the top, $1 being 0 or 1, whose slanting teeth lie between the other's. Its
+# back has a pad of each net.
+comb() {
+  awk -v k="$1" 'BEGIN {
+    printf "line top 0,%d 1300,%d 0.3\n", 400 * k, 400 * k
+    for (i = 0; i < 400; i++)
+      printf "line top %d,%d %d,%d 0.3\n", 2 * i + 3 * k, 2 * k, 2 * i + 3 * k + 398, 2 * k + 398
+    for (i = 0; i < 1000; i++) printf "pad C%d.%d top %d,%d 0.4\nnet N%d C%d.%d\n", k, i, i, 400 * k, i, k, i
+  }'
+}
+
+# A pad of each net that's on its own.
+lone_pads() {
+  awk 'BEGIN { for (i = 0; i < 1000; i++) printf "pad L%d top %d,-5 0.4\nnet N%d L%d\n", i, i, i, i }'
+}
+
+# No two nets have all the same pieces.
+{ hatched_plane top; lone_pads; hatched_plane bottom; } > board
+expect_faults '3,000 pads in 1,002 groups, .* and 2,000 breaks.'
+
+# The shared pieces are on one side, with a gap between them.
+{ comb 0; comb 1; } > board
+expect_faults '2,000 pads in 2 groups, .* and 1,000 breaks.'
+
+# The combs are compared in vain, since a plane is nearer to both.
+{ comb 0; comb 1; hatched_plane bottom; } > board
+expect_faults '3,000 pads in 3 groups, .* and 2,000 breaks.'
+
+# A hole joins that plane to one comb, so the gap between the combs is every net's alternative.
+echo 'hole 0,0 0.3' >> board
+expect_faults '3,000 pads in 2 groups, .* and 1,000 breaks.'
+[ "$(grep -c '^  Or bridge them on the top' out)" -eq 1000 ]
