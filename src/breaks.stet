@@ -6,6 +6,7 @@ import ./nearest { Copper }
 import ./routes { Route }
 import ./spanning
 import ./spans { Span }
+import ./survey { Survey }
 
 part proofs/breaks
 
@@ -98,19 +99,29 @@ pub fn find(traced: Board, index: Index, group_of: [GroupId]) -> List<Break> {
 
   broken = broken_nets(traced, group_of)
   copper = copper_of_pieces(traced, group_of, broken)
-  var found = List<Break>()
+  var gaps = Survey.new(group_of, shared_groups(broken)), found = List<Break>()
   for at, (net, pieces) in broken {
+    invariant gaps.is_from(traced)
+
     var coppers = List<read Copper>()
     for done, piece in pieces {
       invariant coppers.size == done and every i in 0..done {
-        coppers[i].is_from(traced) and is_group(coppers[i], group_of, pieces[i].group)
+        coppers[i].is_from(traced) and survey.is_group(coppers[i], group_of, pieces[i].group)
       }
 
       coppers.push(copper[piece.group])
     }
 
-    chosen = spanning.shortest_spans(traced, coppers)
-    bridges = chosen.map(span => bridge_across(span, coppers, traced, index, group_of))
+    chosen = spanning.shortest_spans(edit gaps, traced, coppers)
+    var bridges = List<Bridge>()
+    for done, span in chosen {
+      invariant gaps.is_from(traced) and bridges.size == done and every i, bridge in bridges {
+        bridge.span() == chosen[i] and bridge.route.lists_obstacles(traced, group_of)
+      }
+
+      bridges.push(bridge_across(edit gaps, span, coppers, traced, index, group_of))
+    }
+
     found.push(Break { net, pieces, bridges })
     proof bridges_are_shortest(found[at], chosen, traced, group_of, coppers)
   }
@@ -119,6 +130,7 @@ pub fn find(traced: Board, index: Index, group_of: [GroupId]) -> List<Break> {
 }
 
 fn bridge_across(
+  edit gaps: Survey,
   span: Span,
   pieces: [read Copper],
   traced: Board,
@@ -126,11 +138,13 @@ fn bridge_across(
   group_of: [GroupId],
 ) -> Bridge {
   proved require index.covers(traced), every piece in pieces { piece.is_from(traced) }
+  proved require gaps.is_from(traced), every piece in pieces { gaps.has_group(piece) }
+  claim gaps.is_from(traced)
   claim result.span() == span
   claim result.route.lists_obstacles(traced, group_of)
 
   other_gap = if span.gap.is_through_board {
-    pieces[span.from].nearest_on_one_side(pieces[span.to], traced)
+    gaps.nearest_on_one_side(pieces[span.from], pieces[span.to], traced)
   } else {
     none
   }
@@ -190,6 +204,18 @@ fn pieces_of(group_of: [GroupId], net_pads: [ShapeId]) -> List<Piece> {
   groups.split(group_of, net_pads).map((group, pads) => Piece { group, pads })
 }
 
+// The groups that are pieces of more than one net.
+fn shared_groups(broken: [(NetId, List<Piece>)]) -> Set<GroupId> {
+  var seen = Set<GroupId>(), shared = Set<GroupId>()
+  for (_, pieces) in broken {
+    for piece in pieces {
+      if seen.has(piece.group) { shared.add(piece.group) } else { seen.add(piece.group) }
+    }
+  }
+
+  shared
+}
+
 // Each group is indexed once, since a shorted plane can be a piece of many nets.
 fn copper_of_pieces(
   traced: Board,
@@ -198,7 +224,7 @@ fn copper_of_pieces(
 ) -> Map<GroupId, Copper> {
   proved require group_of.size == traced.shapes.size
   claim every group, copper in result {
-    copper.is_from(traced) and is_group(copper, group_of, group)
+    copper.is_from(traced) and survey.is_group(copper, group_of, group)
   }
 
   var members = Map<GroupId, List<ShapeId>>()

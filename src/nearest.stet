@@ -51,6 +51,7 @@ pub type Copper {
   top: BoxTree?,
   bottom: BoxTree?,
   pub readonly bounds: Bounds,
+  pub readonly first_shape: ShapeId,
   shapes: ProofOnly<List<ShapeId>>,
 }
 
@@ -78,9 +79,11 @@ pub fn Copper.of(traced: Board, shapes: [ShapeId]) -> Copper {
   require shapes.size > 0
   proved require every id in shapes { id < traced.shapes.size }
   claim result.is_from(traced) and every id: ShapeId { result.has(id) == shapes.has(id) }
+  claim result.first_shape == shapes[0]
 
   items = shapes.map(id => Item { id, bounds: Bounds.of(traced.shapes[id].figure) })
   prove every id in shapes { items.has(item_of(traced, id)) }
+  prove every item in items { shapes.has(item.id) }
   var bounds = items[0].bounds
   for at, item in items {
     invariant every done in items[..at] { bounds.contains(done.bounds) }
@@ -89,17 +92,30 @@ pub fn Copper.of(traced: Board, shapes: [ShapeId]) -> Copper {
   }
 
   Copper {
-    top: BoxTree.of(items.filter(item => traced.shapes[item.id].side() != :bottom)),
-    bottom: BoxTree.of(items.filter(item => traced.shapes[item.id].side() != :top)),
+    top: tree_on(:top, items, traced),
+    bottom: tree_on(:bottom, items, traced),
     bounds,
+    first_shape: shapes[0],
     shapes: proof_only(shapes),
   }
+}
+
+fn tree_on(side: Side, items: [Item], traced: Board) -> BoxTree? {
+  claim if result is some(tree) {
+    tree.is_nested() and every item: Item {
+      tree.holds(item) == (items.has(item) and is_on(traced, item.id, side))
+    }
+  } else {
+    every item in items { not is_on(traced, item.id, side) }
+  }
+
+  BoxTree.of(items.filter(item => (traced.shapes[item.id].side() else side) == side))
 }
 
 // The best gap from this copper to the other, unless all are longer than `reach`.
 pub fn Copper.nearest(self, other: Copper, traced: Board, reach: Int) -> Gap? {
   proved require @is_from(traced), other.is_from(traced)
-  claim if result is some(gap) { @is_bridged_to(other, gap, traced) }
+  claim if result is some(gap) { @is_bridged_to(other, gap, traced) and gap.length <= reach }
   claim every rival: Gap {
     if @is_bridged_to(other, rival, traced) and rival.length <= reach { matches(result, rival) }
   }
@@ -156,7 +172,8 @@ fn Copper.improve(
   claim best == old best
     or (best is some(gap)
       and @is_bridged_to(other, gap, traced)
-      and gap.runs_between(our_side, their_side, traced))
+      and gap.runs_between(our_side, their_side, traced)
+      and gap.length <= reach)
   claim if old best is some(earlier) { matches(best, earlier) }
   claim every rival: Gap {
     if @is_bridged_to(other, rival, traced)

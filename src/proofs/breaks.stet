@@ -1,10 +1,6 @@
 // Why the shortest spans between the pieces' copper are the shortest bridges on the board.
 part of breaks
 
-spec fn is_group(copper: Copper, group_of: [GroupId], group: GroupId) -> Bool {
-  every id: ShapeId { copper.has(id) == (group_of.get(id) == group) }
-}
-
 proof fn bridges_are_shortest(
   fault: Break,
   chosen: [Span],
@@ -13,7 +9,10 @@ proof fn bridges_are_shortest(
   coppers: [read Copper],
 ) {
   require fault.bridges.map(bridge => bridge.span()) == chosen, coppers.size == fault.pieces.size
-  require every i in 0..coppers.size { is_group(coppers[i], group_of, fault.pieces[i].group) }
+  require every i in 0..coppers.size {
+    survey.is_group(coppers[i], group_of, fault.pieces[i].group)
+  }
+
   require chosen.size == coppers.size - 1, spans.joins_all(chosen, coppers.size)
   require every span in chosen { spanning.is_possible(span, traced, coppers) }
   require every rival: Span {
