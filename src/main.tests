@@ -1133,6 +1133,28 @@ test "the report before a refused plan warns of bridges that cross" with scenari
   })
 }
 
+// Pads whose positions are in inches and whose sizes are in thousandths, each in its own net.
+fn mixed_units(count: Size) -> Text {
+  List.filled_by(count, i => "pad P{i} top {i % 20}e-1,{i / 20}e-1 62\nnet N{i} P{i}\n").join("")
+}
+
+const too_many_overlaps =
+  "coppertrace: too many pads overlap, so check that sizes and positions are in the same unit"
+
+test "a board in mixed units is refused, whatever the flags" with scenarios {
+  with_tool(() => {
+    expect run_command(each("-", "--faults-only -", "--repair -"), input: mixed_units(317))
+      == refused(too_many_overlaps)
+  })
+}
+
+test "another mistake is reported in place of too many overlaps" with scenarios {
+  with_tool(() => {
+    expect run_command("-", input: "net M X\n{mixed_units(317)}")
+      == refused("stdin:1: no pad is named X")
+  })
+}
+
 const example_copper: [u8] = embed "../example/copper.txt"
 const example_wiring: [u8] = embed "../example/wiring.txt"
 const example_report: [u8] = embed "../example/report.txt"
