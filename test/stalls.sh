@@ -1,5 +1,5 @@
 #!/bin/sh
-# Runs small boards that could take a great deal of work through the built program, $PROGRAM.
+# Runs boards that could take a great deal of work through the built program, $PROGRAM.
 set -eu
 
 # Each run gets 10 seconds of the processor, which other work on the machine doesn't use up.
@@ -64,3 +64,37 @@ expect_faults '3,000 pads in 3 groups, .* and 2,000 breaks.'
 echo 'hole 0,0 0.3' >> board
 expect_faults '3,000 pads in 2 groups, .* and 1,000 breaks.'
 [ "$(grep -c '^  Or bridge them on the top' out)" -eq 1000 ]
+
+expect_too_many_overlaps() {
+  code=0
+  "$PROGRAM" "$@" board > out 2> err || code=$?
+  if [ "$code" != 2 ] || [ -s out ] || ! grep -q '^coppertrace: too many pads overlap' err; then
+    echo "expected a refusal, but got $code and '$(tail -n 1 out)$(cat err)'"
+    exit 1
+  fi
+}
+
+# 100,000 pads that each touch one other net are allowed, and one more isn't.
+awk 'BEGIN {
+  for (i = 0; i < 100000; i++) printf "pad P%d top %d,%d 1\nnet N%d P%d\n", i, 3 * int(i / 2), i % 2, i, i
+}' > board
+expect_faults '100,000 pads in 50,000 groups, .*: 50,000 shorts and 0 breaks.'
+printf 'pad X top 0,-1 1\nnet N1 X\n' >> board
+expect_too_many_overlaps
+
+# $1 pins in $2 nets, with positions in inches and sizes in thousandths.
+mixed_units() {
+  awk -v pins="$1" -v nets="$2" 'BEGIN {
+    for (i = 0; i < pins; i++) {
+      at = i % 100 / 10 "," int(i / 100) / 10
+      printf "pad P%d top %s 62\npad Q%d bottom %s 62\n", i, at, i, at
+      printf "hole %s 32\nnet N%d P%d\n", at, i * nets / pins, i
+    }
+  }'
+}
+
+for counts in '6000 1500' '60000 3' '60000 300' '60000 60000'; do
+  mixed_units $counts > board
+  expect_too_many_overlaps
+  expect_too_many_overlaps --repair
+done
