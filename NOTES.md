@@ -41,6 +41,7 @@ The owner has settled all of these.
 - Mistakes are listed on standard error with their files and lines, and then there's no report. Names in wires and nets are only checked once every line can be read.
 - A net that's named after a pad that it doesn't list is one mistake, at the net's first line, even if another net lists the pad.
 - A board with no pads is refused.
+- A board is only refused for too many overlapping pads if it has no other mistake.
 - Groups and their pads are in the order that the pads were written, and copper that reaches no pad isn't listed. Shorts and breaks are in the order of their nets.
 - A net in N pieces counts as N - 1 breaks, whose bridges have the least total length. A bridge runs straight between two pieces.
 - A gap is rounded up to a millionth of the unit, so only shapes that overlap have none. Printed positions may be two millionths out. Neither rounding affects what's connected.

@@ -5,6 +5,7 @@ import printf
 import ./board { Board, Source }
 import ./findings { Findings }
 import ./loading { Loader }
+import ./overlaps
 import ./repair { Plan }
 import ./report
 
@@ -124,6 +125,12 @@ fn run(options: Options) -> Outcome {
   // An empty file, or a pipe whose writer failed, mustn't pass as a good board.
   if traced.pads().is_empty() {
     io.print_error("{name}: the board has no pads")
+    return :bad_input
+  }
+
+  if overlaps.are_too_many(traced) {
+    advice = "check that sizes and positions are in the same unit"
+    io.print_error("{name}: too many pads overlap, so {advice}")
     return :bad_input
   }
 
