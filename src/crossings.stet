@@ -1,5 +1,5 @@
 // Finds which of the report's bridges need insulated wire because they touch another net's.
-import ./board { Board, NetId }
+import ./board { Board, NetId, Shape }
 import ./breaks { Break }
 import ./links { Index }
 import ./nearest { Gap }
@@ -11,43 +11,103 @@ pub type Crossings = Map<(NetId, Gap), NetId>
 // A bridge or an alternative.
 data Candidate { net: NetId, route: Route }
 
+spec fn Candidate.is_in(self, fault: Break) -> Bool {
+  opaque
+  fault.net == @net
+    and any bridge in fault.bridges { bridge.route == @route or bridge.alternative == @route }
+}
+
+// Whether it's in one of the breaks, and passes over no other copper.
+spec fn Candidate.is_clear_in(self, faults: [Break]) -> Bool {
+  @route.obstacles.is_empty() and any fault in faults { @is_in(fault) }
+}
+
+spec fn Candidate.touches(self, other: Candidate, traced: Board) -> Bool {
+  @probe(traced).is_in_contact(other.probe(traced))
+}
+
+fn Candidate.probe(self, traced: Board) -> Shape { routes.probe(@route.gap, @route.way, traced) }
+
 pub fn find(traced: Board, faults: [Break]) -> Crossings {
-  clear = with_clear_ways(faults)
-  probes = clear.map(candidate => routes.probe(candidate.route.gap, candidate.route.way, traced))
+  // No two nets' bridges touch unless one has a warning.
+  claim every a: Candidate {
+    every b: Candidate {
+      if a.is_clear_in(faults)
+          and b.is_clear_in(faults)
+          and a.net != b.net
+          and a.touches(b, traced) {
+        result.has((a.net, a.route.gap)) or result.has((b.net, b.route.gap))
+      }
+    }
+  }
+
+  clear = faults.flat_map(candidates).filter(candidate => candidate.route.obstacles.is_empty())
+  prove every candidate: Candidate {
+    if candidate.is_clear_in(faults) { clear.has(candidate) }
+  }
+
+  probes = clear.map(candidate => candidate.probe(traced))
   laid = Board { shapes: probes, wires: [], net_names: [] }
   index = Index.of(laid)
   var crossed: List<NetId?> = List.filled(clear.size, none), found = Map<(NetId, Gap), NetId>()
 
   // Only the bare bridges search, since any number of nets can have theirs at the same place.
   for at, candidate in clear {
+    invariant crossed.size == clear.size and every i in 0..at {
+      found.has((clear[i].net, clear[i].route.gap)) or every j in i + 1..clear.size {
+        if clear[j].net != clear[i].net and laid.shapes[i].is_in_contact(laid.shapes[j]) {
+          crossed[j] is not none
+        }
+      }
+    }
+
+    invariant every i in 0..at {
+      crossed[i] is none or found.has((clear[i].net, clear[i].route.gap))
+    }
+
     if crossed[at] is some(net) {
       found[(candidate.net, candidate.route.gap)] = net
       continue
     }
 
-    for other in index.near(laid, laid.shapes[at]) {
+    spec before = crossed
+    nearby = index.near(laid, laid.shapes[at])
+    for done, other in nearby {
+      invariant crossed.size == clear.size
+        and every i in 0..clear.size { crossed[i] == before[i] or (i > at and before[i] is none) }
+
+      invariant every j in nearby[..done] {
+        if at < j < clear.size
+            and clear[j].net != candidate.net
+            and laid.shapes[at].is_in_contact(laid.shapes[j]) {
+          crossed[j] is not none
+        }
+      }
+
       is_open = other > at and clear[other].net != candidate.net and crossed[other] is none
-      if is_open and laid.shapes[other].touches(laid.shapes[at]) { crossed[other] = candidate.net }
+      if is_open and laid.shapes[at].touches(laid.shapes[other]) { crossed[other] = candidate.net }
     }
   }
 
   found
 }
 
-// Those that pass over no other copper, in the order that they're printed.
-fn with_clear_ways(faults: [Break]) -> List<Candidate> {
-  var clear = List<Candidate>()
-  for fault in faults {
-    for bridge in fault.bridges {
-      if bridge.route.obstacles.is_empty() {
-        clear.push(Candidate { net: fault.net, route: bridge.route })
-      }
-
-      if bridge.alternative is some(route) and route.obstacles.is_empty() {
-        clear.push(Candidate { net: fault.net, route })
-      }
-    }
+// The break's bridges and alternatives, in the order that they're printed.
+fn candidates(fault: Break) -> List<Candidate> {
+  claim every candidate: Candidate {
+    if candidate.is_in(fault) { result.has(candidate) }
   }
 
-  clear
+  var found = List<Candidate>()
+  for at, bridge in fault.bridges {
+    invariant every done in fault.bridges[..at] {
+      found.has(Candidate { net: fault.net, route: done.route })
+        and if done.alternative is some(route) { found.has(Candidate { net: fault.net, route }) }
+    }
+
+    found.push(Candidate { net: fault.net, route: bridge.route })
+    if bridge.alternative is some(route) { found.push(Candidate { net: fault.net, route }) }
+  }
+
+  found
 }
