@@ -2,7 +2,7 @@
 import ./board { Board, NetId, ShapeId }
 import ./groups { GroupId }
 import ./links { Index }
-import ./nearest { Copper }
+import ./nearest { Copper, Gap }
 import ./routes { Route }
 import ./spanning
 import ./spans { Span }
@@ -52,6 +52,20 @@ pub spec fn are_pieces_of(pieces: [Piece], traced: Board, group_of: [GroupId], n
 
 pub spec fn Bridge.span(self) -> Span { Span { from: @from, to: @to, gap: @route.gap } }
 
+// Just a gap through the board has an alternative, which is the best between its groups on a side.
+pub spec fn is_alternative(
+  alternative: Route?,
+  gap: Gap,
+  traced: Board,
+  group_of: [GroupId],
+) -> Bool {
+  opaque
+  if not gap.is_through_board { return alternative is none }
+  from = group_of.get(gap.from) else return false
+  to = group_of.get(gap.to) else return false
+  survey.is_best_on_one_side(alternative?.gap, (from, to), traced, group_of)
+}
+
 // Whether a bridge of the span's length would reach between copper of the two pieces that it names.
 pub spec fn Break.allows(self, span: Span, traced: Board, group_of: [GroupId]) -> Bool {
   span.from < @pieces.size
@@ -97,6 +111,12 @@ pub fn find(traced: Board, index: Index, group_of: [GroupId]) -> List<Break> {
     every bridge in fault.bridges { bridge.route.lists_obstacles(traced, group_of) }
   }
 
+  claim every fault in result {
+    every bridge in fault.bridges {
+      is_alternative(bridge.alternative, bridge.route.gap, traced, group_of)
+    }
+  }
+
   broken = broken_nets(traced, group_of)
   copper = copper_of_pieces(traced, group_of, broken)
   var gaps = Survey.new(group_of, shared_groups(broken)), found = List<Break>()
@@ -116,7 +136,9 @@ pub fn find(traced: Board, index: Index, group_of: [GroupId]) -> List<Break> {
     var bridges = List<Bridge>()
     for done, span in chosen {
       invariant gaps.is_from(traced) and bridges.size == done and every i, bridge in bridges {
-        bridge.span() == chosen[i] and bridge.route.lists_obstacles(traced, group_of)
+        bridge.span() == chosen[i]
+          and bridge.route.lists_obstacles(traced, group_of)
+          and is_alternative(bridge.alternative, bridge.route.gap, traced, group_of)
       }
 
       bridges.push(bridge_across(edit gaps, span, coppers, traced, index, group_of))
@@ -139,9 +161,11 @@ fn bridge_across(
 ) -> Bridge {
   proved require index.covers(traced), every piece in pieces { piece.is_from(traced) }
   proved require gaps.is_from(traced), every piece in pieces { gaps.has_group(piece) }
+  proved require gaps.group_of == group_of, spanning.is_possible(span, traced, pieces)
   claim gaps.is_from(traced)
   claim result.span() == span
   claim result.route.lists_obstacles(traced, group_of)
+  claim is_alternative(result.alternative, span.gap, traced, group_of)
 
   other_gap = if span.gap.is_through_board {
     gaps.nearest_on_one_side(pieces[span.from], pieces[span.to], traced)

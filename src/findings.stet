@@ -90,6 +90,13 @@ pub fn Findings.of(traced: Board) -> Findings {
     every bridge in fault.bridges { bridge.route.lists_obstacles(traced, result.group_of) }
   }
 
+  // One through the board comes with the best way to join its two pieces on a side.
+  claim every fault in result.breaks {
+    every bridge in fault.bridges {
+      breaks.is_alternative(bridge.alternative, bridge.route.gap, traced, result.group_of)
+    }
+  }
+
   // A board passes just when it matches its wiring list.
   claim result.has_faults() == not matches_list(traced, result.group_of)
 

@@ -1,10 +1,12 @@
 // Plans a board's repair: what to cut, and then what to bridge.
 import ./board { Board, NetId, Shape, ShapeId }
+import ./breaks
 import ./circuit { NodeId, has_short, is_called_for }
 import ./cuts
 import ./findings { Findings }
 import ./groups { GroupId }
 import ./links { Index, Links }
+import ./nearest { Gap }
 import ./routes { Route }
 
 part proofs/loose
@@ -104,6 +106,24 @@ spec fn leave_out_loose(bridges: [Bridge], remaining: Board) -> Bool {
   }
 }
 
+// Whether a wire across the gap would stay on one side, and join just what the bridge does.
+spec fn Bridge.is_replaced_by(self, gap: Gap, remaining: Board) -> Bool {
+  gap.is_possible(remaining)
+    and not gap.is_through_board
+    and links.conducts(remaining, @route.gap.from, gap.from)
+    and links.conducts(remaining, @route.gap.to, gap.to)
+}
+
+// Any alternative can replace the bridge. One through the board has the shortest that could.
+spec fn Bridge.has_right_alternative(self, remaining: Board) -> Bool {
+  opaque
+  (if @alternative is some(route) { @is_replaced_by(route.gap, remaining) }) and every rival: Gap {
+    if @route.gap.is_through_board and @is_replaced_by(rival, remaining) {
+      nearest.matches(@alternative?.gap, rival)
+    }
+  }
+}
+
 pub fn Plan.of(traced: Board) -> Plan {
   // There's a plan unless cutting everything but the pads would still leave a short.
   claim fails == has_short(traced, circuit.items(traced))
@@ -131,6 +151,11 @@ pub fn Plan.of(traced: Board) -> Plan {
   claim if succeeds { leave_out_loose(result.bridges, result.remaining) }
   claim if succeeds { warn_of_pads_copper(result.bridges, result.remaining) }
 
+  // Nobody has to drill where a wire on one side would do, and either choice joins the same copper.
+  claim if succeeds {
+    every bridge in result.bridges { bridge.has_right_alternative(result.remaining) }
+  }
+
   linked = circuit.link(traced, Index.of(traced))
   choice = cuts.choose(traced, linked)
   remaining = circuit.without(traced, Set.of(choice.cuts))
@@ -144,6 +169,7 @@ pub fn Plan.of(traced: Board) -> Plan {
   })
 
   settle_warnings(edit bridges, remaining, found.group_of)
+  proof alternatives_follow_copper(bridges, remaining, found.group_of)
   plan = Plan {
     cuts: choice.cuts.map(item => Cut {
       item,
@@ -209,6 +235,9 @@ fn settle_warnings(edit bridges: List<Bridge>, remaining: Board, group_of: [Grou
   claim share_no_copper(bridges, remaining)
   claim leave_out_loose(bridges, remaining)
   claim warn_of_pads_copper(bridges, remaining)
+  claim bridges.size == (old bridges).size and every at, bridge in old bridges {
+    bridges[at].route.gap == bridge.route.gap and bridges[at].alternative == bridge.alternative
+  }
 
   laid = Board { shapes: bridges.map(bridge => bridge.probe(remaining)), wires: [], net_names: [] }
   index = Index.of(laid)
@@ -273,4 +302,13 @@ fn settle_warnings(edit bridges: List<Bridge>, remaining: Board, group_of: [Grou
   }
 
   proof warnings_follow_copper(bridges, reported, remaining, group_of, with_pads)
+}
+
+proof fn alternatives_follow_copper(bridges: [Bridge], remaining: Board, group_of: [GroupId]) {
+  require group_of.size == remaining.shapes.size, findings.follows_copper(remaining, group_of)
+  require every bridge in bridges {
+    breaks.is_alternative(bridge.alternative, bridge.route.gap, remaining, group_of)
+  }
+
+  claim every bridge in bridges { bridge.has_right_alternative(remaining) }
 }

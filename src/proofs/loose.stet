@@ -22,18 +22,21 @@ spec fn is_settled(
   route = reported.get(at)?.route else return false
   is_clear = bridge.crosses is none
     and every shape in route.obstacles { not reaches_pad(shape, group_of, with_pads) }
-  bridge.route.gap == route.gap and bridge.route.way == route.way and every shape: ShapeId {
-    bridge.route.obstacles.has(shape)
-      == (route.obstacles.has(shape)
-        and if is_clear {
-          any i in 0..at {
-            bridges[i].net != bridge.net
-              and lies_on(bridges[i], reported[i], group_of, group_of.get(shape))
-          }
-        } else {
-          reaches_pad(shape, group_of, with_pads)
-        })
-  }
+  bridge.alternative == reported[at].alternative
+    and bridge.route.gap == route.gap
+    and bridge.route.way == route.way
+    and every shape: ShapeId {
+      bridge.route.obstacles.has(shape)
+        == (route.obstacles.has(shape)
+          and if is_clear {
+            any i in 0..at {
+              bridges[i].net != bridge.net
+                and lies_on(bridges[i], reported[i], group_of, group_of.get(shape))
+            }
+          } else {
+            reaches_pad(shape, group_of, with_pads)
+          })
+    }
 }
 
 proof fn warnings_follow_copper(

@@ -35,7 +35,7 @@ spec fn Search.is_right(
   }
 }
 
-spec fn is_best_on_one_side(
+pub spec fn is_best_on_one_side(
   best: Gap?,
   pair: (GroupId, GroupId),
   traced: Board,
