@@ -14,10 +14,21 @@ pub data Choice {
 // The first two nets that touching pads join, which no cut could part.
 pub data JoinedByPads { nets: (NetId, NetId) }
 
+// Whether each node's owner is just the net that's connected to it once the cuts are made.
+pub spec fn are_owners(owners: [NetId?], traced: Board, cuts: [NodeId]) -> Bool {
+  opaque
+  every net: NetId {
+    every node: NodeId {
+      reaches(traced, cuts, net, node) == (node < owners.size and owners[node] == net)
+    }
+  }
+}
+
 pub fn choose(traced: Board, linked: Links) -> Choice {
   proved require describes(linked, traced)
   claim fails == has_short(traced, circuit.items(traced))
   claim if succeeds { not has_short(traced, result.cuts) }
+  claim if succeeds { are_owners(result.owners, traced, result.cuts) }
   claim if succeeds {
     every cut in result.cuts {
       circuit.items(traced).has(cut) and is_called_for(traced, result.cuts, cut)

@@ -40,6 +40,32 @@ pub data Plan {
 
 pub spec fn Plan.cut_items(self) -> [NodeId] { @cuts.map(cut => cut.item) }
 
+// Whether the item is a hole that touches both pads, and the cuts leave them in different nets.
+spec fn Pin.would_short(self, traced: Board, made: [NodeId], item: NodeId) -> Bool {
+  opaque
+  traced.shapes.get(item)?.kind == :hole
+    and traced.shapes.get(@top)?.kind is some(:pad(_, :top))
+    and traced.shapes.get(@bottom)?.kind is some(:pad(_, :bottom))
+    and circuit.are_adjacent(traced, item, @top)
+    and circuit.are_adjacent(traced, item, @bottom)
+    and any ours: NetId {
+      any theirs: NetId {
+        ours != theirs
+          and circuit.reaches(traced, made, ours, @top)
+          and circuit.reaches(traced, made, theirs, @bottom)
+      }
+    }
+}
+
+// Whether a pin that would make a short is named, if there is one.
+spec fn warns_of_pin(named: Pin?, traced: Board, made: [NodeId], item: NodeId) -> Bool {
+  opaque
+  match named {
+    some(pin) => pin.would_short(traced, made, item)
+    none => every pin: Pin { not pin.would_short(traced, made, item) }
+  }
+}
+
 spec fn is_loose(remaining: Board, shape: ShapeId) -> Bool {
   opaque
   every id, pad in remaining.shapes {
@@ -141,6 +167,13 @@ pub fn Plan.of(traced: Board) -> Plan {
 
   claim if succeeds and not has_short(traced, []) { result.cuts.is_empty() }
 
+  // Soldering a pin in a cut hole only brings a short back if its step has a warning.
+  claim if succeeds {
+    every cut in result.cuts {
+      warns_of_pin(cut.unsafe_pin, traced, result.cut_items(), cut.item)
+    }
+  }
+
   // No two nets' bare bridges touch.
   claim if succeeds { are_apart(result.bridges, result.remaining) }
 
@@ -198,11 +231,34 @@ fn contacts(traced: Board, linked: Links, choice: cuts.Choice, item: NodeId) -> 
 }
 
 fn unsafe_pin(traced: Board, linked: Links, choice: cuts.Choice, item: NodeId) -> Pin? {
+  proved require circuit.describes(linked, traced),
+    cuts.are_owners(choice.owners, traced, choice.cuts)
+  claim warns_of_pin(result, traced, choice.cuts, item)
+
   if traced.shapes.get(item)?.kind != :hole { return none }
   owners = choice.owners
   live = linked[item].filter(shape => owners[shape] is not none)
+  prove every shape in live {
+    owners.get(shape) is some(some(net)) and circuit.reaches(traced, choice.cuts, net, shape)
+  }
+
   tops = live.filter(shape => traced.shapes[shape].kind is :pad(_, :top))
   bottoms = live.filter(shape => traced.shapes[shape].kind is :pad(_, :bottom))
+  prove every pin: Pin {
+    if pin.would_short(traced, choice.cuts, item) {
+      linked[item].has(pin.top)
+        and linked[item].has(pin.bottom)
+        and live.has(pin.top)
+        and live.has(pin.bottom)
+    }
+  }
+
+  prove every pin: Pin {
+    if pin.would_short(traced, choice.cuts, item) {
+      tops.has(pin.top) and bottoms.has(pin.bottom) and owners[pin.top] != owners[pin.bottom]
+    }
+  }
+
   first = Pin { top: try tops.min(), bottom: try bottoms.min() }
   if bottoms.filter(pad => owners[pad] != owners[first.top]).min() is some(bottom) {
     return Pin { ..first, bottom }

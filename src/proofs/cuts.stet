@@ -129,11 +129,13 @@ proof fn none_is_spare(rebuilt: Rebuild, traced: Board, linked: Links, cuts: [No
   require follows_list(rebuilt.owners, traced)
   require every node: NodeId { cuts.has(node) == rebuilt.left_out.has(node) }
   require every cut in cuts { touches_two_nets(rebuilt.owners, linked, cut) }
-  claim not has_short(traced, cuts)
+  claim not has_short(traced, cuts) and are_owners(rebuilt.owners, traced, cuts)
   claim every cut in cuts { is_called_for(traced, cuts, cut) } by {
     item_is_reached(rebuilt, traced, linked, cuts.filter(other => other != cut), cut)
   }
 
   sound_has_no_short(rebuilt, traced, linked)
+  circuit.one_owner_is_no_short(traced, rebuilt.cuts(), rebuilt.owners)
   circuit.fewer_cuts_part_nothing(traced, cuts, rebuilt.cuts())
+  circuit.fewer_cuts_part_nothing(traced, rebuilt.cuts(), cuts)
 }

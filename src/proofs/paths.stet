@@ -73,6 +73,11 @@ proof fn path_keeps_owner(
 pub proof fn one_owner_is_no_short(traced: Board, cuts: [NodeId], owners: [NetId?]) {
   require is_even(owners, traced, cuts), follows_list(owners, traced)
   claim not has_short(traced, cuts)
+  claim every net: NetId {
+    every node: NodeId {
+      if reaches(traced, cuts, net, node) { node < owners.size and owners[node] == net }
+    }
+  }
 
   prove every net: NetId {
     every node: NodeId {
