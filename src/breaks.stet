@@ -121,6 +121,7 @@ pub fn find(traced: Board, index: Index, group_of: [GroupId]) -> List<Break> {
   copper = copper_of_pieces(traced, group_of, broken)
   var gaps = Survey.new(group_of, shared_groups(broken)), found = List<Break>()
   for at, (net, pieces) in broken {
+    // The searches that were kept for earlier nets are right for this one too.
     invariant gaps.is_from(traced)
 
     var coppers = List<read Copper>()

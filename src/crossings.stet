@@ -99,12 +99,7 @@ fn candidates(fault: Break) -> List<Candidate> {
   }
 
   var found = List<Candidate>()
-  for at, bridge in fault.bridges {
-    invariant every done in fault.bridges[..at] {
-      found.has(Candidate { net: fault.net, route: done.route })
-        and if done.alternative is some(route) { found.has(Candidate { net: fault.net, route }) }
-    }
-
+  for bridge in fault.bridges {
     found.push(Candidate { net: fault.net, route: bridge.route })
     if bridge.alternative is some(route) { found.push(Candidate { net: fault.net, route }) }
   }

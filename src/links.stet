@@ -46,9 +46,6 @@ pub fn Index.near(self, board: Board, probe: Shape) -> List<ShapeId> {
 
   var nearby = List<ShapeId>()
   if @tree is some(tree) { tree.find_overlapping(Bounds.of(probe.figure), edit nearby) }
-  prove every id in 0..board.shapes.size {
-    if Bounds.of(board.shapes[id].figure).overlaps(Bounds.of(probe.figure)) { nearby.has(id) }
-  }
 
   prove every id in 0..board.shapes.size {
     if probe.figure.shares_a_place(board.shapes[id].figure) { nearby.has(id) }

@@ -317,6 +317,7 @@ fn settle_warnings(edit bridges: List<Bridge>, remaining: Board, group_of: [Grou
       }
     }
 
+    // No two nets' bare bridges so far touch.
     invariant every i in 0..at {
       every j in 0..i {
         if bridges[i].is_bare() and bridges[j].is_bare() and bridges[i].net != bridges[j].net {

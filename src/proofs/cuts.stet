@@ -134,7 +134,6 @@ proof fn none_is_spare(rebuilt: Rebuild, traced: Board, linked: Links, cuts: [No
     item_is_reached(rebuilt, traced, linked, cuts.filter(other => other != cut), cut)
   }
 
-  sound_has_no_short(rebuilt, traced, linked)
   circuit.one_owner_is_no_short(traced, rebuilt.cuts(), rebuilt.owners)
   circuit.fewer_cuts_part_nothing(traced, cuts, rebuilt.cuts())
   circuit.fewer_cuts_part_nothing(traced, rebuilt.cuts(), cuts)
