@@ -65,6 +65,17 @@ echo 'hole 0,0 0.3' >> board
 expect_faults '3,000 pads in 2 groups, .* and 1,000 breaks.'
 [ "$(grep -c '^  Or bridge them on the top' out)" -eq 1000 ]
 
+# 40,000 nets whose bridges are all at the same place, so that only the first can be bare.
+awk 'BEGIN {
+  print "rect top 0,0 900,900\nrect bottom 0,0 900,900"
+  for (i = 0; i < 40000; i++) {
+    at = 3 * (i % 300) "," 3 * int(i / 300)
+    printf "pad P%d top %s 1\npad Q%d bottom %s 1\nnet N%d P%d Q%d\n", i, at, i, at, i, i, i
+  }
+}' > board
+expect_faults '80,000 pads in 2 groups, .* and 40,000 breaks.'
+[ "$(grep -c 'as it crosses a bridge of N0$' out)" -eq 39999 ]
+
 expect_too_many_overlaps() {
   code=0
   "$PROGRAM" "$@" board > out 2> err || code=$?
