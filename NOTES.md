@@ -1,10 +1,9 @@
 # Notes
 
 ## Questions about the spec
-One is open.
-- **What if two nets' bridges pass over the same loose copper?** The ticket on loose copper would leave both bare, but the copper would then short them, which rule 10 forbids. So the earlier is bare, and the later keeps its warning of that copper. That holds even if they touch different shapes of it, on different sides.
-
-The owner has settled all of these.
+None is open. The owner has settled all of these.
+- **What if two nets' bridges in a plan pass over the same loose copper?** The earlier is bare, and the later keeps its warning of that copper, which would otherwise short them. That holds even if they touch different shapes of it, on different sides.
+- **Does a bridge get room for its wire's width?** No, since the unit is unknown.
 - **How near is touching, for two bridges?** Their ends are rounded, and each may be two millionths out. So two bridges count as touching if they come within four millionths, which errs toward insulated wire.
 - **Can a rectangle be a pad?** The spec names only round pads, but edge connectors and first pins are rectangular. A rectangle that's given a name counts as a pad.
 - **What is a "listed wire"?** It's taken to be a real, insulated wire between two pads, listed with the copper. The wiring list only says what's expected, and never connects anything.
@@ -14,7 +13,7 @@ The owner has settled all of these.
 - **Can the nearest bridge go through the board?** Yes, since a lost plated hole is a break too. Gaps are measured as seen from above, with no thickness for the board.
 - **Should a bridge use loose copper?** It doesn't. So a line that's cracked twice, by 0.2 each time and 10 apart, gets one bridge of 10.2, and the report warns that it passes over the middle part. Two bridges of 0.2 would be shorter, but loose copper could belong to any net.
 - **Should a net whose name may be misspelled be refused?** No, since it can't be told from a new net. Nets of one pad, and names that differ only in case, are allowed.
-- **Which copper is stray?** The tracing can't settle that, so a repair plan guesses, by the rule below.
+- **Which copper is stray?** The tracing can't settle that, so a repair plan guesses, by the rule below. Any rule is a guess, so it stays, though the nets' order can decide a cut, even of a whole plane.
 - **Can a wiring list that's cut short be noticed?** No, since it can't be told from a shorter one.
 - **How large and how fine can a number be?** The spec doesn't say. Numbers have up to 12 digits before the point and 6 after it, and may be written as `1e3`. Any larger or finer one is refused, and never rounded.
 
