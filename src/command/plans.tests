@@ -12,6 +12,14 @@ test "a good board's plan is just its counts" with scenarios {
   })
 }
 
+test "pads that touch at just one point need no bridge" with scenarios {
+  input = "pad A top 0,0 4\npad B top 3,4 6\nnet D0 A B\n"
+  stdout = "Repair plan: 0 cuts and 0 bridges.\n"
+  with_tool(() => {
+    expect run_command("--repair -", input: input) == CommandResult { stdout }
+  })
+}
+
 // Cuts
 
 test "a plan cuts each of three whiskers, and then bridges a crack" with scenarios {
@@ -506,6 +514,35 @@ test "two nets' bridges aren't both bare on the same loose copper" with scenario
   expect_faults("--repair -", input, stdout)
 }
 
+test "a bare bridge makes loose copper live on the other side too" with scenarios {
+  input = """
+    pad A1 top 0,0 1
+    pad A2 top 20,0 1
+    pad B1 bottom 0,8 1
+    pad B2 bottom 20,8 1
+    line top 10,0 10,4 0.4
+    hole 10,4 0.8
+    line bottom 10,4 10,8 0.4
+    net D0 A1 A2
+    net D1 B1 B2
+    """
+
+  stdout = """
+    1. Bridge D0 on the top, across a gap of 19:
+        from 0.5,0 on top pad A1 at 0,0 (stdin:1)
+        to 19.5,0 on top pad A2 at 20,0 (stdin:2)
+    2. Bridge D1 on the bottom, across a gap of 19:
+        from 0.5,8 on bottom pad B1 at 0,8 (stdin:3)
+        to 19.5,8 on bottom pad B2 at 20,8 (stdin:4)
+        Use insulated wire, as it passes over bottom line from 10,4 to 10,8 (stdin:7)
+
+    Repair plan: 0 cuts and 2 bridges.
+
+    """
+
+  expect_faults("--repair -", input, stdout)
+}
+
 // Alternatives
 
 test "a plan that goes through the board also shows the crack" with scenarios {
@@ -588,6 +625,21 @@ test "a plan's alternative follows its bridge's warning, and has none of its own
 }
 
 // A report in place of a plan
+
+test "with no nets, there's just the report" with scenarios {
+  input = "pad A top 1e1,0 1\npad B bottom 10,0 1\npad C top 11,0 1\n"
+  stdout = """
+    Group 1 (no net): A C
+    Group 2 (no net): B
+
+    3 pads in 2 groups. There is no wiring list to check.
+
+    """
+
+  with_tool(() => {
+    expect run_command("--repair -", input: input) == CommandResult { exit_code: 4, stdout }
+  })
+}
 
 test "if pads alone join two nets, there's a report and no plan" with scenarios {
   input = """
