@@ -1,45 +1,22 @@
 #!/bin/sh
-# Runs boards far larger than any real one through the built program, $PROGRAM.
-set -eu
+# Checks that the answers are whole for boards that are far larger than any real one. A board belongs
+# here if it's only large, and in stalls.sh if very many of its pads or nets meet each other.
+. "$(dirname "$0")/helpers.sh"
 
-# Checks that the report in `out` shows as many different faults as its last line counts.
-expect_all_shown() {
-  counted=$(tail -n 1 out | tr -d , | awk '{ print $(NF - 4), $(NF - 1) }')
-  shown=$(awk -v RS= -F '\n' '
-    seen[$0]++ { next }
-    /^Short / { shorts++ }
-    /^Net / { for (i = 1; i <= NF; i++) if ($i ~ /^  Bridge /) breaks++ }
-    END { print shorts + 0, breaks + 0 }
-  ' out)
-  if [ "$shown" != "$counted" ]; then
-    echo "the report counts shorts and breaks as $counted, but shows $shown"
-    exit 1
-  fi
-}
-
-# Traces the file `board`, and checks the exit code and the report's last line.
+# Traces the faulty board in the file `board`, and checks the report's last line.
 expect_summary() {
-  code=0
-  "$PROGRAM" board > out || code=$?
-  summary=$(tail -n 1 out)
-  if [ "$code" != "$1" ] || [ "$summary" != "$2" ]; then
-    echo "expected $1 and '$2', but got $code and '$summary'"
-    exit 1
-  fi
+  expect_exit 1 board
+  expect_last_line "$1"
   expect_all_shown
 }
 
 # Plans the repair of `board`, and checks the plan's counts and that it shows that many steps.
 expect_plan() {
-  code=0
-  "$PROGRAM" --repair board > out || code=$?
-  summary=$(tail -n 1 out)
-  counted=$(echo "$summary" | tr -d , | awk '{ print $3, $6 }')
+  expect_exit 1 --repair board
+  expect_last_line "Repair plan: $1."
+  counted=$(tail -n 1 out | tr -d , | awk '{ print $3, $6 }')
   shown=$(awk '$1 == n + 1 "." { n++; count[$2]++ } END { print count["Remove"] + 0, count["Bridge"] + 0 }' out)
-  if [ "$code" != 1 ] || [ "$summary" != "Repair plan: $1." ] || [ "$shown" != "$counted" ]; then
-    echo "expected 1 and '$1', but got $code and '$summary', and the steps show $shown"
-    exit 1
-  fi
+  [ "$shown" = "$counted" ] || fail "the plan counts cuts and bridges as $counted, but shows $shown"
 }
 
 # 300 nets, each a row of 300 pads whose lines change sides at every pad. Every tenth row has one
@@ -54,7 +31,7 @@ awk 'BEGIN {
     if (y % 10 == 0) printf "line top 30,%d 30,%d 0.1\n", 3*y, 3*y + 3
   }
 }' > board
-expect_summary 1 '90,000 pads in 300 groups, checked against 300 nets: 30 shorts and 30 breaks.'
+expect_summary '90,000 pads in 300 groups, checked against 300 nets: 30 shorts and 30 breaks.'
 expect_plan '30 cuts and 30 bridges'
 
 # 90,000 pads in 300 rows with 1,000 whiskers between them, which are written first.
@@ -88,26 +65,15 @@ awk 'BEGIN {
   for (i = 0; i < 50000; i++)
     printf "pad P%d top %d,%d 1\nnet GND P%d\n", i, i % 2 * 100000 + 2 * int(i / 2 % 200), 2 * int(i / 400), i
 }' > board
-expect_summary 1 '50,000 pads in 50,000 groups, checked against 1 net: 0 shorts and 49,999 breaks.'
+expect_summary '50,000 pads in 50,000 groups, checked against 1 net: 0 shorts and 49,999 breaks.'
 expect_plan '0 cuts and 49,999 bridges'
-
-# A hatched plane that shorts 2,000 nets, each of which also has a pad that's cut off.
-awk 'BEGIN {
-  for (i = 0; i < 500; i++) printf "line top %d,0 %d,499 0.5\nline top 0,%d 499,%d 0.5\n", i, i, i, i
-  for (i = 0; i < 2000; i++)
-    printf "pad A%d top %d,%d 0.4\npad B%d top %d,-5 0.4\nnet N%d A%d B%d\n", i, i % 500, 100 * int(i / 500), i, i, i, i, i
-}' > board
-"$PROGRAM" board > out || [ $? = 1 ]
-tail -n 1 out | grep -q '^4,000 pads in 2,001 groups, checked against 2,000 nets: .* and 2,000 breaks.$'
-[ "$(sed -n 's/^Short between \(.*\) and \(.*\):$/\1 \2/p' out | tr ' ' '\n' | sort -u | wc -l)" -eq 2000 ]
-expect_all_shown
 
 # A short whose chain has 100,000 shapes.
 awk 'BEGIN {
   print "pad A top 0,0 1\npad B top 100000,0 1\nnet M A\nnet N B"
   for (i = 0; i < 100000; i++) printf "line top %d,0 %d,0 0.2\n", i, i + 1
 }' > board
-expect_summary 1 '2 pads in 1 group, checked against 2 nets: 1 short and 0 breaks.'
+expect_summary '2 pads in 1 group, checked against 2 nets: 1 short and 0 breaks.'
 [ "$(grep '^  top line ' out | sort -u | wc -l)" -eq 100000 ]
 expect_plan '1 cut and 0 bridges'
 
@@ -116,21 +82,12 @@ awk 'BEGIN {
   print "rect A top 0,0 900,900\nrect B bottom 0,0 900,900\nnet M A\nnet N B"
   for (i = 0; i < 90000; i++) printf "hole %d,%d 1\n", 3 * (i % 300), 3 * int(i / 300)
 }' > board
-expect_summary 1 '2 pads in 1 group, checked against 2 nets: 90,000 shorts and 0 breaks.'
+expect_summary '2 pads in 1 group, checked against 2 nets: 90,000 shorts and 0 breaks.'
 expect_plan '90,000 cuts and 0 bridges'
-
-# Diameters in the wrong unit, so that every pad overlaps every other. Each is shown just once.
-awk 'BEGIN {
-  for (i = 0; i < 2000; i++) printf "pad P%d top %d,%d 600\nnet N%d P%d\n", i, i % 50, i / 50, i % 2, i
-}' > board
-expect_summary 1 '2,000 pads in 1 group, checked against 2 nets: 1,000 shorts and 0 breaks.'
 
 # A long wiring list with every net's name forgotten.
 awk 'BEGIN {
   for (i = 0; i < 50000; i++) printf "net A%d B%d\npad A%d top %d,0 1\npad B%d top %d,5 1\n", i, i, i, 2*i, i, 2*i
 }' > board
-code=0
-"$PROGRAM" board > out 2> err || code=$?
-[ "$code" = 2 ]
-[ ! -s out ]
+expect_refusal 'is named after a pad'
 [ "$(grep -c 'is named after a pad' err)" -eq 50000 ]

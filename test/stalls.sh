@@ -1,6 +1,7 @@
 #!/bin/sh
-# Runs boards that could take a great deal of work through the built program, $PROGRAM.
-set -eu
+# Times boards on which very many pads or nets meet each other, so that going through them pair by
+# pair, or once for each net, would stall. A board that's only large belongs in large.sh.
+. "$(dirname "$0")/helpers.sh"
 
 # Each run gets 10 seconds of the processor, which other work on the machine doesn't use up.
 ulimit -t 10
@@ -9,13 +10,19 @@ ulimit -t 10
 expect_faults() {
   pattern=$1
   shift
-  code=0
-  "$PROGRAM" "$@" board > out || code=$?
-  if [ "$code" != 1 ] || ! tail -n 1 out | grep -qx "$pattern"; then
-    echo "expected 1 and '$pattern', but got $code and '$(tail -n 1 out)'"
-    exit 1
-  fi
+  expect_exit 1 "$@" board
+  expect_last_line "$pattern"
 }
+
+# A hatched plane that shorts 2,000 nets, each of which also has a pad that's cut off.
+awk 'BEGIN {
+  for (i = 0; i < 500; i++) printf "line top %d,0 %d,499 0.5\nline top 0,%d 499,%d 0.5\n", i, i, i, i
+  for (i = 0; i < 2000; i++)
+    printf "pad A%d top %d,%d 0.4\npad B%d top %d,-5 0.4\nnet N%d A%d B%d\n", i, i % 500, 100 * int(i / 500), i, i, i, i, i
+}' > board
+expect_faults '4,000 pads in 2,001 groups, checked against 2,000 nets: * and 2,000 breaks.'
+[ "$(sed -n 's/^Short between \(.*\) and \(.*\):$/\1 \2/p' out | tr ' ' '\n' | sort -u | wc -l)" -eq 2000 ]
+expect_all_shown
 
 # A hatched plane on the side $1, with a pad of each of 1,000 nets on it.
 hatched_plane() {
@@ -50,19 +57,19 @@ lone_pads() {
 
 # No two nets have all the same pieces.
 { hatched_plane top; lone_pads; hatched_plane bottom; } > board
-expect_faults '3,000 pads in 1,002 groups, .* and 2,000 breaks.'
+expect_faults '3,000 pads in 1,002 groups, * and 2,000 breaks.'
 
 # The shared pieces are on one side, with a gap between them.
 { comb 0; comb 1; } > board
-expect_faults '2,000 pads in 2 groups, .* and 1,000 breaks.'
+expect_faults '2,000 pads in 2 groups, * and 1,000 breaks.'
 
 # The combs are compared in vain, since a plane is nearer to both.
 { comb 0; comb 1; hatched_plane bottom; } > board
-expect_faults '3,000 pads in 3 groups, .* and 2,000 breaks.'
+expect_faults '3,000 pads in 3 groups, * and 2,000 breaks.'
 
 # A hole joins that plane to one comb, so the gap between the combs is every net's alternative.
 echo 'hole 0,0 0.3' >> board
-expect_faults '3,000 pads in 2 groups, .* and 1,000 breaks.'
+expect_faults '3,000 pads in 2 groups, * and 1,000 breaks.'
 [ "$(grep -c '^  Or bridge them on the top' out)" -eq 1000 ]
 
 # 40,000 nets whose bridges are all at the same place, so that only the first can be bare.
@@ -73,25 +80,25 @@ awk 'BEGIN {
     printf "pad P%d top %s 1\npad Q%d bottom %s 1\nnet N%d P%d Q%d\n", i, at, i, at, i, i, i
   }
 }' > board
-expect_faults '80,000 pads in 2 groups, .* and 40,000 breaks.'
+expect_faults '80,000 pads in 2 groups, * and 40,000 breaks.'
 [ "$(grep -c 'as it crosses a bridge of N0$' out)" -eq 39999 ]
 
-expect_too_many_overlaps() {
-  code=0
-  "$PROGRAM" "$@" board > out 2> err || code=$?
-  if [ "$code" != 2 ] || [ -s out ] || ! grep -q '^coppertrace: too many pads overlap' err; then
-    echo "expected a refusal, but got $code and '$(tail -n 1 out)$(cat err)'"
-    exit 1
-  fi
-}
+# Diameters in the wrong unit, so that every pad overlaps every other. Each is shown just once.
+awk 'BEGIN {
+  for (i = 0; i < 2000; i++) printf "pad P%d top %d,%d 600\nnet N%d P%d\n", i, i % 50, i / 50, i % 2, i
+}' > board
+expect_faults '2,000 pads in 1 group, checked against 2 nets: 1,000 shorts and 0 breaks.'
+expect_all_shown
+
+too_many_overlaps='^coppertrace: too many pads overlap'
 
 # 100,000 pads that each touch one other net are allowed, and one more isn't.
 awk 'BEGIN {
   for (i = 0; i < 100000; i++) printf "pad P%d top %d,%d 1\nnet N%d P%d\n", i, 3 * int(i / 2), i % 2, i, i
 }' > board
-expect_faults '100,000 pads in 50,000 groups, .*: 50,000 shorts and 0 breaks.'
+expect_faults '100,000 pads in 50,000 groups, *: 50,000 shorts and 0 breaks.'
 printf 'pad X top 0,-1 1\nnet N1 X\n' >> board
-expect_too_many_overlaps
+expect_refusal "$too_many_overlaps"
 
 # $1 pins in $2 nets, with positions in inches and sizes in thousandths.
 mixed_units() {
@@ -106,6 +113,6 @@ mixed_units() {
 
 for counts in '6000 1500' '60000 3' '60000 300' '60000 60000'; do
   mixed_units $counts > board
-  expect_too_many_overlaps
-  expect_too_many_overlaps --repair
+  expect_refusal "$too_many_overlaps"
+  expect_refusal "$too_many_overlaps" --repair
 done
