@@ -1,6 +1,7 @@
 import ./board { Source, Wire }
 import ./links { Index }
-import ./samples { all_gaps, connections, load, random_board }
+import ./models/contact { all_gaps, connections }
+import ./samples { load, random_board }
 
 fn breaks_of(traced: Board) -> List<Break> {
   index = Index.of(traced)

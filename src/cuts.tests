@@ -1,6 +1,6 @@
 import ./links { Index }
-import ./mending { Model, faulty_board, mendable_board }
-import ./samples { load }
+import ./models/cutting { Model }
+import ./samples { faulty_board, load, mendable_board }
 
 fn cuts_of(traced: Board) -> List<NodeId> {
   choose(traced, circuit.link(traced, Index.of(traced))).cuts

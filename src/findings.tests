@@ -1,4 +1,5 @@
-import ./samples { connections, random_board }
+import ./models/contact { connections }
+import ./samples { random_board }
 
 test "a board passes against a list that's made from its own copper" (seed: u32) {
   var sample = random_board(seed)

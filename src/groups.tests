@@ -1,6 +1,7 @@
 import ./board { Board }
 import ./links { Index }
-import ./samples { connections, load, random_board }
+import ./models/contact { connections }
+import ./samples { load, random_board }
 
 fn groups_of(traced: Board) -> List<GroupId> { find(links.find(traced, Index.of(traced))) }
 

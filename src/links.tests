@@ -1,3 +1,4 @@
+import ./models/contact
 import ./samples { load, random_board }
 
 fn links_of(board: Board) -> Links { find(board, Index.of(board)).map(ids => ids.sorted()) }
@@ -25,6 +26,6 @@ test "the links are the pairs that the model joins" (seed: u32) {
   sample = random_board(seed)
   found = links_of(sample)
   for a in 0..sample.shapes.size {
-    for b in 0..sample.shapes.size { expect found[a].has(b) == samples.are_joined(sample, a, b) }
+    for b in 0..sample.shapes.size { expect found[a].has(b) == contact.are_joined(sample, a, b) }
   }
 }

@@ -1,4 +1,5 @@
-import ./samples { all_gaps, load, random_board }
+import ./models/contact { all_gaps }
+import ./samples { load, random_board }
 
 fn rank(gap: Gap?) -> (Int, Bool)? { gap.map(found => (found.length, found.is_through_board)) }
 

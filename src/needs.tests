@@ -1,6 +1,6 @@
 import ./links { Index }
-import ./mending { Model, faulty_board }
-import ./samples { load }
+import ./models/cutting { Model }
+import ./samples { faulty_board, load }
 
 fn needs_of(traced: Board) -> List<NetId?> { find(traced, circuit.link(traced, Index.of(traced))) }
 

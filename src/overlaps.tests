@@ -1,4 +1,4 @@
-import ./mending { meet }
+import ./models/contact { meet }
 import ./samples { load, random_board }
 
 fn expect_total(traced: Board, total: Int) {

@@ -1,6 +1,7 @@
 import random
-import ./mending { Model, laid_shape, meet, mendable_board, rotted_board }
-import ./samples { load }
+import ./models/contact { laid_shape, meet }
+import ./models/cutting { Model }
+import ./samples { load, mendable_board, rotted_board }
 
 // Each pair of pads is a net, and is given as their two sides and places.
 fn crossings(nets: [(Str, Str)]) -> List<Size?> {

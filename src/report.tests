@@ -1,9 +1,10 @@
 // Reads the reports of random boards line by line, and checks each line against what was found.
 import ./board { Source }
 import ./figure { Figure }
-import ./mending { Model, laid_shape, meet, mendable_board, pinned_board }
+import ./models/contact { laid_shape, meet }
+import ./models/cutting { Model }
 import ./plane { Point }
-import ./samples { are_on_one_side, random_board }
+import ./samples { mendable_board, pinned_board, random_board }
 import ./sketches { are_within }
 
 test "a report shows all that was found, and nothing else" (seed: u32) {
@@ -126,7 +127,7 @@ fn Reader.check_short(edit self, short: Short) {
 fn Reader.check_link(edit self, from: ShapeId, to: ShapeId) {
   first = @traced.shapes[from]
   second = @traced.shapes[to]
-  if are_on_one_side(first, second) and are_within(first.figure, second.figure, 0) {
+  if meet(first, second) {
     contact = Figure.disc(read_point(@next("    touches at ")), 0)
 
     // A printed position may be two millionths out.

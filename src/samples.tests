@@ -1,11 +1,12 @@
-// Boards for the tests, and a slow model of what's connected on them.
+// Boards for the tests, which are read from text, drawn from a seed or written out as text.
 import random
 import ./board { Board, Kind, Shape, Side, Source, Wire }
 import ./figure { Figure }
 import ./lengths { point_text }
 import ./loading
+import ./models/cutting { Model }
 import ./plane { Point }
-import ./sketches { are_within, at }
+import ./sketches { at }
 
 pub fn load(text: Str) -> Board {
   var loader = loading.Loader.new()
@@ -89,6 +90,116 @@ test "random boards include large ones, with several wires and listed rectangula
   })
 }
 
+// Half are tangles of any shapes. The others are tracks between pads that don't touch, with strays.
+pub fn faulty_board(seed: u32) -> Board {
+  if seed % 2 == 0 { return random_board(seed) }
+
+  var rng = random.new(seed), shapes = List<Shape>()
+  size = 3 + rng.below(4)
+  net_count = 1 + rng.below(4)
+  source = Source { file: "board", line: 0 }
+  for cell in 0..size * size {
+    (x, y) = (cell % size, cell / size)
+    here = at(100 * x, 100 * y)
+    side = if rng.below(4) == 0 { Side.bottom } else { Side.top }
+    if rng.below(5) < 2 {
+      net = if rng.below(6) == 0 { none } else { Size.of((y + rng.below(5) / 4) % net_count) }
+      shapes.push(Shape { kind: :pad("P{cell}", side), figure: Figure.disc(here, 40), source, net })
+    }
+
+    for _ in 0..rng.below(4) {
+      width = 10 * (1 + rng.below(3))
+      (across, up) = [(1, 0), (1, 0), (1, 0), (2, 0), (0, 1), (1, 1)][rng.below(6)]
+      there = at(100 * (x + across), 100 * (y + up))
+      shapes.push(match rng.below(6) {
+        0 => Shape { kind: :hole, figure: Figure.disc(here, width), source }
+        1 => {
+          figure = Figure.rectangle(here, at(there.x + width, there.y + width))
+          Shape { kind: :rectangle(side), figure, source }
+        }
+        else => Shape { kind: :line(side), figure: Figure.stroke(here, there, width), source }
+      })
+    }
+  }
+
+  rng.shuffle(edit shapes)
+  for id in 0..shapes.size { shapes[id].source.line = id + 1 }
+  var sample = Board { shapes, wires: [], net_names: List.filled_by(net_count, net => "N{net}") }
+  pads = sample.pads()
+  for line in 1..=if pads.is_empty() { 0 } else { rng.below(4) } {
+    (from, to) = (pads[rng.below(pads.size)], pads[rng.below(pads.size)])
+    if from != to {
+      sample.wires.push(Wire { from, to, source: Source { file: "wires", line } })
+    }
+  }
+
+  sample
+}
+
+// Takes pads off the list until pads alone join no two nets.
+pub fn mendable_board(seed: u32) -> Board {
+  var sample = faulty_board(seed)
+  model = Model.of(sample)
+  groups = model.groups(model.items())
+  listed = sample.listed_pads()
+  for pad in listed {
+    if listed.any(other => other < pad and groups[other] == groups[pad]) {
+      sample.shapes[pad].net = none
+    }
+  }
+
+  sample
+}
+
+// Each net is a row whose track has rotted away, and scraps lie in and across the rows.
+pub fn rotted_board(seed: u32) -> Board {
+  var rng = random.new(seed), text = ""
+  rows = 2 + rng.below(4)
+  for y in 0..rows {
+    for x in [0, 1 + rng.below(9), 10] {
+      text.add("pad P{x}.{y} {Side.all[rng.below(4) / 3]} {x},{y} 0.4\nnet N{y} P{x}.{y}\n")
+    }
+  }
+
+  for _ in 0..rng.below(20) {
+    (x, y) = (1 + rng.below(8), rng.below(rows))
+    if rng.below(4) == 0 { text.add("hole {x},{y} 0.2\n") }
+    end = "{x + rng.below(2)},{y + rng.below(3)}"
+    text.add("line {Side.all[rng.below(2)]} {x},{y} {end} 0.2\n")
+  }
+
+  load(text)
+}
+
+// Holes with up to four pads around them on each side, none of which touch. A pad may be listed,
+// wired to a net's pad, or in no net at all.
+pub fn pinned_board(seed: u32) -> Board {
+  var rng = random.new(seed), lines = List<Text>()
+  nets = List.filled_by(2 + rng.below(2), net => "pad A{net} top {net},9 0.4\nnet N{net} A{net}")
+  for x in [0, 10, 20] {
+    lines.push("hole {x},0 2")
+    for side in Side.all {
+      for (across, up) in [(1, 0), (0, 1), (-1, 0), (0, -1)] {
+        if rng.below(2) == 0 { continue }
+        (pad, net) = ("P{lines.size}", rng.below(nets.size))
+        lines.push("pad {pad} {side} {x + across},{up} 0.4")
+        match rng.below(3) {
+          0 => lines.push("net N{net} {pad}")
+          1 => lines.push("wire A{net} {pad}")
+          else => {}
+        }
+
+        if rng.below(4) == 0 {
+          lines.push("line {side} {x + across},{up} {x + 2 * across},{2 * up} 0.2")
+        }
+      }
+    }
+  }
+
+  rng.shuffle(edit lines)
+  load((nets + lines).join("\n"))
+}
+
 pub fn has_area(shape: Shape) -> Bool {
   :rectangle(box) = shape.figure.core else return true
   box.low.x < box.high.x and box.low.y < box.high.y
@@ -120,48 +231,4 @@ fn shape_line(shape: Shape) -> Text {
     :rectangle(side) | :line(side) => "{keyword} {side.name} {outline}"
     :hole => "hole {outline}"
   }
-}
-
-fn is_on(kind: Kind, side: Side) -> Bool {
-  kind == :hole
-    or kind == :line(side)
-    or kind == :rectangle(side)
-    or (kind is :pad(_, its_side) and its_side == side)
-}
-
-pub fn are_on_one_side(a: Shape, b: Shape) -> Bool {
-  Side.all.any(side => is_on(a.kind, side) and is_on(b.kind, side))
-}
-
-pub fn are_joined(board: Board, a: Size, b: Size) -> Bool {
-  first = board.shapes[a]
-  second = board.shapes[b]
-  board.wires.any(wire => (wire.from, wire.to) == (a, b) or (wire.from, wire.to) == (b, a))
-    or (are_on_one_side(first, second) and are_within(first.figure, second.figure, 0))
-}
-
-// Whether each shape is connected to each other, by Warshall's algorithm.
-pub fn connections(board: Board) -> List<List<Bool>> {
-  size = board.shapes.size
-  var connected = List.filled_by(size, a => List.filled_by(size, b => are_joined(board, a, b)))
-  for via in 0..size {
-    for a in 0..size {
-      if not connected[a][via] { continue }
-      for b in 0..size {
-        if connected[via][b] { connected[a][b] = true }
-      }
-    }
-  }
-
-  connected
-}
-
-// Each gap between the two sets of shapes, as its length and whether it goes through the board.
-// Figure.gap has its own tests against the model.
-pub fn all_gaps(board: Board, ours: [Size], theirs: [Size]) -> List<(Int, Bool)> {
-  ours.flat_map(a => theirs.map(b => {
-    first = board.shapes[a]
-    second = board.shapes[b]
-    (first.figure.gap(second.figure), not are_on_one_side(first, second))
-  }))
 }

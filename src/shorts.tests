@@ -1,5 +1,6 @@
 import ./links { Index }
-import ./samples { are_joined, connections, load, random_board }
+import ./models/contact { are_joined, connections }
+import ./samples { load, random_board }
 
 fn shorts_of(traced: Board) -> List<Short> { find(traced, links.find(traced, Index.of(traced))) }
 
