@@ -1,4 +1,4 @@
-// Reads the reports of random boards line by line, and checks each line against what was found.
+// Reads the reports and plans of random boards, and checks each line against what was worked out.
 import ./board { Source }
 import ./figure { Figure }
 import ./models/contact { laid_shape, meet }
@@ -69,26 +69,12 @@ fn sample_board(seed: u32) -> Board {
   sample
 }
 
-type Reader {
-  traced: Board,
-  found: Findings,
-  lines: List<Text>,
-  at: Size = 0,
-  bare: List<(NetId, Shape)> = [],  // the report's bridges so far that had no warning
-}
+// The lines of a report or a plan, and how many of them have been read.
+type Reader { lines: List<Text>, at: Size = 0 }
 
-fn check_report(traced: Board) {
-  found = Findings.of(traced)
-  for faults_only in [false, true] {
-    lines = write_up(traced, found, faults_only).lines().map(line => copy line)
-    var reader = Reader { traced, found, lines }
-    if not faults_only { reader.check_groups() }
-    for short in found.shorts { reader.check_short(short) }
-    for fault in found.breaks { reader.check_break(fault) }
-    reader.check_summary()
-    expect reader.at == lines.size
-  }
-}
+fn Reader.of(text: Str) -> Reader { Reader { lines: text.lines().map(line => copy line) } }
+
+fn Reader.is_done(self) -> Bool { @at == @lines.size }
 
 // The next line has to begin with `start`. Returns the rest of it.
 fn Reader.next(edit self, start: Str = "") -> Text {
@@ -99,11 +85,25 @@ fn Reader.next(edit self, start: Str = "") -> Text {
   line.trim_prefix(start)
 }
 
-fn Reader.check_groups(edit self) {
-  for index, pads in copy @found.pad_groups {
+fn check_report(traced: Board) {
+  found = Findings.of(traced)
+  for faults_only in [false, true] {
+    var reader = Reader.of(write_up(traced, found, faults_only))
+    if not faults_only { reader.check_groups(traced, found) }
+    for short in found.shorts { reader.check_short(traced, short) }
+
+    var bare: BareBridges = []
+    for fault in found.breaks { reader.check_break(traced, found, fault, edit bare) }
+    reader.check_summary(traced, found)
+    expect reader.is_done()
+  }
+}
+
+fn Reader.check_groups(edit self, traced: Board, found: Findings) {
+  for index, pads in found.pad_groups {
     var nets = List<Text>()
-    for net, name in @traced.net_names {
-      if pads.any(pad => @traced.shapes[pad].net == net) { nets.push(name) }
+    for net, name in traced.net_names {
+      if pads.any(pad => traced.shapes[pad].net == net) { nets.push(name) }
     }
 
     label = if nets.is_empty() { "no net" } else { nets.join(", ") }
@@ -113,20 +113,20 @@ fn Reader.check_groups(edit self) {
   expect @next() == ""
 }
 
-fn Reader.check_short(edit self, short: Short) {
+fn Reader.check_short(edit self, traced: Board, short: Short) {
   expect @next("Short between ") == "N{short.nets.0} and N{short.nets.1}:"
   for index, shape in short.chain {
-    if index > 0 { @check_link(short.chain[index - 1], shape) }
-    expect @next("  ") == description(@traced.shapes[shape])
+    if index > 0 { @check_link(traced, short.chain[index - 1], shape) }
+    expect @next("  ") == description(traced.shapes[shape])
   }
 
   expect @next() == ""
 }
 
 // The findings don't say how a chain's shapes are joined, so this looks at the board itself.
-fn Reader.check_link(edit self, from: ShapeId, to: ShapeId) {
-  first = @traced.shapes[from]
-  second = @traced.shapes[to]
+fn Reader.check_link(edit self, traced: Board, from: ShapeId, to: ShapeId) {
+  first = traced.shapes[from]
+  second = traced.shapes[to]
   if meet(first, second) {
     contact = Figure.disc(read_point(@next("    touches at ")), 0)
 
@@ -134,26 +134,35 @@ fn Reader.check_link(edit self, from: ShapeId, to: ShapeId) {
     expect are_within(contact, first.figure, 2) and are_within(contact, second.figure, 2)
   } else {
     source = @next("    wire ")
-    wire = @traced.wires.first_where(wire => "({wire.source})" == source)
+    wire = traced.wires.first_where(wire => "({wire.source})" == source)
     expect wire is some(named) and [(from, to), (to, from)].has((named.from, named.to))
   }
 }
 
-fn Reader.check_break(edit self, fault: Break) {
+// The report's bridges so far that had no warning.
+type BareBridges = List<(NetId, Shape)>
+
+fn Reader.check_break(
+  edit self,
+  traced: Board,
+  found: Findings,
+  fault: Break,
+  edit bare: BareBridges,
+) {
   expect @next() == "Net N{fault.net} is broken into {fault.pieces.size} pieces:"
   for index, piece in fault.pieces {
     expect read_pads(@next("  Piece {index + 1}: ")) == piece.pads
-    if @found.shorts.any(short => @found.group_of[short.chain[0]] == piece.group) {
+    if found.shorts.any(short => found.group_of[short.chain[0]] == piece.group) {
       _ = @next("    Mend its short first")
     }
   }
 
   for bridge in fault.bridges {
-    @check_route("  Bridge pieces {bridge.from + 1} and {bridge.to + 1}", bridge.route)
-    @check_crossing(fault.net, bridge.route)
+    @check_route(traced, "  Bridge pieces {bridge.from + 1} and {bridge.to + 1}", bridge.route)
+    @check_crossing(traced, fault.net, bridge.route, edit bare)
     if bridge.alternative is some(route) {
-      @check_route("  Or bridge them", route)
-      @check_crossing(fault.net, route)
+      @check_route(traced, "  Or bridge them", route)
+      @check_crossing(traced, fault.net, route, edit bare)
     }
   }
 
@@ -161,59 +170,28 @@ fn Reader.check_break(edit self, fault: Break) {
 }
 
 // A bridge is only left bare if it touches no other net's bare one.
-fn Reader.check_crossing(edit self, net: NetId, route: Route) {
+fn Reader.check_crossing(
+  edit self,
+  traced: Board,
+  net: NetId,
+  route: Route,
+  edit bare: BareBridges,
+) {
   if not route.obstacles.is_empty() { return }
-  laid = laid_shape(@traced, route, 4)  // Each may be two millionths out.
-  if @bare.find_where(other => other.0 != net and meet(other.1, laid)) is some(first) {
-    expect @next() == "    Use insulated wire, as it crosses a bridge of N{@bare[first].0}"
+  laid = laid_shape(traced, route, 4)  // Each may be two millionths out.
+  if bare.find_where(other => other.0 != net and meet(other.1, laid)) is some(first) {
+    expect @next() == "    Use insulated wire, as it crosses a bridge of N{bare[first].0}"
   } else {
-    @bare.push((net, laid))
+    bare.push((net, laid))
   }
-}
-
-fn Reader.check_route(edit self, heading: Str, route: Route) {
-  @check_way(heading, route)
-  @check_warning(route.obstacles)
-}
-
-fn Reader.check_way(edit self, heading: Str, route: Route, wire: Str = "") {
-  from = @traced.shapes[route.gap.from]
-  to = @traced.shapes[route.gap.to]
-  side = match Set.of([from.side(), to.side()].filter_map(side => side)).keys() {
-    [] => "on either side"
-    [only] => "on the {only.name}"
-    else => "through the board"
-  }
-
-  size = @next("{heading} {side}, {wire}")
-  if route.gap.length == 0 {
-    expect size == "where they overlap:"
-  } else {
-    expect size == "across a gap of {lengths.text(route.gap.length)}:"
-  }
-
-  expect @next("    from {point_text(route.way.from)} on ") == description(from)
-  expect @next("    to {point_text(route.way.to)} on ") == description(to)
-}
-
-fn Reader.check_warning(edit self, obstacles: [ShapeId]) {
-  more = match obstacles.size {
-    0 => return
-    1 => ""
-    2 => " and 1 other shape"
-    else => " and {obstacles.size - 1} other shapes"
-  }
-
-  expect @next("    Use insulated wire, as it passes over ")
-    == description(@traced.shapes[obstacles[0]]) + more
 }
 
 // Its counts of faults have to agree with the lines above it.
-fn Reader.check_summary(edit self) {
+fn Reader.check_summary(edit self, traced: Board, found: Findings) {
   expect @next().replace(",", "").words().filter_map(word => word.to_int()) == [
-    @traced.pads().size,
-    @found.pad_groups.size,
-    @traced.net_names.size,
+    traced.pads().size,
+    found.pad_groups.size,
+    traced.net_names.size,
     @lines.count(line => line.starts_with("Short ")),
     @lines.count(line => line.starts_with("  Bridge ")),
   ]
@@ -223,53 +201,51 @@ fn Reader.check_summary(edit self) {
 fn check_plan(traced: Board) -> Text {
   plan = Plan.of(traced)
   text = write_plan(traced, plan)
-  lines = text.lines().map(line => copy line)
-  var reader = Reader { traced, found: Findings.of(traced), lines }, step = 0
+  var reader = Reader.of(text), step = 0
   model = Model.of(traced)
   group_of = model.groups(plan.cuts.map(cut => cut.item))
   for cut in plan.cuts {
     step += 1
-    reader.check_cut("{step}. Remove ", cut)
+    reader.check_cut(traced, "{step}. Remove ", cut)
     reader.check_pin(model, group_of, cut.item)
   }
 
-  reader.traced = plan.remaining
   reported = Findings.of(plan.remaining).breaks.flat_map(fault => fault.bridges)
   var bridge_steps = List<Int>()
   for at, bridge in plan.bridges {
     step += 1
     bridge_steps.push(step)
-    reader.check_route("{step}. Bridge N{bridge.net}", bridge.route)
+    reader.check_route(plan.remaining, "{step}. Bridge N{bridge.net}", bridge.route)
     if bridge.crosses is some(other) {
       expect reader.next() == "    Use insulated wire, as it crosses step {bridge_steps[other]}"
     }
 
     // A plan hides no choice that the report would give.
     if reported[at].alternative is some(route) {
-      reader.check_way("  Or bridge it", route, wire: "with insulated wire, ")
+      reader.check_way(plan.remaining, "  Or bridge it", route, wire: "with insulated wire, ")
     }
   }
 
   if step > 0 { expect reader.next() == "" }
   counts = reader.next("Repair plan: ").words().filter_map(word => word.to_int())
-  expect counts == [plan.cuts.size, plan.bridges.size] and reader.at == lines.size
+  expect counts == [plan.cuts.size, plan.bridges.size] and reader.is_done()
   text
 }
 
-fn Reader.check_cut(edit self, heading: Str, cut: Cut) {
-  if cut.item >= @traced.shapes.size {
-    wire = @traced.wires[cut.item - @traced.shapes.size]
-    [from, to] = [wire.from, wire.to].map(pad => copy (@traced.shapes[pad].pad_name() else ""))
+fn Reader.check_cut(edit self, traced: Board, heading: Str, cut: Cut) {
+  if cut.item >= traced.shapes.size {
+    wire = traced.wires[cut.item - traced.shapes.size]
+    [from, to] = [wire.from, wire.to].map(pad => copy (traced.shapes[pad].pad_name() else ""))
       else panic("a wire has two ends")
     expect @next(heading) == "wire from {from} to {to} ({wire.source.file}:{wire.source.line})"
     return
   }
 
-  shape = @traced.shapes[cut.item]
+  shape = traced.shapes[cut.item]
   expect @next(heading) == description(shape)
   for contact in cut.contacts {
     point = read_point(@next("    touches N{contact.net} at "))
-    expect point == shape.figure.way_to(@traced.shapes[contact.shape].figure).from
+    expect point == shape.figure.way_to(traced.shapes[contact.shape].figure).from
   }
 }
 
@@ -290,6 +266,43 @@ fn Reader.check_pin(edit self, model: Model, group_of: [Size], item: Size) {
       }
     }
   }
+}
+
+fn Reader.check_route(edit self, traced: Board, heading: Str, route: Route) {
+  @check_way(traced, heading, route)
+  @check_warning(traced, route.obstacles)
+}
+
+fn Reader.check_way(edit self, traced: Board, heading: Str, route: Route, wire: Str = "") {
+  from = traced.shapes[route.gap.from]
+  to = traced.shapes[route.gap.to]
+  side = match Set.of([from.side(), to.side()].filter_map(side => side)).keys() {
+    [] => "on either side"
+    [only] => "on the {only.name}"
+    else => "through the board"
+  }
+
+  size = @next("{heading} {side}, {wire}")
+  if route.gap.length == 0 {
+    expect size == "where they overlap:"
+  } else {
+    expect size == "across a gap of {lengths.text(route.gap.length)}:"
+  }
+
+  expect @next("    from {point_text(route.way.from)} on ") == description(from)
+  expect @next("    to {point_text(route.way.to)} on ") == description(to)
+}
+
+fn Reader.check_warning(edit self, traced: Board, obstacles: [ShapeId]) {
+  more = match obstacles.size {
+    0 => return
+    1 => ""
+    2 => " and 1 other shape"
+    else => " and {obstacles.size - 1} other shapes"
+  }
+
+  expect @next("    Use insulated wire, as it passes over ")
+    == description(traced.shapes[obstacles[0]]) + more
 }
 
 // A random board's pads are named by their positions, as its nets are.
