@@ -1,14 +1,15 @@
 // A tree of boxes within boxes, for finding what's near a place without trying everything.
 import ./bounds { Bounds }
 
-pub data Item { id: Size, bounds: Bounds }
+// The box around something, which the caller knows by its id.
+pub data Entry { id: Size, bounds: Bounds }
 
-pub type BoxTree = leaf(Item) | fork(Bounds, BoxTree, BoxTree)
+pub type BoxTree = leaf(Entry) | fork(Bounds, BoxTree, BoxTree)
 
-pub spec fn BoxTree.holds(self, item: Item) -> Bool {
+pub spec fn BoxTree.holds(self, entry: Entry) -> Bool {
   match self {
-    :leaf(held) => held == item
-    :fork(_, first, second) => first.holds(item) or second.holds(item)
+    :leaf(held) => held == entry
+    :fork(_, first, second) => first.holds(entry) or second.holds(entry)
   }
 }
 
@@ -21,46 +22,47 @@ pub spec fn BoxTree.is_nested(self) -> Bool {
     and second.is_nested()
 }
 
-pub proof fn covers_its_items(tree: BoxTree, item: Item) {
-  claim if tree.is_nested() and tree.holds(item) { tree.bounds().contains(item.bounds) }
+pub proof fn covers_its_entries(tree: BoxTree, entry: Entry) {
+  claim if tree.is_nested() and tree.holds(entry) { tree.bounds().contains(entry.bounds) }
 }
 
-// Returns none if there are no items.
-pub fn BoxTree.of(take items: List<Item>) -> BoxTree? {
-  claim (result is none) == (old items).is_empty()
+// Returns none if there are no entries.
+pub fn BoxTree.of(take entries: List<Entry>) -> BoxTree? {
+  claim (result is none) == (old entries).is_empty()
   claim if result is some(tree) {
-    tree.is_nested() and every item: Item { tree.holds(item) == (old items).has(item) }
+    tree.is_nested() and every entry: Entry { tree.holds(entry) == (old entries).has(entry) }
   }
 
-  if items.is_empty() { none } else { build(items) }
+  if entries.is_empty() { none } else { build(entries) }
 }
 
-// Each level halves the items, so the tree is shallow whatever their layout.
-fn build(take items: List<Item>) -> BoxTree {
-  require items.size > 0
-  claim result.is_nested() and every item: Item { result.holds(item) == (old items).has(item) }
+// Each level halves the entries, so the tree is shallow whatever their layout.
+fn build(take entries: List<Entry>) -> BoxTree {
+  require entries.size > 0
+  claim result.is_nested()
+    and every entry: Entry { result.holds(entry) == (old entries).has(entry) }
 
-  if items.size == 1 { return :leaf(items[0]) }
-  if spread(items, doubled_center_x) >= spread(items, doubled_center_y) {
-    items.sort_by_int(doubled_center_x)
+  if entries.size == 1 { return :leaf(entries[0]) }
+  if spread(entries, doubled_center_x) >= spread(entries, doubled_center_y) {
+    entries.sort_by_int(doubled_center_x)
   } else {
-    items.sort_by_int(doubled_center_y)
+    entries.sort_by_int(doubled_center_y)
   }
 
-  second = build(items.split_off(items.size / 2))
-  first = build(items)
+  second = build(entries.split_off(entries.size / 2))
+  first = build(entries)
   :fork(first.bounds().union(second.bounds()), first, second)
 }
 
-fn doubled_center_x(item: Item) -> Int { item.bounds.left + item.bounds.right }
+fn doubled_center_x(entry: Entry) -> Int { entry.bounds.left + entry.bounds.right }
 
-fn doubled_center_y(item: Item) -> Int { item.bounds.bottom + item.bounds.top }
+fn doubled_center_y(entry: Entry) -> Int { entry.bounds.bottom + entry.bounds.top }
 
-fn spread(items: [Item], position: fn(Item) -> Int) -> Int {
-  var low = position(items[0]), high = low
-  for item in items {
-    low = min(low, position(item))
-    high = max(high, position(item))
+fn spread(entries: [Entry], position: fn(Entry) -> Int) -> Int {
+  var low = position(entries[0]), high = low
+  for entry in entries {
+    low = min(low, position(entry))
+    high = max(high, position(entry))
   }
 
   high - low
@@ -68,24 +70,24 @@ fn spread(items: [Item], position: fn(Item) -> Int) -> Int {
 
 pub fn BoxTree.bounds(self) -> Bounds {
   match self {
-    :leaf(item) => item.bounds
+    :leaf(entry) => entry.bounds
     :fork(bounds, _, _) => bounds
   }
 }
 
-// Adds the id of each item whose box shares a point with `area`.
+// Adds the id of each entry whose box shares a point with `area`.
 pub fn BoxTree.find_overlapping(self, area: Bounds, edit found: List<Size>) {
   proved require @is_nested()
   claim every id in old found { found.has(id) }
-  claim every item: Item {
-    if @holds(item) and item.bounds.overlaps(area) { found.has(item.id) }
+  claim every entry: Entry {
+    if @holds(entry) and entry.bounds.overlaps(area) { found.has(entry.id) }
   } by {
-    covers_its_items(self, item)
+    covers_its_entries(self, entry)
   }
 
   if not @bounds().overlaps(area) { return }
   match self {
-    :leaf(item) => found.push(item.id)
+    :leaf(entry) => found.push(entry.id)
     :fork(_, first, second) => {
       first.find_overlapping(area, edit found)
       second.find_overlapping(area, edit found)
@@ -93,10 +95,10 @@ pub fn BoxTree.find_overlapping(self, area: Bounds, edit found: List<Size>) {
   }
 }
 
-// A search for an item from each of two trees whose boxes are near. Nearer pairs tend to come
+// A search for an entry from each of two trees whose boxes are near. Nearer pairs tend to come
 // first.
 pub type PairSearch {
-  // This is kept apart, so that the many searches of two single items allocate nothing.
+  // This is kept apart, so that the many searches of two single entries allocate nothing.
   next: Pair?,
   later: List<Pair>,
 }
@@ -110,21 +112,21 @@ data Pair { ours: read BoxTree, theirs: read BoxTree }
 
 spec fn Pair.is_nested(self) -> Bool { @ours.is_nested() and @theirs.is_nested() }
 
-spec fn Pair.holds(self, a: Item, b: Item) -> Bool {
+spec fn Pair.holds(self, a: Entry, b: Entry) -> Bool {
   opaque
   @ours.holds(a) and @theirs.holds(b)
 }
 
 // Whether the search has yet to come to these two.
-pub spec fn PairSearch.awaits(self, a: Item, b: Item) -> Bool {
+pub spec fn PairSearch.awaits(self, a: Entry, b: Entry) -> Bool {
   opaque
   any pair in pending(@next, @later) { pair.holds(a, b) }
 }
 
 pub fn BoxTree.search_pairs(self, other: BoxTree) -> PairSearch {
   proved require @is_nested(), other.is_nested()
-  claim every a: Item {
-    every b: Item { result.awaits(a, b) == (@holds(a) and other.holds(b)) }
+  claim every a: Entry {
+    every b: Entry { result.awaits(a, b) == (@holds(a) and other.holds(b)) }
   }
 
   PairSearch { next: Pair { ours: self, theirs: other }, later: [] }
@@ -132,17 +134,17 @@ pub fn BoxTree.search_pairs(self, other: BoxTree) -> PairSearch {
 
 // The next pair whose boxes are at most `reach` apart. Those that are further may be dropped for
 // good, so the reach shouldn't grow from one call to the next.
-pub fn PairSearch.next_within(edit self, reach: Int) -> (Item, Item)? {
+pub fn PairSearch.next_within(edit self, reach: Int) -> (Entry, Entry)? {
   claim if result is some((a, b)) { (old self).awaits(a, b) }
-  claim every a: Item {
-    every b: Item {
+  claim every a: Entry {
+    every b: Entry {
       if @awaits(a, b) { (old self).awaits(a, b) }
     }
   }
 
   // No pair that's within reach is passed over.
-  claim every a: Item {
-    every b: Item {
+  claim every a: Entry {
+    every b: Entry {
       if (old self).awaits(a, b) and a.bounds.is_within(b.bounds, reach) {
         result == (a, b) or (result is not none and @awaits(a, b))
       }
@@ -150,8 +152,8 @@ pub fn PairSearch.next_within(edit self, reach: Int) -> (Item, Item)? {
   }
 
   while (@next.take() else @later.pop()) is some(pair) {
-    invariant every a: Item {
-      every b: Item {
+    invariant every a: Entry {
+      every b: Entry {
         if any waiting in pending(@next, @later) { waiting.holds(a, b) } {
           (old self).awaits(a, b)
         } else {
@@ -173,13 +175,13 @@ pub fn PairSearch.next_within(edit self, reach: Int) -> (Item, Item)? {
 
 fn Pair.is_within(self, reach: Int) -> Bool {
   proved require @is_nested()
-  claim every a: Item {
-    every b: Item {
+  claim every a: Entry {
+    every b: Entry {
       if @holds(a, b) and a.bounds.is_within(b.bounds, reach) { result }
     }
   } by {
-    covers_its_items(@ours, a)
-    covers_its_items(@theirs, b)
+    covers_its_entries(@ours, a)
+    covers_its_entries(@theirs, b)
   }
 
   @ours.squared_gap(@theirs) <= i128(reach) * reach
@@ -189,8 +191,8 @@ fn Pair.is_within(self, reach: Int) -> Bool {
 fn Pair.split(self) -> (Pair, Pair) {
   proved require @is_nested()
   claim result.0.is_nested() and result.1.is_nested()
-  claim every a: Item {
-    every b: Item {
+  claim every a: Entry {
+    every b: Entry {
       @holds(a, b) == (result.0.holds(a, b) or result.1.holds(a, b))
     }
   }

@@ -80,8 +80,8 @@ pub spec fn Break.is_mended_by(self, made: [Span], traced: Board, group_of: [Gro
   spans.joins_all(made, @pieces.size) and every span in made { @allows(span, traced, group_of) }
 }
 
-// Any number of bridges.
-spec data Repair { made: List<Span> }
+// Any number of bridges that could be made in place of those shown.
+spec data Rivals { made: List<Span> }
 
 // Its bridges mend it with none to spare, and no others that would are shorter in total.
 pub spec fn Break.has_shortest_bridges(self, traced: Board, group_of: [GroupId]) -> Bool {
@@ -92,9 +92,9 @@ pub spec fn Break.has_shortest_bridges(self, traced: Board, group_of: [GroupId])
     and (every rival: Span {
       if @allows(rival, traced, group_of) { spans.undercuts(shown, rival) }
     })
-    and every repair: Repair {
-      if @is_mended_by(repair.made, traced, group_of) {
-        spans.total_length(shown) <= spans.total_length(repair.made)
+    and every rivals: Rivals {
+      if @is_mended_by(rivals.made, traced, group_of) {
+        spans.total_length(shown) <= spans.total_length(rivals.made)
       }
     }
 }

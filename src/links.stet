@@ -1,7 +1,7 @@
 // Finds every pair of shapes that are joined directly, by contact or by a wire.
 import ./board { Board, Shape, ShapeId }
 import ./bounds { Bounds }
-import ./box_tree { BoxTree, Item }
+import ./box_tree { BoxTree, Entry }
 
 part proofs/chains
 
@@ -10,17 +10,20 @@ pub type Index { tree: BoxTree? }
 
 pub spec fn Index.covers(self, board: Board) -> Bool {
   tree = @tree else return board.shapes.is_empty()
-  tree.is_nested()
-    and every id, shape in board.shapes { tree.holds(Item { id, bounds: Bounds.of(shape.figure) }) }
+  tree.is_nested() and every id, shape in board.shapes {
+    tree.holds(Entry { id, bounds: Bounds.of(shape.figure) })
+  }
 }
 
 pub fn Index.of(board: Board) -> Index {
   claim result.covers(board)
 
-  items =
-    List.filled_by(board.shapes.size, id => Item { id, bounds: Bounds.of(board.shapes[id].figure) })
+  entries = List.filled_by(board.shapes.size, id => Entry {
+    id,
+    bounds: Bounds.of(board.shapes[id].figure),
+  })
 
-  Index { tree: BoxTree.of(items) }
+  Index { tree: BoxTree.of(entries) }
 }
 
 // The shapes that touch `probe`, which needn't be on the board.

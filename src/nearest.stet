@@ -1,7 +1,7 @@
 // Finds where two groups of copper come nearest to each other.
 import ./board { Board, ShapeId, Side }
 import ./bounds { Bounds }
-import ./box_tree { BoxTree, Item }
+import ./box_tree { BoxTree, Entry }
 
 part proofs/nearest
 
@@ -81,35 +81,35 @@ pub fn Copper.of(traced: Board, shapes: [ShapeId]) -> Copper {
   claim result.is_from(traced) and every id: ShapeId { result.has(id) == shapes.has(id) }
   claim result.first_shape == shapes[0]
 
-  items = shapes.map(id => Item { id, bounds: Bounds.of(traced.shapes[id].figure) })
-  prove every id in shapes { items.has(item_of(traced, id)) }
-  prove every item in items { shapes.has(item.id) }
-  var bounds = items[0].bounds
-  for at, item in items {
-    invariant every done in items[..at] { bounds.contains(done.bounds) }
+  entries = shapes.map(id => Entry { id, bounds: Bounds.of(traced.shapes[id].figure) })
+  prove every id in shapes { entries.has(entry_of(traced, id)) }
+  prove every entry in entries { shapes.has(entry.id) }
+  var bounds = entries[0].bounds
+  for at, entry in entries {
+    invariant every done in entries[..at] { bounds.contains(done.bounds) }
 
-    bounds = bounds.union(item.bounds)
+    bounds = bounds.union(entry.bounds)
   }
 
   Copper {
-    top: tree_on(:top, items, traced),
-    bottom: tree_on(:bottom, items, traced),
+    top: tree_on(:top, entries, traced),
+    bottom: tree_on(:bottom, entries, traced),
     bounds,
     first_shape: shapes[0],
     shapes: proof_only(shapes),
   }
 }
 
-fn tree_on(side: Side, items: [Item], traced: Board) -> BoxTree? {
+fn tree_on(side: Side, entries: [Entry], traced: Board) -> BoxTree? {
   claim if result is some(tree) {
-    tree.is_nested() and every item: Item {
-      tree.holds(item) == (items.has(item) and is_on(traced, item.id, side))
+    tree.is_nested() and every entry: Entry {
+      tree.holds(entry) == (entries.has(entry) and is_on(traced, entry.id, side))
     }
   } else {
-    every item in items { not is_on(traced, item.id, side) }
+    every entry in entries { not is_on(traced, entry.id, side) }
   }
 
-  BoxTree.of(items.filter(item => (traced.shapes[item.id].side() else side) == side))
+  BoxTree.of(entries.filter(entry => (traced.shapes[entry.id].side() else side) == side))
 }
 
 // The best gap from this copper to the other, unless all are longer than `reach`.
@@ -188,8 +188,8 @@ fn Copper.improve(
   var search = ours.search_pairs(theirs)
   proof boxes_hide_no_rival(traced)
   while search.next_within(best?.length else reach) is some((from, to)) {
-    invariant every a: Item {
-      every b: Item {
+    invariant every a: Entry {
+      every b: Entry {
         if search.awaits(a, b) { ours.holds(a) and theirs.holds(b) }
       }
     }
@@ -199,7 +199,7 @@ fn Copper.improve(
           and rival.runs_between(our_side, their_side, traced)
           and rival.length <= reach {
         matches(best, rival)
-          or search.awaits(item_of(traced, rival.from), item_of(traced, rival.to))
+          or search.awaits(entry_of(traced, rival.from), entry_of(traced, rival.to))
       }
     }
 

@@ -23,7 +23,7 @@ pub data Cut {
   unsafe_pin: Pin?,         // the first that would join two nets again, if the item is a hole
 }
 
-pub data Bridge {
+pub data BridgeStep {
   net: NetId,
   route: Route,           // Its obstacles are just those that the plan warns of.
   crosses: Size? = none,  // the position of the first bare bridge of another net that it touches
@@ -33,9 +33,9 @@ pub data Bridge {
 }
 
 pub data Plan {
-  cuts: List<Cut>,        // These refer to the board as it was traced,
-  bridges: List<Bridge>,  // and these to `remaining`.
-  remaining: Board,       // the board once the cuts are made
+  cuts: List<Cut>,            // These refer to the board as it was traced,
+  bridges: List<BridgeStep>,  // and these to `remaining`.
+  remaining: Board,           // the board once the cuts are made
 }
 
 pub spec fn Plan.cut_items(self) -> [NodeId] { @cuts.map(cut => cut.item) }
@@ -74,21 +74,21 @@ spec fn is_loose(remaining: Board, shape: ShapeId) -> Bool {
 }
 
 // Whether the bridge passes over the shape, and neither of its ends is connected to it.
-spec fn Bridge.would_join(self, remaining: Board, shape: ShapeId) -> Bool {
+spec fn BridgeStep.would_join(self, remaining: Board, shape: ShapeId) -> Bool {
   @route.passes_over(remaining, shape)
     and not links.conducts(remaining, @route.gap.from, shape)
     and not links.conducts(remaining, @route.gap.to, shape)
 }
 
 // Whether the bridge is bare, and lies on other copper that's connected to the shape.
-spec fn Bridge.makes_live(self, remaining: Board, shape: ShapeId) -> Bool {
+spec fn BridgeStep.makes_live(self, remaining: Board, shape: ShapeId) -> Bool {
   @is_bare() and any under in 0..remaining.shapes.size {
     @would_join(remaining, under) and links.conducts(remaining, under, shape)
   }
 }
 
 // Whether each bridge is warned of all the copper in its way that isn't loose.
-spec fn warn_of_pads_copper(bridges: [Bridge], remaining: Board) -> Bool {
+spec fn warn_of_pads_copper(bridges: [BridgeStep], remaining: Board) -> Bool {
   opaque
   every bridge in bridges {
     every shape in 0..remaining.shapes.size {
@@ -100,7 +100,7 @@ spec fn warn_of_pads_copper(bridges: [Bridge], remaining: Board) -> Bool {
 }
 
 // Whether no bare bridge lies on copper that an earlier one of another net has made live.
-spec fn share_no_copper(bridges: [Bridge], remaining: Board) -> Bool {
+spec fn share_no_copper(bridges: [BridgeStep], remaining: Board) -> Bool {
   opaque
   every at, bridge in bridges {
     every earlier in 0..at {
@@ -117,7 +117,7 @@ spec fn share_no_copper(bridges: [Bridge], remaining: Board) -> Bool {
 
 // Whether a bridge is only warned of loose copper that another net has made live, and only if it
 // has no other warning.
-spec fn leave_out_loose(bridges: [Bridge], remaining: Board) -> Bool {
+spec fn leave_out_loose(bridges: [BridgeStep], remaining: Board) -> Bool {
   opaque
   every at, bridge in bridges {
     every shape in bridge.route.obstacles {
@@ -133,7 +133,7 @@ spec fn leave_out_loose(bridges: [Bridge], remaining: Board) -> Bool {
 }
 
 // Whether a wire across the gap would stay on one side, and join just what the bridge does.
-spec fn Bridge.is_replaced_by(self, gap: Gap, remaining: Board) -> Bool {
+spec fn BridgeStep.is_replaced_by(self, gap: Gap, remaining: Board) -> Bool {
   gap.is_possible(remaining)
     and not gap.is_through_board
     and links.conducts(remaining, @route.gap.from, gap.from)
@@ -141,7 +141,7 @@ spec fn Bridge.is_replaced_by(self, gap: Gap, remaining: Board) -> Bool {
 }
 
 // Any alternative can replace the bridge. One through the board has the shortest that could.
-spec fn Bridge.has_right_alternative(self, remaining: Board) -> Bool {
+spec fn BridgeStep.has_right_alternative(self, remaining: Board) -> Bool {
   opaque
   (if @alternative is some(route) { @is_replaced_by(route.gap, remaining) }) and every rival: Gap {
     if @route.gap.is_through_board and @is_replaced_by(rival, remaining) {
@@ -194,7 +194,7 @@ pub fn Plan.of(traced: Board) -> Plan {
   remaining = circuit.without(traced, Set.of(choice.cuts))
   found = Findings.of(remaining)
   var bridges = found.breaks.flat_map(fault => {
-    fault.bridges.map(bridge => Bridge {
+    fault.bridges.map(bridge => BridgeStep {
       net: fault.net,
       route: bridge.route,
       alternative: bridge.alternative,
@@ -268,11 +268,13 @@ fn unsafe_pin(traced: Board, linked: Links, choice: cuts.Choice, item: NodeId) -
   Pin { ..first, top: try tops.filter(pad => owners[pad] != owners[first.top]).min() }
 }
 
-fn Bridge.is_bare(self) -> Bool { @route.obstacles.is_empty() and @crosses is none }
+fn BridgeStep.is_bare(self) -> Bool { @route.obstacles.is_empty() and @crosses is none }
 
-fn Bridge.probe(self, remaining: Board) -> Shape { routes.probe(@route.gap, @route.way, remaining) }
+fn BridgeStep.probe(self, remaining: Board) -> Shape {
+  routes.probe(@route.gap, @route.way, remaining)
+}
 
-spec fn are_apart(bridges: [Bridge], remaining: Board) -> Bool {
+spec fn are_apart(bridges: [BridgeStep], remaining: Board) -> Bool {
   every at, bridge in bridges {
     every earlier in bridges[..at] {
       if bridge.is_bare() and earlier.is_bare() and bridge.net != earlier.net {
@@ -283,7 +285,7 @@ spec fn are_apart(bridges: [Bridge], remaining: Board) -> Bool {
 }
 
 // Lays the bridges in order, and leaves each with its first reason to be insulated, if it has one.
-fn settle_warnings(edit bridges: List<Bridge>, remaining: Board, group_of: [GroupId]) {
+fn settle_warnings(edit bridges: List<BridgeStep>, remaining: Board, group_of: [GroupId]) {
   proved require group_of.size == remaining.shapes.size,
     findings.follows_copper(remaining, group_of)
   proved require every bridge in bridges { bridge.route.lists_obstacles(remaining, group_of) }
@@ -361,7 +363,7 @@ fn settle_warnings(edit bridges: List<Bridge>, remaining: Board, group_of: [Grou
   proof warnings_follow_copper(bridges, reported, remaining, group_of, with_pads)
 }
 
-proof fn alternatives_follow_copper(bridges: [Bridge], remaining: Board, group_of: [GroupId]) {
+proof fn alternatives_follow_copper(bridges: [BridgeStep], remaining: Board, group_of: [GroupId]) {
   require group_of.size == remaining.shapes.size, findings.follows_copper(remaining, group_of)
   require every bridge in bridges {
     breaks.is_alternative(bridge.alternative, bridge.route.gap, remaining, group_of)

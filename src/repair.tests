@@ -184,7 +184,7 @@ fn check_bridges(plan: Plan) -> Int {
     }
 
     expect plan.bridges[at]
-      == Bridge { net, route: Route { ..route, obstacles }, crosses, alternative }
+      == BridgeStep { net, route: Route { ..route, obstacles }, crosses, alternative }
     if obstacles.is_empty() and crosses is none { bare.push(at) }
   }
 

@@ -149,21 +149,21 @@ fn links_without(shorts: [Short], traced: Board, linked: Links) -> Links {
   proved require every short in shorts { short.is_real(traced, linked) }
   claim is_symmetric(result) and loses_only(result, linked, shorts, traced)
 
-  cuts = Cuts.of(shorts, traced)
+  shown = ShownLinks.of(shorts, traced)
   prove every a in 0..linked.size {
     every b in 0..linked.size {
-      if cuts.parts(traced, a, b) { would_part(shorts, traced, a, b) }
+      if shown.has(traced, a, b) { would_part(shorts, traced, a, b) }
     }
   }
 
   rest = List.filled_by(linked.size, a => linked[a].filter(b => {
-    not cuts.parts(traced, a, b) and not cuts.parts(traced, b, a)
+    not shown.has(traced, a, b) and not shown.has(traced, b, a)
   }))
 
   prove every a in 0..linked.size {
     every b in 0..linked.size {
       rest[a].has(b)
-        == (linked[a].has(b) and not cuts.parts(traced, a, b) and not cuts.parts(traced, b, a))
+        == (linked[a].has(b) and not shown.has(traced, a, b) and not shown.has(traced, b, a))
     }
   }
 
@@ -171,10 +171,11 @@ fn links_without(shorts: [Short], traced: Board, linked: Links) -> Links {
   rest
 }
 
-// What lies between the pads of some shorts: shapes, or else a direct link.
-data Cuts { shapes: Set<ShapeId>, direct: Set<Departure> }
+// The links that some shorts account for: all those of the shapes between a short's pads, or else
+// the one that joins its pads directly.
+data ShownLinks { shapes: Set<ShapeId>, direct: Set<Departure> }
 
-fn Cuts.of(shorts: [Short], traced: Board) -> Cuts {
+fn ShownLinks.of(shorts: [Short], traced: Board) -> ShownLinks {
   proved require every short in shorts {
     short.chain.size > 0
       and traced.listed_net(short.chain[0]) == short.nets.0
@@ -183,22 +184,22 @@ fn Cuts.of(shorts: [Short], traced: Board) -> Cuts {
 
   claim result.are_from(shorts, traced)
 
-  var cuts = Cuts { shapes: Set(), direct: Set() }
+  var shown = ShownLinks { shapes: Set(), direct: Set() }
   for short in shorts {
-    invariant cuts.are_from(shorts, traced)
+    invariant shown.are_from(shorts, traced)
 
     if short.chain is [from, to] {
-      cuts.direct.add(Departure(traced, from, to, short.nets.1))
-      cuts.direct.add(Departure(traced, to, from, short.nets.0))
+      shown.direct.add(Departure(traced, from, to, short.nets.1))
+      shown.direct.add(Departure(traced, to, from, short.nets.0))
     } else {
-      cuts.shapes.extend(short.chain.filter(id => not traced.is_listed(id)))
+      shown.shapes.extend(short.chain.filter(id => not traced.is_listed(id)))
     }
   }
 
-  cuts
+  shown
 }
 
-fn Cuts.parts(self, traced: Board, from: ShapeId, to: ShapeId) -> Bool {
+fn ShownLinks.has(self, traced: Board, from: ShapeId, to: ShapeId) -> Bool {
   if not traced.is_listed(from) { return @shapes.has(from) }
   traced.is_listed(to) and @direct.has(Departure(traced, from, to, traced.net_of(to)))
 }

@@ -2,7 +2,7 @@
 import graph { UnionFind }
 import ./board { Board }
 import ./bounds
-import ./box_tree { BoxTree, Item }
+import ./box_tree { BoxTree, Entry }
 import ./nearest { Copper, Gap, reach_to_beat }
 import ./spans { Division, Span, root }
 import ./survey { Survey }
@@ -78,8 +78,8 @@ fn shortest_exits(
   }
 
   clusters = clusters_of(pieces, labels)
-  items = List.filled_by(clusters.size, id => Item { id, bounds: clusters[id].bounds() })
-  directory = tree_of(items)
+  entries = List.filled_by(clusters.size, id => Entry { id, bounds: clusters[id].bounds() })
+  directory = tree_of(entries)
   var exits = List<Exit>()
   for id in 0..clusters.size {
     invariant exits.size == id and every i, exit in exits {
@@ -98,15 +98,15 @@ fn clusters_of(pieces: [read Copper], labels: [Size]) -> List<BoxTree> {
   claim every cluster in result { is_cluster(cluster, pieces) }
   claim follow_labels(result, pieces, labels)
 
-  items = List.filled_by(pieces.size, id => Item { id, bounds: pieces[id].bounds })
-  members = items.group_by(item => labels[item.id]).values()
+  entries = List.filled_by(pieces.size, id => Entry { id, bounds: pieces[id].bounds })
+  members = entries.group_by(entry => labels[entry.id]).values()
   members.map(tree_of)
 }
 
-fn tree_of(items: List<Item>) -> BoxTree {
-  claim result.is_nested() and every item: Item { result.holds(item) == items.has(item) }
+fn tree_of(entries: List<Entry>) -> BoxTree {
+  claim result.is_nested() and every entry: Entry { result.holds(entry) == entries.has(entry) }
 
-  BoxTree.of(items) else panic("there are pieces")
+  BoxTree.of(entries) else panic("there are pieces")
 }
 
 // The search narrows from clusters, which `directory` holds, to their pieces, and then to shapes.
@@ -121,7 +121,7 @@ fn shortest_exit(
   proved require every piece in pieces { piece.is_from(traced) }
   proved require start < clusters.size, every cluster in clusters { is_cluster(cluster, pieces) }
   proved require directory.is_nested(),
-    every id in 0..clusters.size { directory.holds(entry(clusters[id], id)) }
+    every id in 0..clusters.size { directory.holds(directory_entry(clusters[id], id)) }
   proved require gaps.is_from(traced), every piece in pieces { gaps.has_group(piece) }
   claim gaps.is_from(traced)
   claim any id in 0..clusters.size {
@@ -133,14 +133,14 @@ fn shortest_exit(
   }
 
   var best: Exit? = none
-  area = BoxTree.leaf(Item { id: start, bounds: clusters[start].bounds() })
+  area = BoxTree.leaf(Entry { id: start, bounds: clusters[start].bounds() })
   var search = area.search_pairs(directory)
   proof boxes_hide_no_cluster(traced, pieces, clusters, start)
   while search.next_within(reach_to_beat(best?.span.gap)) is some((_, other)) {
     invariant every id in 0..clusters.size {
       id == start
         or are_apart(clusters[start], clusters[id], traced, pieces, reach_to_beat(best?.span.gap))
-        or search.awaits(entry(clusters[start], start), entry(clusters[id], id))
+        or search.awaits(directory_entry(clusters[start], start), directory_entry(clusters[id], id))
     }
 
     if other.id != start {
@@ -172,14 +172,14 @@ fn improve(
   proof boxes_hide_no_piece(traced, pieces)
   while search.next_within(reach_to_beat(best?.span.gap)) is some((inside, outside)) {
     invariant best == old best or (best is some(exit) and exit.leads(ours, theirs, traced, pieces))
-    invariant every a: Item {
-      every b: Item {
+    invariant every a: Entry {
+      every b: Entry {
         if search.awaits(a, b) { ours.holds(a) and theirs.holds(b) }
       }
     }
 
-    invariant every a: Item {
-      every b: Item {
+    invariant every a: Entry {
+      every b: Entry {
         every limit: Int {
           if ours.holds(a) and theirs.holds(b) and are_near(traced, pieces, a.id, b.id, limit) {
             reach_to_beat(best?.span.gap) <= limit or search.awaits(a, b)

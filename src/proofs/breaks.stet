@@ -21,11 +21,11 @@ proof fn bridges_are_shortest(
 
   claim fault.has_shortest_bridges(traced, group_of)
 
-  prove every repair: Repair {
-    if fault.is_mended_by(repair.made, traced, group_of) {
-      spans.total_length(chosen) <= spans.total_length(repair.made)
+  prove every rivals: Rivals {
+    if fault.is_mended_by(rivals.made, traced, group_of) {
+      spans.total_length(chosen) <= spans.total_length(rivals.made)
     }
   } by {
-    spans.total_is_least(chosen, repair.made, coppers.size)
+    spans.total_is_least(chosen, rivals.made, coppers.size)
   }
 }

@@ -30,13 +30,13 @@ spec fn has_piece(cluster: BoxTree, pieces: [read Copper], id: Size) -> Bool {
 
   claim if result { id < pieces.size }
 
-  id < pieces.size and cluster.holds(Item { id, bounds: pieces[id].bounds })
+  id < pieces.size and cluster.holds(Entry { id, bounds: pieces[id].bounds })
 }
 
 spec fn is_cluster(tree: BoxTree, pieces: [read Copper]) -> Bool {
-  tree.is_nested() and every item: Item {
-    if tree.holds(item) {
-      item.id < pieces.size and item.bounds == pieces[item.id].bounds
+  tree.is_nested() and every entry: Entry {
+    if tree.holds(entry) {
+      entry.id < pieces.size and entry.bounds == pieces[entry.id].bounds
     }
   }
 }
@@ -60,8 +60,10 @@ spec fn follow_labels(clusters: [BoxTree], pieces: [read Copper], labels: [Size]
     }
 }
 
-// A cluster's item in the directory.
-spec fn entry(cluster: BoxTree, id: Size) -> Item { Item { id, bounds: cluster.bounds() } }
+// A cluster's entry in the directory.
+spec fn directory_entry(cluster: BoxTree, id: Size) -> Entry {
+  Entry { id, bounds: cluster.bounds() }
+}
 
 // Whether no bridge between the two clusters could be shorter than `length`.
 spec fn are_apart(
@@ -71,8 +73,8 @@ spec fn are_apart(
   pieces: [read Copper],
   length: Int,
 ) -> Bool {
-  every a: Item {
-    every b: Item {
+  every a: Entry {
+    every b: Entry {
       every limit: Int {
         if ours.holds(a) and theirs.holds(b) and are_near(traced, pieces, a.id, b.id, limit) {
           length <= limit
@@ -194,8 +196,8 @@ proof fn far_clusters_are_apart(
   claim ours.bounds().is_within(theirs.bounds(), reach)
     or are_apart(ours, theirs, traced, pieces, reach)
 
-  prove every a: Item {
-    every b: Item {
+  prove every a: Entry {
+    every b: Entry {
       every limit: Int {
         if ours.holds(a)
             and theirs.holds(b)
@@ -207,7 +209,7 @@ proof fn far_clusters_are_apart(
     }
   } by {
     nearest.boxes_hide_no_bridge(pieces[a.id], pieces[b.id], traced, limit)
-    box_tree.covers_its_items(ours, a)
-    box_tree.covers_its_items(theirs, b)
+    box_tree.covers_its_entries(ours, a)
+    box_tree.covers_its_entries(theirs, b)
   }
 }

@@ -2,7 +2,12 @@
 part of repair
 
 // Whether the bridge is bare on the group. `reported` is that bridge as the report would give it.
-spec fn lies_on(bridge: Bridge, reported: Bridge, group_of: [GroupId], group: GroupId?) -> Bool {
+spec fn lies_on(
+  bridge: BridgeStep,
+  reported: BridgeStep,
+  group_of: [GroupId],
+  group: GroupId?,
+) -> Bool {
   bridge.is_bare() and any shape in reported.route.obstacles { group_of.get(shape) == group }
 }
 
@@ -12,8 +17,8 @@ spec fn reaches_pad(shape: ShapeId, group_of: [GroupId], with_pads: Set<GroupId>
 
 // Whether the bridge at `at` is the reported one, with just the obstacles that a plan keeps.
 spec fn is_settled(
-  bridges: [Bridge],
-  reported: [Bridge],
+  bridges: [BridgeStep],
+  reported: [BridgeStep],
   at: Int,
   group_of: [GroupId],
   with_pads: Set<GroupId>,
@@ -40,8 +45,8 @@ spec fn is_settled(
 }
 
 proof fn warnings_follow_copper(
-  bridges: [Bridge],
-  reported: [Bridge],
+  bridges: [BridgeStep],
+  reported: [BridgeStep],
   remaining: Board,
   group_of: [GroupId],
   with_pads: Set<GroupId>,

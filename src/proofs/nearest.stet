@@ -1,14 +1,14 @@
 // Why a search by boxes finds the nearest gap.
 part of nearest
 
-spec fn item_of(traced: Board, id: ShapeId) -> Item {
+spec fn entry_of(traced: Board, id: ShapeId) -> Entry {
   opaque
 
   claim result.id == id
 
   shape = traced.shapes.get(id)
-    else return Item { id, bounds: Bounds { left: 0, bottom: 0, right: 0, top: 0 } }
-  Item { id, bounds: Bounds.of(shape.figure) }
+    else return Entry { id, bounds: Bounds { left: 0, bottom: 0, right: 0, top: 0 } }
+  Entry { id, bounds: Bounds.of(shape.figure) }
 }
 
 spec fn is_on(traced: Board, id: ShapeId, side: Side) -> Bool {
@@ -24,11 +24,11 @@ spec fn Gap.runs_between(self, our_side: Side, their_side: Side, traced: Board) 
 spec fn Copper.indexes(self, side: Side, index: BoxTree?, traced: Board) -> Bool {
   tree = index else return every id: ShapeId { not (@has(id) and is_on(traced, id, side)) }
   tree.is_nested()
-    and (every item: Item {
-      if tree.holds(item) { @has(item.id) and is_on(traced, item.id, side) }
+    and (every entry: Entry {
+      if tree.holds(entry) { @has(entry.id) and is_on(traced, entry.id, side) }
     })
     and every id: ShapeId {
-      if @has(id) and is_on(traced, id, side) { tree.holds(item_of(traced, id)) }
+      if @has(id) and is_on(traced, id, side) { tree.holds(entry_of(traced, id)) }
     }
 }
 
@@ -36,7 +36,7 @@ proof fn boxes_hide_no_rival(traced: Board) {
   claim every rival: Gap {
     every reach: Int {
       if rival.is_possible(traced) and rival.length <= reach {
-        item_of(traced, rival.from).bounds.is_within(item_of(traced, rival.to).bounds, reach)
+        entry_of(traced, rival.from).bounds.is_within(entry_of(traced, rival.to).bounds, reach)
       }
     }
   } by {

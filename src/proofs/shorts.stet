@@ -133,8 +133,8 @@ proof fn meetings_reveal_all(traced: Board, linked: Links, flooded: Flood, short
   }
 }
 
-// Each of the cuts is called for by one of the shorts.
-spec fn Cuts.are_from(self, shorts: [Short], traced: Board) -> Bool {
+// Each of the links comes from one of the shorts.
+spec fn ShownLinks.are_from(self, shorts: [Short], traced: Board) -> Bool {
   (every id in @shapes {
     any short in shorts { short.chain.has(id) }
   })
