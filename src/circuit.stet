@@ -1,6 +1,6 @@
 // A board as a graph in which wires are nodes too, so that one can be cut just as a shape can.
 import ./board { Board, NetId, Shape, ShapeId, Wire }
-import ./links { Index, Links }
+import ./links { Index }
 
 part proofs/paths
 
@@ -75,37 +75,43 @@ pub spec fn is_called_for(traced: Board, cuts: [NodeId], cut: NodeId) -> Bool {
   has_short(traced, cuts.filter(other => other != cut))
 }
 
-// The links are just the pairs that are adjacent on the board.
-pub spec fn describes(linked: Links, traced: Board) -> Bool {
-  linked.size == traced.shapes.size + traced.wires.size
-    and links.is_symmetric(linked)
-    and (every a in 0..linked.size {
-      every b: NodeId { linked[a].has(b) == are_adjacent(traced, a, b) }
+// For each node, those that it's next to. A wire lies between its pads here, whereas `links.Links`
+// joins them directly.
+pub type Neighbors = List<List<NodeId>>
+
+// The neighbors are just the pairs that are adjacent on the board.
+pub spec fn describes(neighbors: Neighbors, traced: Board) -> Bool {
+  neighbors.size == traced.shapes.size + traced.wires.size
+    and links.is_symmetric(neighbors)
+    and (every a in 0..neighbors.size {
+      every b: NodeId { neighbors[a].has(b) == are_adjacent(traced, a, b) }
     })
 }
 
-// For each node, those that it's next to.
-pub fn link(traced: Board, index: Index) -> Links {
+pub fn find_neighbors(traced: Board, index: Index) -> Neighbors {
   proved require index.covers(traced)
   claim describes(result, traced)
 
-  var linked = traced.shapes.map(shape => index.touching(traced, shape))
+  var neighbors = traced.shapes.map(shape => index.touching(traced, shape))
   for at, wire in traced.wires {
-    invariant linked.size == traced.shapes.size + at
-    invariant every done in traced.wires[..at] { done.from < linked.size and done.to < linked.size }
-    invariant every a in 0..linked.size {
+    invariant neighbors.size == traced.shapes.size + at
+    invariant every done in traced.wires[..at] {
+      done.from < neighbors.size and done.to < neighbors.size
+    }
+
+    invariant every a in 0..neighbors.size {
       every b: NodeId {
-        linked[a].has(b) == (b < linked.size and are_adjacent(traced, a, b))
+        neighbors[a].has(b) == (b < neighbors.size and are_adjacent(traced, a, b))
       }
     }
 
-    node = linked.size
-    linked[wire.from].push(node)
-    linked[wire.to].push(node)
-    linked.push([wire.from, wire.to])
+    node = neighbors.size
+    neighbors[wire.from].push(node)
+    neighbors[wire.to].push(node)
+    neighbors.push([wire.from, wire.to])
   }
 
-  linked
+  neighbors
 }
 
 // The board once the cuts are made. Its shapes keep their order, but not their positions.

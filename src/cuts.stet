@@ -1,7 +1,6 @@
 // Chooses what to cut so that no two nets are joined, by putting the items back one at a time.
 import ./board { Board, NetId }
-import ./circuit { NodeId, describes, follows_list, has_short, is_called_for, reaches }
-import ./links { Links }
+import ./circuit { Neighbors, NodeId, describes, follows_list, has_short, is_called_for, reaches }
 import ./needs
 
 part proofs/cuts
@@ -24,8 +23,8 @@ pub spec fn are_owners(owners: [NetId?], traced: Board, cuts: [NodeId]) -> Bool 
   }
 }
 
-pub fn choose(traced: Board, linked: Links) -> Choice {
-  proved require describes(linked, traced)
+pub fn choose(traced: Board, neighbors: Neighbors) -> Choice {
+  proved require describes(neighbors, traced)
   claim fails == has_short(traced, circuit.items(traced))
   claim if succeeds { not has_short(traced, result.cuts) }
   claim if succeeds { are_owners(result.owners, traced, result.cuts) }
@@ -36,34 +35,34 @@ pub fn choose(traced: Board, linked: Links) -> Choice {
   }
 
   items = circuit.items(traced)
-  var rebuilt = Rebuild.of(traced, linked, Set.of(items))
+  var rebuilt = Rebuild.of(traced, neighbors, Set.of(items))
   proof circuit.fewer_cuts_part_nothing(traced, items, rebuilt.cuts())
   proof circuit.fewer_cuts_part_nothing(traced, rebuilt.cuts(), items)
   if rebuilt.first_joined(traced) is some(nets) { fail JoinedByPads { nets } }
 
-  needed_by = needs.find(traced, linked)
+  needed_by = needs.find(traced, neighbors)
   order = items.sorted_by(item => rank(traced, item, needed_by[item] is not none))
   for item in order {
-    invariant rebuilt.is_sound(traced, linked) and follows_list(rebuilt.owners, traced)
+    invariant rebuilt.is_sound(traced, neighbors) and follows_list(rebuilt.owners, traced)
 
-    rebuilt.put_back(traced, linked, item, needed_by[item])
+    rebuilt.put_back(traced, neighbors, item, needed_by[item])
   }
 
   // From here on, only listed pads count.
-  proof sound_has_no_short(rebuilt, traced, linked)
-  var retried = Rebuild.of(traced, linked, rebuilt.left_out)
+  proof sound_has_no_short(rebuilt, traced, neighbors)
+  var retried = Rebuild.of(traced, neighbors, rebuilt.left_out)
   for at, item in order {
-    invariant retried.is_sound(traced, linked) and follows_list(retried.owners, traced)
+    invariant retried.is_sound(traced, neighbors) and follows_list(retried.owners, traced)
     invariant retried.is_from_pads(traced)
     invariant every done in order[..at] {
-      if retried.left_out.has(done) { touches_two_nets(retried.owners, linked, done) }
+      if retried.left_out.has(done) { touches_two_nets(retried.owners, neighbors, done) }
     }
 
-    retried.put_back(traced, linked, item, none)
+    retried.put_back(traced, neighbors, item, none)
   }
 
   cuts = retried.left_out.keys().sorted()
-  proof none_is_spare(retried, traced, linked, cuts)
+  proof none_is_spare(retried, traced, neighbors, cuts)
   Choice { cuts, owners: retried.owners }
 }
 
@@ -86,24 +85,24 @@ fn width(traced: Board, item: NodeId) -> Int {
 type Rebuild { left_out: Set<NodeId>, owners: List<NetId?> }
 
 // Each node goes to the first net that has a listed pad connected to it.
-fn Rebuild.of(traced: Board, linked: Links, left_out: Set<NodeId>) -> Rebuild {
-  proved require describes(linked, traced), are_items(left_out, traced, linked)
-  claim result.is_sound(traced, linked) and result.is_from_pads(traced)
+fn Rebuild.of(traced: Board, neighbors: Neighbors, left_out: Set<NodeId>) -> Rebuild {
+  proved require describes(neighbors, traced), are_items(left_out, traced, neighbors)
+  claim result.is_sound(traced, neighbors) and result.is_from_pads(traced)
   claim identical(result.left_out, left_out)
   claim follows_list(result.owners, traced) == not has_short(traced, left_out.keys())
 
-  var rebuilt = Rebuild { left_out, owners: List.filled(linked.size, none) }
+  var rebuilt = Rebuild { left_out, owners: List.filled(neighbors.size, none) }
   pads = traced.listed_pads().sorted_by(pad => traced.net_of(pad))
   for at, pad in pads {
-    invariant rebuilt.is_sound(traced, linked) and rebuilt.is_from_pads(traced)
+    invariant rebuilt.is_sound(traced, neighbors) and rebuilt.is_from_pads(traced)
     invariant identical(rebuilt.left_out, left_out)
     invariant every done in pads[..at] { rebuilt.owners[done] is not none }
 
     proof circuit.reaches_its_pad(traced, rebuilt.cuts(), traced.net_of(pad), pad)
-    if rebuilt.owners[pad] is none { rebuilt.spread(traced, linked, pad, traced.net_of(pad)) }
+    if rebuilt.owners[pad] is none { rebuilt.spread(traced, neighbors, pad, traced.net_of(pad)) }
   }
 
-  proof owners_show_shorts(rebuilt, traced, linked)
+  proof owners_show_shorts(rebuilt, traced, neighbors)
   rebuilt
 }
 
@@ -117,58 +116,58 @@ fn Rebuild.first_joined(self, traced: Board) -> (NetId, NetId)? {
 }
 
 // Leaves the item out if it would join two nets. It counts as a pad of `own_net`, if there is one.
-fn Rebuild.put_back(edit self, traced: Board, linked: Links, item: NodeId, own_net: NetId?) {
-  proved require describes(linked, traced), @is_sound(traced, linked)
-  claim @is_sound(traced, linked) and keeps_owners(@owners, old @owners)
+fn Rebuild.put_back(edit self, traced: Board, neighbors: Neighbors, item: NodeId, own_net: NetId?) {
+  proved require describes(neighbors, traced), @is_sound(traced, neighbors)
+  claim @is_sound(traced, neighbors) and keeps_owners(@owners, old @owners)
   claim every node in @left_out { (old @left_out).has(node) }
   claim if own_net is none and (old self).is_from_pads(traced) { @is_from_pads(traced) }
-  claim if own_net is none and @left_out.has(item) { touches_two_nets(@owners, linked, item) }
+  claim if own_net is none and @left_out.has(item) { touches_two_nets(@owners, neighbors, item) }
 
   if not @left_out.has(item) { return }
-  touched = linked[item].filter_map(node => @owners[node])
+  touched = neighbors[item].filter_map(node => @owners[node])
   owner = own_net else touched.first()
   if touched.any(net => net != owner) { return }
 
   spec before = self
   @left_out.swap_remove(item)
-  proof item_is_reached(before, traced, linked, @cuts(), item)
-  if owner is some(net) { @spread(traced, linked, item, net) }
+  proof item_is_reached(before, traced, neighbors, @cuts(), item)
+  if owner is some(net) { @spread(traced, neighbors, item, net) }
 }
 
 // Gives the net `start`, and all that's connected to it and has no owner yet.
-fn Rebuild.spread(edit self, traced: Board, linked: Links, start: NodeId, net: NetId) {
-  proved require describes(linked, traced), @owners.size == linked.size
-  proved require start < linked.size, @owners[start] is none, not @left_out.has(start)
-  claim identical(@left_out, old @left_out) and @owners.size == linked.size
+fn Rebuild.spread(edit self, traced: Board, neighbors: Neighbors, start: NodeId, net: NetId) {
+  proved require describes(neighbors, traced), @owners.size == neighbors.size
+  proved require start < neighbors.size, @owners[start] is none, not @left_out.has(start)
+  claim identical(@left_out, old @left_out) and @owners.size == neighbors.size
   claim @owners[start] == net
-  claim every node in 0..linked.size {
+  claim every node in 0..neighbors.size {
     @owners[node] == (old @owners)[node]
-      or (@has_gained(old @owners, traced, start, net, node) and @is_surrounded(linked, node))
+      or (@has_gained(old @owners, traced, start, net, node) and @is_surrounded(neighbors, node))
   }
 
   @owners[start] = net
   var waiting: List<NodeId> = [start]
   while waiting.pop() is some(node) {
-    invariant @owners.size == linked.size and @owners[start] == net
+    invariant @owners.size == neighbors.size and @owners[start] == net
     invariant every other in waiting { @has_gained(old @owners, traced, start, net, other) }
-    invariant every other in 0..linked.size {
+    invariant every other in 0..neighbors.size {
       @owners[other] == (old @owners)[other]
         or (@has_gained(old @owners, traced, start, net, other)
-          and (waiting.has(other) or @is_surrounded(linked, other)))
+          and (waiting.has(other) or @is_surrounded(neighbors, other)))
     }
 
-    for at, next in linked[node] {
-      invariant @owners.size == linked.size and @owners[start] == net
+    for at, next in neighbors[node] {
+      invariant @owners.size == neighbors.size and @owners[start] == net
       invariant @has_gained(old @owners, traced, start, net, node)
-      invariant every done in linked[node][..at] {
+      invariant every done in neighbors[node][..at] {
         @owners[done] is not none or @left_out.has(done)
       }
 
       invariant every other in waiting { @has_gained(old @owners, traced, start, net, other) }
-      invariant every other in 0..linked.size {
+      invariant every other in 0..neighbors.size {
         @owners[other] == (old @owners)[other]
           or (@has_gained(old @owners, traced, start, net, other)
-            and (other == node or waiting.has(other) or @is_surrounded(linked, other)))
+            and (other == node or waiting.has(other) or @is_surrounded(neighbors, other)))
       }
 
       if @owners[next] is not none or @left_out.has(next) { continue }

@@ -3,7 +3,7 @@ import ./models/cutting { Model }
 import ./samples { faulty_board, load, mendable_board }
 
 fn cuts_of(traced: Board) -> List<NodeId> {
-  choose(traced, circuit.link(traced, Index.of(traced))).cuts
+  choose(traced, circuit.find_neighbors(traced, Index.of(traced))).cuts
 }
 
 // The nodes are numbered as if `copper` came first.

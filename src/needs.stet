@@ -1,13 +1,12 @@
 // Finds the items that a net needs: those whose removal alone would part two of its pads.
 import graph { UnionFind }
 import ./board { Board, NetId }
-import ./circuit { NodeId }
-import ./links { Links }
+import ./circuit { Neighbors, NodeId }
 
 // For each node, the first net that needs it. A pad has none.
-pub fn find(traced: Board, linked: Links) -> List<NetId?> {
-  walk = Walk.of(linked)
-  var needs: List<NetId?> = List.filled(linked.size, none)
+pub fn find(traced: Board, neighbors: Neighbors) -> List<NetId?> {
+  walk = Walk.of(neighbors)
+  var needs: List<NetId?> = List.filled(neighbors.size, none)
 
   // Each branch is only climbed by the first net that has pads both in it and outside it. After
   // that it's merged with its parent, so that later nets skip it.
@@ -42,20 +41,20 @@ data Visit {
   node: NodeId,
   parent: Position?,
   root: Position,
-  earliest: Position,  // the first visit that anything in the branch is linked to
+  earliest: Position,  // the first visit that anything in the branch is next to
   end: Position,       // the first visit after the branch
-  links_tried: Size = 0,
+  neighbors_tried: Size = 0,
 }
 
 // A depth-first walk of every group. It doesn't recurse, since a chain of copper can be very long.
 type Walk { visits: List<Visit>, positions: List<Position?> }
 
-fn Walk.of(linked: Links) -> Walk {
-  var walk = Walk { visits: [], positions: List.filled(linked.size, none) }
-  for root in 0..linked.size {
+fn Walk.of(neighbors: Neighbors) -> Walk {
+  var walk = Walk { visits: [], positions: List.filled(neighbors.size, none) }
+  for root in 0..neighbors.size {
     if walk.positions[root] is not none { continue }
     var at: Position? = walk.enter(root, none)
-    while at is some(here) { at = walk.step(linked, here) }
+    while at is some(here) { at = walk.step(neighbors, here) }
   }
 
   walk
@@ -69,11 +68,11 @@ fn Walk.enter(edit self, node: NodeId, parent: Position?) -> Position {
   at
 }
 
-// Tries the visit's next link, or goes back if it has no more. Returns where the walk then is.
-fn Walk.step(edit self, linked: Links, at: Position) -> Position? {
+// Tries the visit's next neighbor, or goes back if it has no more. Returns where the walk then is.
+fn Walk.step(edit self, neighbors: Neighbors, at: Position) -> Position? {
   visit = @visits[at]
-  if linked[visit.node].get(visit.links_tried) is some(next) {
-    @visits[at].links_tried += 1
+  if neighbors[visit.node].get(visit.neighbors_tried) is some(next) {
+    @visits[at].neighbors_tried += 1
     seen = @positions[next] else return @enter(next, at)
     @visits[at].earliest = min(visit.earliest, seen)
     return at

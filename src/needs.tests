@@ -2,7 +2,9 @@ import ./links { Index }
 import ./models/cutting { Model }
 import ./samples { faulty_board, load }
 
-fn needs_of(traced: Board) -> List<NetId?> { find(traced, circuit.link(traced, Index.of(traced))) }
+fn needs_of(traced: Board) -> List<NetId?> {
+  find(traced, circuit.find_neighbors(traced, Index.of(traced)))
+}
 
 // Only those of the nodes after the two pads.
 fn needs_between_pads(copper: Str) -> List<NetId?> {

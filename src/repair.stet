@@ -1,11 +1,11 @@
 // Plans a board's repair: what to cut, and then what to bridge.
 import ./board { Board, NetId, Shape, ShapeId }
 import ./breaks
-import ./circuit { NodeId, has_short, is_called_for }
+import ./circuit { Neighbors, NodeId, has_short, is_called_for }
 import ./cuts
 import ./findings { Findings }
 import ./groups { GroupId }
-import ./links { Index, Links }
+import ./links { Index }
 import ./nearest { Gap }
 import ./routes { Route }
 
@@ -189,8 +189,8 @@ pub fn Plan.of(traced: Board) -> Plan {
     every bridge in result.bridges { bridge.has_right_alternative(result.remaining) }
   }
 
-  linked = circuit.link(traced, Index.of(traced))
-  choice = cuts.choose(traced, linked)
+  neighbors = circuit.find_neighbors(traced, Index.of(traced))
+  choice = cuts.choose(traced, neighbors)
   remaining = circuit.without(traced, Set.of(choice.cuts))
   found = Findings.of(remaining)
   var bridges = found.breaks.flat_map(fault => {
@@ -206,8 +206,8 @@ pub fn Plan.of(traced: Board) -> Plan {
   plan = Plan {
     cuts: choice.cuts.map(item => Cut {
       item,
-      contacts: contacts(traced, linked, choice, item),
-      unsafe_pin: unsafe_pin(traced, linked, choice, item),
+      contacts: contacts(traced, neighbors, choice, item),
+      unsafe_pin: unsafe_pin(traced, neighbors, choice, item),
     }),
     bridges,
     remaining,
@@ -221,23 +221,28 @@ pub fn Plan.of(traced: Board) -> Plan {
   plan
 }
 
-fn contacts(traced: Board, linked: Links, choice: cuts.Choice, item: NodeId) -> List<Contact> {
+fn contacts(
+  traced: Board,
+  neighbors: Neighbors,
+  choice: cuts.Choice,
+  item: NodeId,
+) -> List<Contact> {
   if circuit.wire_at(traced, item) is not none { return [] }
   var found =
-    linked[item].filter_map(shape => choice.owners[shape].map(net => Contact { net, shape }))
+    neighbors[item].filter_map(shape => choice.owners[shape].map(net => Contact { net, shape }))
   found.sort_by(contact => (contact.net, contact.shape))
   found.dedup_by(contact => contact.net)
   found
 }
 
-fn unsafe_pin(traced: Board, linked: Links, choice: cuts.Choice, item: NodeId) -> Pin? {
-  proved require circuit.describes(linked, traced),
+fn unsafe_pin(traced: Board, neighbors: Neighbors, choice: cuts.Choice, item: NodeId) -> Pin? {
+  proved require circuit.describes(neighbors, traced),
     cuts.are_owners(choice.owners, traced, choice.cuts)
   claim warns_of_pin(result, traced, choice.cuts, item)
 
   if traced.shapes.get(item)?.kind != :hole { return none }
   owners = choice.owners
-  live = linked[item].filter(shape => owners[shape] is not none)
+  live = neighbors[item].filter(shape => owners[shape] is not none)
   prove every shape in live {
     owners.get(shape) is some(some(net)) and circuit.reaches(traced, choice.cuts, net, shape)
   }
@@ -246,8 +251,8 @@ fn unsafe_pin(traced: Board, linked: Links, choice: cuts.Choice, item: NodeId) -
   bottoms = live.filter(shape => traced.shapes[shape].kind is :pad(_, :bottom))
   prove every pin: Pin {
     if pin.would_short(traced, choice.cuts, item) {
-      linked[item].has(pin.top)
-        and linked[item].has(pin.bottom)
+      neighbors[item].has(pin.top)
+        and neighbors[item].has(pin.bottom)
         and live.has(pin.top)
         and live.has(pin.bottom)
     }
