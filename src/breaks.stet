@@ -4,9 +4,9 @@ import ./groups { GroupId }
 import ./links { Index }
 import ./nearest { Copper, Gap }
 import ./routes { Route }
+import ./search_cache { SearchCache }
 import ./spanning
 import ./spans { Span }
-import ./survey { Survey }
 
 part proofs/breaks
 
@@ -54,7 +54,7 @@ pub spec fn Bridge.span(self) -> Span { Span { from: @from, to: @to, gap: @route
 
 // Just a gap through the board has an alternative, which is the best between its groups on a side.
 pub spec fn is_alternative(
-  alternative: Route?,
+  alternative: Gap?,
   gap: Gap,
   traced: Board,
   group_of: [GroupId],
@@ -63,7 +63,7 @@ pub spec fn is_alternative(
   if not gap.is_through_board { return alternative is none }
   from = group_of.get(gap.from) else return false
   to = group_of.get(gap.to) else return false
-  survey.is_best_on_one_side(alternative?.gap, (from, to), traced, group_of)
+  nearest.is_best_on_one_side(alternative, (from, to), traced, group_of)
 }
 
 // Whether a bridge of the span's length would reach between copper of the two pieces that it names.
@@ -113,36 +113,37 @@ pub fn find(traced: Board, index: Index, group_of: [GroupId]) -> List<Break> {
 
   claim every fault in result {
     every bridge in fault.bridges {
-      is_alternative(bridge.alternative, bridge.route.gap, traced, group_of)
+      is_alternative(bridge.alternative?.gap, bridge.route.gap, traced, group_of)
     }
   }
 
   broken = broken_nets(traced, group_of)
   copper = copper_of_pieces(traced, group_of, broken)
-  var gaps = Survey.new(group_of, shared_groups(broken)), found = List<Break>()
+  var searches = SearchCache.new(group_of, shared_groups(broken)), found = List<Break>()
   for at, (net, pieces) in broken {
     // The searches that were kept for earlier nets are right for this one too.
-    invariant gaps.is_from(traced)
+    invariant searches.is_from(traced)
 
     var coppers = List<read Copper>()
     for done, piece in pieces {
       invariant coppers.size == done and every i in 0..done {
-        coppers[i].is_from(traced) and survey.is_group(coppers[i], group_of, pieces[i].group)
+        coppers[i].is_from(traced) and coppers[i].is_group(group_of, pieces[i].group)
       }
 
       coppers.push(copper[piece.group])
     }
 
-    chosen = spanning.shortest_spans(edit gaps, traced, coppers)
+    chosen = spanning.shortest_spans(edit searches, traced, coppers)
     var bridges = List<Bridge>()
     for done, span in chosen {
-      invariant gaps.is_from(traced) and bridges.size == done and every i, bridge in bridges {
+      invariant searches.is_from(traced) and bridges.size == done and every i, bridge in bridges {
         bridge.span() == chosen[i]
           and bridge.route.lists_obstacles(traced, group_of)
-          and is_alternative(bridge.alternative, bridge.route.gap, traced, group_of)
+          and is_alternative(bridge.alternative?.gap, bridge.route.gap, traced, group_of)
       }
 
-      bridges.push(bridge_across(edit gaps, span, coppers, traced, index, group_of))
+      other_gap = alternative_gap(edit searches, span, coppers, traced)
+      bridges.push(bridge_across(span, other_gap, traced, index, group_of))
     }
 
     found.push(Break { net, pieces, bridges })
@@ -152,27 +153,32 @@ pub fn find(traced: Board, index: Index, group_of: [GroupId]) -> List<Break> {
   found
 }
 
-fn bridge_across(
-  edit gaps: Survey,
+fn alternative_gap(
+  edit searches: SearchCache,
   span: Span,
   pieces: [read Copper],
+  traced: Board,
+) -> Gap? {
+  proved require every piece in pieces { piece.is_from(traced) }
+  proved require searches.is_from(traced), every piece in pieces { searches.has_group(piece) }
+  proved require spanning.is_possible(span, traced, pieces)
+  claim searches.is_from(traced)
+  claim is_alternative(result, span.gap, traced, searches.group_of)
+
+  if not span.gap.is_through_board { return none }
+  searches.nearest_on_one_side(pieces[span.from], pieces[span.to], traced)
+}
+
+fn bridge_across(
+  span: Span,
+  other_gap: Gap?,
   traced: Board,
   index: Index,
   group_of: [GroupId],
 ) -> Bridge {
-  proved require index.covers(traced), every piece in pieces { piece.is_from(traced) }
-  proved require gaps.is_from(traced), every piece in pieces { gaps.has_group(piece) }
-  proved require gaps.group_of == group_of, spanning.is_possible(span, traced, pieces)
-  claim gaps.is_from(traced)
-  claim result.span() == span
+  proved require index.covers(traced)
+  claim result.span() == span and result.alternative?.gap == other_gap
   claim result.route.lists_obstacles(traced, group_of)
-  claim is_alternative(result.alternative, span.gap, traced, group_of)
-
-  other_gap = if span.gap.is_through_board {
-    gaps.nearest_on_one_side(pieces[span.from], pieces[span.to], traced)
-  } else {
-    none
-  }
 
   Bridge {
     from: span.from,
@@ -249,7 +255,7 @@ fn copper_of_pieces(
 ) -> Map<GroupId, Copper> {
   proved require group_of.size == traced.shapes.size
   claim every group, copper in result {
-    copper.is_from(traced) and survey.is_group(copper, group_of, group)
+    copper.is_from(traced) and copper.is_group(group_of, group)
   }
 
   var members = Map<GroupId, List<ShapeId>>()

@@ -93,7 +93,7 @@ pub fn Findings.of(traced: Board) -> Findings {
   // One through the board comes with the best way to join its two pieces on a side.
   claim every fault in result.breaks {
     every bridge in fault.bridges {
-      breaks.is_alternative(bridge.alternative, bridge.route.gap, traced, result.group_of)
+      breaks.is_alternative(bridge.alternative?.gap, bridge.route.gap, traced, result.group_of)
     }
   }
 

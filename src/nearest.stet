@@ -2,6 +2,7 @@
 import ./board { Board, ShapeId, Side }
 import ./bounds { Bounds }
 import ./box_tree { BoxTree, Entry }
+import ./groups { GroupId }
 
 part proofs/nearest
 
@@ -26,6 +27,31 @@ pub spec fn Gap.is_possible(self, traced: Board) -> Bool {
 pub spec fn Gap.is_as_good_as(self, other: Gap) -> Bool {
   @length < other.length
     or (@length == other.length and (other.is_through_board or not @is_through_board))
+}
+
+pub spec fn matches(best: Gap?, rival: Gap) -> Bool {
+  best is some(gap) and gap.is_as_good_as(rival)
+}
+
+// Whether a bridge across the gap would run from the first group to the second.
+pub spec fn Gap.joins(self, pair: (GroupId, GroupId), traced: Board, group_of: [GroupId]) -> Bool {
+  group_of.get(@from) == pair.0 and group_of.get(@to) == pair.1 and @is_possible(traced)
+}
+
+// Whether it's a shortest gap between the groups that stays on one side, or none if there isn't
+// one.
+pub spec fn is_best_on_one_side(
+  best: Gap?,
+  pair: (GroupId, GroupId),
+  traced: Board,
+  group_of: [GroupId],
+) -> Bool {
+  (if best is some(gap) {
+    gap.joins(pair, traced, group_of) and not gap.is_through_board
+  })
+    and every rival: Gap {
+      if rival.joins(pair, traced, group_of) and not rival.is_through_board { matches(best, rival) }
+    }
 }
 
 // Of two gaps as long as each other, one on a single side is easier to bridge. After that, the
@@ -58,6 +84,12 @@ pub type Copper {
 pub spec fn Copper.has(self, id: ShapeId) -> Bool {
   opaque
   @shapes.has(id)
+}
+
+// Whether it has just the group's shapes.
+pub spec fn Copper.is_group(self, group_of: [GroupId], group: GroupId) -> Bool {
+  group_of.get(@first_shape) == group
+    and every id: ShapeId { @has(id) == (group_of.get(id) == group) }
 }
 
 // Whether its trees and its box are right for its shapes on this board.
@@ -145,10 +177,6 @@ pub fn Copper.nearest_on_one_side(self, other: Copper, traced: Board) -> Gap? {
   @improve(edit best, :top, other, :top, traced, reach_to_beat(none))
   @improve(edit best, :bottom, other, :bottom, traced, reach_to_beat(none))
   best
-}
-
-pub spec fn matches(best: Gap?, rival: Gap) -> Bool {
-  best is some(gap) and gap.is_as_good_as(rival)
 }
 
 fn Copper.on(self, side: Side) -> read BoxTree? {

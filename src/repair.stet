@@ -371,7 +371,7 @@ fn settle_warnings(edit bridges: List<BridgeStep>, remaining: Board, group_of: [
 proof fn alternatives_follow_copper(bridges: [BridgeStep], remaining: Board, group_of: [GroupId]) {
   require group_of.size == remaining.shapes.size, findings.follows_copper(remaining, group_of)
   require every bridge in bridges {
-    breaks.is_alternative(bridge.alternative, bridge.route.gap, remaining, group_of)
+    breaks.is_alternative(bridge.alternative?.gap, bridge.route.gap, remaining, group_of)
   }
 
   claim every bridge in bridges { bridge.has_right_alternative(remaining) }

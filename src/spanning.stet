@@ -4,8 +4,8 @@ import ./board { Board }
 import ./bounds
 import ./box_tree { BoxTree, Entry }
 import ./nearest { Copper, Gap, reach_to_beat }
+import ./search_cache { SearchCache }
 import ./spans { Division, Span, root }
-import ./survey { Survey }
 
 part proofs/exits, proofs/rounds
 
@@ -21,11 +21,15 @@ pub spec fn is_possible(span: Span, traced: Board, pieces: [read Copper]) -> Boo
 
 // Returns one span fewer than there are pieces, each from the lower of its two. This is Borůvka's
 // algorithm: in each round, every cluster of joined pieces takes the shortest span that leaves it.
-pub fn shortest_spans(edit gaps: Survey, traced: Board, pieces: [read Copper]) -> List<Span> {
+pub fn shortest_spans(
+  edit searches: SearchCache,
+  traced: Board,
+  pieces: [read Copper],
+) -> List<Span> {
   require pieces.size > 0
   proved require every piece in pieces { piece.is_from(traced) }
-  proved require gaps.is_from(traced), every piece in pieces { gaps.has_group(piece) }
-  claim gaps.is_from(traced)
+  proved require searches.is_from(traced), every piece in pieces { searches.has_group(piece) }
+  claim searches.is_from(traced)
   claim result.size == pieces.size - 1
   claim every span in result { is_possible(span, traced, pieces) }
   claim spans.joins_all(result, pieces.size)
@@ -39,7 +43,7 @@ pub fn shortest_spans(edit gaps: Survey, traced: Board, pieces: [read Copper]) -
     invariant is_sound(traced, pieces, chosen) and tracks(joined, chosen)
 
     labels = joined.labels(pieces.size)
-    exits = shortest_exits(edit gaps, traced, pieces, labels)
+    exits = shortest_exits(edit searches, traced, pieces, labels)
     for at, exit in exits {
       // Clusters merge during the round, but each exit is still the shortest from its own.
       invariant are_still_shortest(traced, pieces, chosen, labels, exits, at)
@@ -64,14 +68,14 @@ pub fn shortest_spans(edit gaps: Survey, traced: Board, pieces: [read Copper]) -
 
 // Returns one exit for each cluster. Pieces are in the same cluster if they have the same label.
 fn shortest_exits(
-  edit gaps: Survey,
+  edit searches: SearchCache,
   traced: Board,
   pieces: [read Copper],
   labels: [Size],
 ) -> List<Exit> {
   proved require labels.size == pieces.size, every piece in pieces { piece.is_from(traced) }
-  proved require gaps.is_from(traced), every piece in pieces { gaps.has_group(piece) }
-  claim gaps.is_from(traced)
+  proved require searches.is_from(traced), every piece in pieces { searches.has_group(piece) }
+  claim searches.is_from(traced)
   claim every exit in result { exit.is_shortest(traced, pieces, labels) }
   claim every i, exit in result {
     every j in 0..i { labels[result[j].inside] != labels[exit.inside] }
@@ -86,7 +90,7 @@ fn shortest_exits(
       exit.is_shortest(traced, pieces, labels) and has_piece(clusters[i], pieces, exit.inside)
     }
 
-    exits.push(shortest_exit(edit gaps, traced, pieces, clusters, directory, id))
+    exits.push(shortest_exit(edit searches, traced, pieces, clusters, directory, id))
     proof exit_is_shortest(traced, pieces, labels, clusters, id, exits[id])
   }
 
@@ -111,7 +115,7 @@ fn tree_of(entries: List<Entry>) -> BoxTree {
 
 // The search narrows from clusters, which `directory` holds, to their pieces, and then to shapes.
 fn shortest_exit(
-  edit gaps: Survey,
+  edit searches: SearchCache,
   traced: Board,
   pieces: [read Copper],
   clusters: [BoxTree],
@@ -122,8 +126,8 @@ fn shortest_exit(
   proved require start < clusters.size, every cluster in clusters { is_cluster(cluster, pieces) }
   proved require directory.is_nested(),
     every id in 0..clusters.size { directory.holds(directory_entry(clusters[id], id)) }
-  proved require gaps.is_from(traced), every piece in pieces { gaps.has_group(piece) }
-  claim gaps.is_from(traced)
+  proved require searches.is_from(traced), every piece in pieces { searches.has_group(piece) }
+  claim searches.is_from(traced)
   claim any id in 0..clusters.size {
     id != start and result.leads(clusters[start], clusters[id], traced, pieces)
   }
@@ -144,7 +148,7 @@ fn shortest_exit(
     }
 
     if other.id != start {
-      improve(edit best, edit gaps, clusters[start], clusters[other.id], traced, pieces)
+      improve(edit best, edit searches, clusters[start], clusters[other.id], traced, pieces)
     }
   }
 
@@ -154,7 +158,7 @@ fn shortest_exit(
 // Looks for a better exit from our cluster to theirs.
 fn improve(
   edit best: Exit?,
-  edit gaps: Survey,
+  edit searches: SearchCache,
   ours: BoxTree,
   theirs: BoxTree,
   traced: Board,
@@ -162,8 +166,8 @@ fn improve(
 ) {
   proved require every piece in pieces { piece.is_from(traced) }
   proved require is_cluster(ours, pieces), is_cluster(theirs, pieces)
-  proved require gaps.is_from(traced), every piece in pieces { gaps.has_group(piece) }
-  claim gaps.is_from(traced)
+  proved require searches.is_from(traced), every piece in pieces { searches.has_group(piece) }
+  claim searches.is_from(traced)
   claim best == old best or (best is some(exit) and exit.leads(ours, theirs, traced, pieces))
   claim reach_to_beat(best?.span.gap) <= reach_to_beat((old best)?.span.gap)
   claim are_apart(ours, theirs, traced, pieces, reach_to_beat(best?.span.gap))
@@ -189,7 +193,7 @@ fn improve(
     }
 
     span = span_between(
-      edit gaps,
+      edit searches,
       traced,
       pieces,
       inside.id,
@@ -201,7 +205,7 @@ fn improve(
 }
 
 fn span_between(
-  edit gaps: Survey,
+  edit searches: SearchCache,
   traced: Board,
   pieces: [read Copper],
   a: Size,
@@ -209,8 +213,8 @@ fn span_between(
   reach: Int,
 ) -> Span? {
   proved require a < pieces.size, b < pieces.size, every piece in pieces { piece.is_from(traced) }
-  proved require gaps.is_from(traced), every piece in pieces { gaps.has_group(piece) }
-  claim gaps.is_from(traced)
+  proved require searches.is_from(traced), every piece in pieces { searches.has_group(piece) }
+  claim searches.is_from(traced)
   claim if result is some(span) {
     span.from == min(a, b) and span.to == max(a, b) and is_possible(span, traced, pieces)
   }
@@ -225,5 +229,5 @@ fn span_between(
 
   from = min(a, b)
   to = max(a, b)
-  Span { from, to, gap: try gaps.nearest(pieces[from], pieces[to], traced, reach) }
+  Span { from, to, gap: try searches.nearest(pieces[from], pieces[to], traced, reach) }
 }

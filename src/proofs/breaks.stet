@@ -9,9 +9,7 @@ proof fn bridges_are_shortest(
   coppers: [read Copper],
 ) {
   require fault.bridges.map(bridge => bridge.span()) == chosen, coppers.size == fault.pieces.size
-  require every i in 0..coppers.size {
-    survey.is_group(coppers[i], group_of, fault.pieces[i].group)
-  }
+  require every i in 0..coppers.size { coppers[i].is_group(group_of, fault.pieces[i].group) }
 
   require chosen.size == coppers.size - 1, spans.joins_all(chosen, coppers.size)
   require every span in chosen { spanning.is_possible(span, traced, coppers) }

@@ -1,12 +1,12 @@
 // Finds the gaps between the pieces of broken nets. A shorted plane can be a piece of a thousand
 // nets, so a search between two such groups is kept for all of them.
-import ./board { Board, ShapeId }
+import ./board { Board }
 import ./groups { GroupId }
 import ./nearest { Copper, Gap, matches }
 
-part proofs/survey
+part proofs/search_cache
 
-pub type Survey {
+pub type SearchCache {
   pub readonly group_of: [GroupId],
   shared: Set<GroupId>,  // the groups that are pieces of more than one net
   on_any_side: Map<(GroupId, GroupId), Search> = Map(),
@@ -16,14 +16,14 @@ pub type Survey {
 // The best gap between two groups, or none if all are longer than the reach.
 data Search { reach: Int, best: Gap? }
 
-pub fn Survey.new(group_of: [GroupId], take shared: Set<GroupId>) -> Survey {
+pub fn SearchCache.new(group_of: [GroupId], take shared: Set<GroupId>) -> SearchCache {
   claim every traced: Board { result.is_from(traced) }
 
-  Survey { group_of, shared }
+  SearchCache { group_of, shared }
 }
 
 // The best gap from one group to the other. It may be none if all are longer than `reach`.
-pub fn Survey.nearest(edit self, from: Copper, to: Copper, traced: Board, reach: Int) -> Gap? {
+pub fn SearchCache.nearest(edit self, from: Copper, to: Copper, traced: Board, reach: Int) -> Gap? {
   proved require @is_from(traced), @has_group(from), @has_group(to)
   proved require from.is_from(traced), to.is_from(traced)
   claim @is_from(traced)
@@ -43,7 +43,7 @@ pub fn Survey.nearest(edit self, from: Copper, to: Copper, traced: Board, reach:
 }
 
 // The best gap that doesn't go through the board, if the two groups have a side in common.
-pub fn Survey.nearest_on_one_side(edit self, from: Copper, to: Copper, traced: Board) -> Gap? {
+pub fn SearchCache.nearest_on_one_side(edit self, from: Copper, to: Copper, traced: Board) -> Gap? {
   proved require @is_from(traced), @has_group(from), @has_group(to)
   proved require from.is_from(traced), to.is_from(traced)
   claim @is_from(traced)
@@ -62,7 +62,7 @@ pub fn Survey.nearest_on_one_side(edit self, from: Copper, to: Copper, traced: B
   @on_one_side[pair]
 }
 
-fn Survey.shared_pair(self, from: Copper, to: Copper) -> (GroupId, GroupId)? {
+fn SearchCache.shared_pair(self, from: Copper, to: Copper) -> (GroupId, GroupId)? {
   pair = (@group_of[from.first_shape], @group_of[to.first_shape])
   if @shared.has(pair.0) and @shared.has(pair.1) { pair } else { none }
 }
