@@ -1,8 +1,13 @@
 // A tree of boxes within boxes, for finding what's near a place without trying everything.
+import ./board { Shape, ShapeId }
 import ./bounds { Bounds }
 
 // The box around something, which the caller knows by its id.
 pub data Entry { id: Size, bounds: Bounds }
+
+pub fn entries_of(shapes: [Shape], ids: [ShapeId]) -> List<Entry> {
+  ids.map(id => Entry { id, bounds: Bounds.of(shapes[id].figure) })
+}
 
 pub type BoxTree = leaf(Entry) | fork(Bounds, BoxTree, BoxTree)
 
@@ -91,6 +96,36 @@ pub fn BoxTree.find_overlapping(self, area: Bounds, edit found: List<Size>) {
     :fork(_, first, second) => {
       first.find_overlapping(area, edit found)
       second.find_overlapping(area, edit found)
+    }
+  }
+}
+
+// Whether any entry whose box shares a point with `area` is wanted. It stops at the first.
+fn BoxTree.has_overlapping(self, area: Bounds, is_wanted: fn(Size) -> Bool) -> Bool {
+  if not @bounds().overlaps(area) { return false }
+  match self {
+    :leaf(entry) => is_wanted(entry.id)
+    :fork(_, first, second) =>
+      first.has_overlapping(area, is_wanted) or second.has_overlapping(area, is_wanted)
+  }
+}
+
+// How many wanted entries have a partner in the other tree. Only those whose boxes overlap are
+// tried as partners, and the pairs are never listed.
+pub fn BoxTree.count_with_partner(
+  self,
+  other: BoxTree,
+  is_wanted: fn(Size) -> Bool,
+  are_partners: fn(Size, Size) -> Bool,
+) -> Int {
+  match self {
+    :leaf(entry) => Int(
+      is_wanted(entry.id) and other.has_overlapping(entry.bounds, id => are_partners(entry.id, id))
+    )
+    :fork(area, first, second) => {
+      if not other.has_overlapping(area, _ => true) { return 0 }
+      first.count_with_partner(other, is_wanted, are_partners)
+        + second.count_with_partner(other, is_wanted, are_partners)
     }
   }
 }

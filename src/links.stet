@@ -18,12 +18,8 @@ pub spec fn Index.covers(self, board: Board) -> Bool {
 pub fn Index.of(board: Board) -> Index {
   claim result.covers(board)
 
-  entries = List.filled_by(board.shapes.size, id => Entry {
-    id,
-    bounds: Bounds.of(board.shapes[id].figure),
-  })
-
-  Index { tree: BoxTree.of(entries) }
+  ids = List.filled_by(board.shapes.size, id => ShapeId(id))
+  Index { tree: BoxTree.of(box_tree.entries_of(board.shapes, ids)) }
 }
 
 // The shapes that touch `probe`, which needn't be on the board.

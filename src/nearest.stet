@@ -113,7 +113,7 @@ pub fn Copper.of(traced: Board, shapes: [ShapeId]) -> Copper {
   claim result.is_from(traced) and every id: ShapeId { result.has(id) == shapes.has(id) }
   claim result.first_shape == shapes[0]
 
-  entries = shapes.map(id => Entry { id, bounds: Bounds.of(traced.shapes[id].figure) })
+  entries = box_tree.entries_of(traced.shapes, shapes)
   prove every id in shapes { entries.has(entry_of(traced, id)) }
   prove every entry in entries { shapes.has(entry.id) }
   var bounds = entries[0].bounds
