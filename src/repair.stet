@@ -1,7 +1,8 @@
 // Plans a board's repair: what to cut, and then what to bridge.
 import ./board { Board, NetId, Shape, ShapeId }
 import ./breaks
-import ./circuit { Neighbors, NodeId, has_short, is_called_for }
+import ./circuit { NodeId, has_short, is_called_for }
+import ./cut_steps { CutStep }
 import ./cuts
 import ./findings { Findings }
 import ./groups { GroupId }
@@ -10,18 +11,6 @@ import ./nearest { Gap }
 import ./routes { Route }
 
 part proofs/loose
-
-// The first written shape that a cut one touches, of a net's remaining copper.
-pub data Contact { net: NetId, shape: ShapeId }
-
-// Two pads that a pin through a hole could be soldered to.
-pub data Pin { top: ShapeId, bottom: ShapeId }
-
-pub data Cut {
-  item: NodeId,
-  contacts: List<Contact>,  // A wire has none.
-  unsafe_pin: Pin?,         // the first that would join two nets again, if the item is a hole
-}
 
 pub data BridgeStep {
   net: NetId,
@@ -33,38 +22,12 @@ pub data BridgeStep {
 }
 
 pub data Plan {
-  cuts: List<Cut>,            // These refer to the board as it was traced,
+  cuts: List<CutStep>,        // These refer to the board as it was traced,
   bridges: List<BridgeStep>,  // and these to `remaining`.
   remaining: Board,           // the board once the cuts are made
 }
 
 pub spec fn Plan.cut_items(self) -> [NodeId] { @cuts.map(cut => cut.item) }
-
-// Whether the item is a hole that touches both pads, and the cuts leave them in different nets.
-spec fn Pin.would_short(self, traced: Board, made: [NodeId], item: NodeId) -> Bool {
-  opaque
-  traced.shapes.get(item)?.kind == :hole
-    and traced.shapes.get(@top)?.kind is some(:pad(_, :top))
-    and traced.shapes.get(@bottom)?.kind is some(:pad(_, :bottom))
-    and circuit.are_adjacent(traced, item, @top)
-    and circuit.are_adjacent(traced, item, @bottom)
-    and any ours: NetId {
-      any theirs: NetId {
-        ours != theirs
-          and circuit.reaches(traced, made, ours, @top)
-          and circuit.reaches(traced, made, theirs, @bottom)
-      }
-    }
-}
-
-// Whether a pin that would make a short is named, if there is one.
-spec fn warns_of_pin(named: Pin?, traced: Board, made: [NodeId], item: NodeId) -> Bool {
-  opaque
-  match named {
-    some(pin) => pin.would_short(traced, made, item)
-    none => every pin: Pin { not pin.would_short(traced, made, item) }
-  }
-}
 
 spec fn is_loose(remaining: Board, shape: ShapeId) -> Bool {
   opaque
@@ -170,7 +133,7 @@ pub fn Plan.of(traced: Board) -> Plan {
   // Soldering a pin in a cut hole only brings a short back if its step has a warning.
   claim if succeeds {
     every cut in result.cuts {
-      warns_of_pin(cut.unsafe_pin, traced, result.cut_items(), cut.item)
+      cut_steps.warns_of_pin(cut.unsafe_pin, traced, result.cut_items(), cut.item)
     }
   }
 
@@ -204,11 +167,7 @@ pub fn Plan.of(traced: Board) -> Plan {
   settle_warnings(edit bridges, remaining, found.group_of)
   proof alternatives_follow_copper(bridges, remaining, found.group_of)
   plan = Plan {
-    cuts: choice.cuts.map(item => Cut {
-      item,
-      contacts: contacts(traced, neighbors, choice, item),
-      unsafe_pin: unsafe_pin(traced, neighbors, choice, item),
-    }),
+    cuts: choice.cuts.map(item => CutStep.of(traced, neighbors, choice, item)),
     bridges,
     remaining,
   }
@@ -219,58 +178,6 @@ pub fn Plan.of(traced: Board) -> Plan {
   }
 
   plan
-}
-
-fn contacts(
-  traced: Board,
-  neighbors: Neighbors,
-  choice: cuts.Choice,
-  item: NodeId,
-) -> List<Contact> {
-  if circuit.wire_at(traced, item) is not none { return [] }
-  var found =
-    neighbors[item].filter_map(shape => choice.owners[shape].map(net => Contact { net, shape }))
-  found.sort_by(contact => (contact.net, contact.shape))
-  found.dedup_by(contact => contact.net)
-  found
-}
-
-fn unsafe_pin(traced: Board, neighbors: Neighbors, choice: cuts.Choice, item: NodeId) -> Pin? {
-  proved require circuit.describes(neighbors, traced),
-    cuts.are_owners(choice.owners, traced, choice.cuts)
-  claim warns_of_pin(result, traced, choice.cuts, item)
-
-  if traced.shapes.get(item)?.kind != :hole { return none }
-  owners = choice.owners
-  live = neighbors[item].filter(shape => owners[shape] is not none)
-  prove every shape in live {
-    owners.get(shape) is some(some(net)) and circuit.reaches(traced, choice.cuts, net, shape)
-  }
-
-  tops = live.filter(shape => traced.shapes[shape].kind is :pad(_, :top))
-  bottoms = live.filter(shape => traced.shapes[shape].kind is :pad(_, :bottom))
-  prove every pin: Pin {
-    if pin.would_short(traced, choice.cuts, item) {
-      neighbors[item].has(pin.top)
-        and neighbors[item].has(pin.bottom)
-        and live.has(pin.top)
-        and live.has(pin.bottom)
-    }
-  }
-
-  prove every pin: Pin {
-    if pin.would_short(traced, choice.cuts, item) {
-      tops.has(pin.top) and bottoms.has(pin.bottom) and owners[pin.top] != owners[pin.bottom]
-    }
-  }
-
-  first = Pin { top: try tops.min(), bottom: try bottoms.min() }
-  if bottoms.filter(pad => owners[pad] != owners[first.top]).min() is some(bottom) {
-    return Pin { ..first, bottom }
-  }
-
-  // All the bottom pads are in the first top pad's net.
-  Pin { ..first, top: try tops.filter(pad => owners[pad] != owners[first.top]).min() }
 }
 
 fn BridgeStep.is_bare(self) -> Bool { @route.obstacles.is_empty() and @crosses is none }

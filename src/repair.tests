@@ -1,4 +1,5 @@
 import random
+import ./cut_steps { Contact }
 import ./models/contact { laid_shape, meet }
 import ./models/cutting { Model }
 import ./samples { load, mendable_board, rotted_board }

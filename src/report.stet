@@ -3,10 +3,11 @@ import ./board { Board, NetId, Shape, ShapeId }
 import ./breaks { Break }
 import ./circuit
 import ./crossings { Crossings }
+import ./cut_steps { CutStep }
 import ./findings { Findings }
 import ./groups { GroupId }
 import ./lengths { point_text }
-import ./repair { Cut, Plan }
+import ./repair { Plan }
 import ./routes { Route }
 import ./shorts { Short }
 
@@ -132,7 +133,7 @@ pub fn write_without_plan(
   write_up(traced, found, faults_only) + "No repair plan, since pads alone join {nets}.\n"
 }
 
-fn cut_text(traced: Board, cut: Cut) -> Text {
+fn cut_text(traced: Board, cut: CutStep) -> Text {
   if circuit.wire_at(traced, cut.item) is some(wire) {
     ends = "from {pad_name(traced, wire.from)} to {pad_name(traced, wire.to)}"
     return "wire {ends} ({wire.source})\n"

@@ -232,7 +232,7 @@ fn check_plan(traced: Board) -> Text {
   text
 }
 
-fn Reader.check_cut(edit self, traced: Board, heading: Str, cut: Cut) {
+fn Reader.check_cut(edit self, traced: Board, heading: Str, cut: CutStep) {
   if cut.item >= traced.shapes.size {
     wire = traced.wires[cut.item - traced.shapes.size]
     [from, to] = [wire.from, wire.to].map(pad => copy (traced.shapes[pad].pad_name() else ""))
