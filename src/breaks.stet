@@ -1,10 +1,10 @@
 // Finds the nets whose pads aren't all connected, and where to bridge them.
 import ./board { Board, NetId, ShapeId }
 import ./groups { GroupId }
-import ./links { Index }
 import ./nearest { Copper, Gap }
 import ./routes { Route }
 import ./search_cache { SearchCache }
+import ./shape_index { Index }
 import ./spanning
 import ./spans { Span }
 
@@ -100,7 +100,7 @@ pub spec fn Break.has_shortest_bridges(self, traced: Board, group_of: [GroupId])
 }
 
 pub fn find(traced: Board, index: Index, group_of: [GroupId]) -> List<Break> {
-  proved require index.covers(traced), group_of.size == traced.shapes.size
+  proved require index.covers(traced.shapes), group_of.size == traced.shapes.size
   claim every net: NetId {
     is_broken(traced, group_of, net) == any fault in result { fault.net == net }
   }
@@ -176,7 +176,7 @@ fn bridge_across(
   index: Index,
   group_of: [GroupId],
 ) -> Bridge {
-  proved require index.covers(traced)
+  proved require index.covers(traced.shapes)
   claim result.span() == span and result.alternative?.gap == other_gap
   claim result.route.lists_obstacles(traced, group_of)
 

@@ -1,10 +1,11 @@
 import ./board { Source, Wire }
-import ./links { Index }
+import ./links
 import ./models/contact { all_gaps, connections }
 import ./samples { load, random_board }
+import ./shape_index { Index }
 
 fn breaks_of(traced: Board) -> List<Break> {
-  index = Index.of(traced)
+  index = Index.of(traced.shapes)
   find(traced, index, groups.find(links.find(traced, index)))
 }
 

@@ -1,6 +1,7 @@
 // A board as a graph in which wires are nodes too, so that one can be cut just as a shape can.
 import ./board { Board, NetId, Shape, ShapeId, Wire }
-import ./links { Index }
+import ./links
+import ./shape_index { Index }
 
 part proofs/paths
 
@@ -89,10 +90,10 @@ pub spec fn describes(neighbors: Neighbors, traced: Board) -> Bool {
 }
 
 pub fn find_neighbors(traced: Board, index: Index) -> Neighbors {
-  proved require index.covers(traced)
+  proved require index.covers(traced.shapes)
   claim describes(result, traced)
 
-  var neighbors = traced.shapes.map(shape => index.touching(traced, shape))
+  var neighbors = traced.shapes.map(shape => index.touching(traced.shapes, shape))
   for at, wire in traced.wires {
     invariant neighbors.size == traced.shapes.size + at
     invariant every done in traced.wires[..at] {

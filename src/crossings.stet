@@ -1,9 +1,9 @@
 // Finds which of the report's bridges need insulated wire because they touch another net's.
-import ./board { Board, NetId, Shape }
+import ./board { Board, NetId }
 import ./breaks { Break }
-import ./links { Index }
 import ./nearest { Gap }
 import ./routes { Route }
+import ./shape_index { Index }
 
 // For each such bridge, by its net and its gap, the net of the first bare one that it touches.
 pub type Crossings = Map<(NetId, Gap), NetId>
@@ -23,10 +23,8 @@ spec fn Candidate.is_clear_in(self, faults: [Break]) -> Bool {
 }
 
 spec fn Candidate.touches(self, other: Candidate, traced: Board) -> Bool {
-  @probe(traced).is_in_contact(other.probe(traced))
+  @route.probe(traced).is_in_contact(other.route.probe(traced))
 }
-
-fn Candidate.probe(self, traced: Board) -> Shape { routes.probe(@route.gap, @route.way, traced) }
 
 pub fn find(traced: Board, faults: [Break]) -> Crossings {
   // No two nets' bridges touch unless one has a warning.
@@ -46,16 +44,15 @@ pub fn find(traced: Board, faults: [Break]) -> Crossings {
     if candidate.is_clear_in(faults) { clear.has(candidate) }
   }
 
-  probes = clear.map(candidate => candidate.probe(traced))
-  laid = Board { shapes: probes, wires: [], net_names: [] }
-  index = Index.of(laid)
+  probes = clear.map(candidate => candidate.route.probe(traced))
+  index = Index.of(probes)
   var crossed: List<NetId?> = List.filled(clear.size, none), found = Map<(NetId, Gap), NetId>()
 
   // Only the bare bridges search, since any number of nets can have theirs at the same place.
   for at, candidate in clear {
     invariant crossed.size == clear.size and every i in 0..at {
       found.has((clear[i].net, clear[i].route.gap)) or every j in i + 1..clear.size {
-        if clear[j].net != clear[i].net and laid.shapes[i].is_in_contact(laid.shapes[j]) {
+        if clear[j].net != clear[i].net and probes[i].is_in_contact(probes[j]) {
           crossed[j] is not none
         }
       }
@@ -71,7 +68,7 @@ pub fn find(traced: Board, faults: [Break]) -> Crossings {
     }
 
     spec before = crossed
-    nearby = index.near(laid, laid.shapes[at])
+    nearby = index.near(probes, probes[at])
     for done, other in nearby {
       invariant crossed.size == clear.size
         and every i in 0..clear.size { crossed[i] == before[i] or (i > at and before[i] is none) }
@@ -79,13 +76,13 @@ pub fn find(traced: Board, faults: [Break]) -> Crossings {
       invariant every j in nearby[..done] {
         if at < j < clear.size
             and clear[j].net != candidate.net
-            and laid.shapes[at].is_in_contact(laid.shapes[j]) {
+            and probes[at].is_in_contact(probes[j]) {
           crossed[j] is not none
         }
       }
 
       is_open = other > at and clear[other].net != candidate.net and crossed[other] is none
-      if is_open and laid.shapes[at].touches(laid.shapes[other]) { crossed[other] = candidate.net }
+      if is_open and probes[at].touches(probes[other]) { crossed[other] = candidate.net }
     }
   }
 

@@ -1,9 +1,9 @@
-import ./links { Index }
 import ./models/cutting { Model }
 import ./samples { faulty_board, load, mendable_board }
+import ./shape_index { Index }
 
 fn cuts_of(traced: Board) -> List<NodeId> {
-  choose(traced, circuit.find_neighbors(traced, Index.of(traced))).cuts
+  choose(traced, circuit.find_neighbors(traced, Index.of(traced.shapes))).cuts
 }
 
 // The nodes are numbered as if `copper` came first.

@@ -2,7 +2,8 @@
 import ./board { Board, NetId, ShapeId }
 import ./breaks { Break }
 import ./groups { GroupId }
-import ./links { Index, Links }
+import ./links { Links }
+import ./shape_index { Index }
 import ./shorts { Short }
 
 part proofs/findings
@@ -100,7 +101,7 @@ pub fn Findings.of(traced: Board) -> Findings {
   // A board passes just when it matches its wiring list.
   claim result.has_faults() == not matches_list(traced, result.group_of)
 
-  index = Index.of(traced)
+  index = Index.of(traced.shapes)
   linked = links.find(traced, index)
   group_of = groups.find(linked)
   found_shorts = shorts.find(traced, linked)

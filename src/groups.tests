@@ -1,9 +1,9 @@
 import ./board { Board }
-import ./links { Index }
 import ./models/contact { connections }
 import ./samples { load, random_board }
+import ./shape_index { Index }
 
-fn groups_of(traced: Board) -> List<GroupId> { find(links.find(traced, Index.of(traced))) }
+fn groups_of(traced: Board) -> List<GroupId> { find(links.find(traced, Index.of(traced.shapes))) }
 
 test "a group follows copper through a hole, and passes under another" {
   loaded = load("""

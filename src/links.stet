@@ -1,59 +1,8 @@
 // Finds every pair of shapes that are joined directly, by contact or by a wire.
-import ./board { Board, Shape, ShapeId }
-import ./bounds { Bounds }
-import ./box_tree { BoxTree, Entry }
+import ./board { Board, ShapeId }
+import ./shape_index { Index }
 
 part proofs/chains
-
-// Finds a board's shapes by where they are.
-pub type Index { tree: BoxTree? }
-
-pub spec fn Index.covers(self, board: Board) -> Bool {
-  tree = @tree else return board.shapes.is_empty()
-  tree.is_nested() and every id, shape in board.shapes {
-    tree.holds(Entry { id, bounds: Bounds.of(shape.figure) })
-  }
-}
-
-pub fn Index.of(board: Board) -> Index {
-  claim result.covers(board)
-
-  ids = List.filled_by(board.shapes.size, id => ShapeId(id))
-  Index { tree: BoxTree.of(box_tree.entries_of(board.shapes, ids)) }
-}
-
-// The shapes that touch `probe`, which needn't be on the board.
-pub fn Index.touching(self, board: Board, probe: Shape) -> List<ShapeId> {
-  proved require @covers(board)
-  claim every id in result {
-    id < board.shapes.size and probe.is_in_contact(board.shapes[id])
-  }
-
-  claim every id, shape in board.shapes {
-    if probe.is_in_contact(shape) { result.has(id) }
-  }
-
-  @near(board, probe).filter(id => probe.touches(board.shapes[id]))
-}
-
-// The shapes that touch `probe`, and others whose boxes do.
-pub fn Index.near(self, board: Board, probe: Shape) -> List<ShapeId> {
-  proved require @covers(board)
-  claim every id, shape in board.shapes {
-    if probe.is_in_contact(shape) { result.has(id) }
-  }
-
-  var nearby = List<ShapeId>()
-  if @tree is some(tree) { tree.find_overlapping(Bounds.of(probe.figure), edit nearby) }
-
-  prove every id in 0..board.shapes.size {
-    if probe.figure.shares_a_place(board.shapes[id].figure) { nearby.has(id) }
-  } by {
-    bounds.boxes_hide_no_contact(probe.figure, board.shapes[id].figure)
-  }
-
-  nearby
-}
 
 // For each shape, those that it's joined to. A shape touches itself, so it's among them.
 pub type Links = List<List<ShapeId>>
@@ -123,11 +72,11 @@ pub spec fn describes(links: Links, board: Board) -> Bool {
 }
 
 pub fn find(board: Board, index: Index) -> Links {
-  proved require index.covers(board)
+  proved require index.covers(board.shapes)
   claim describes(result, board)
   claim is_symmetric(result)
 
-  var links = board.shapes.map(shape => index.touching(board, shape))
+  var links = board.shapes.map(shape => index.touching(board.shapes, shape))
   for at, wire in board.wires {
     invariant every a in 0..links.size {
       every b: ShapeId {

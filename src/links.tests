@@ -1,7 +1,7 @@
 import ./models/contact
 import ./samples { load, random_board }
 
-fn links_of(board: Board) -> Links { find(board, Index.of(board)).map(ids => ids.sorted()) }
+fn links_of(board: Board) -> Links { find(board, Index.of(board.shapes)).map(ids => ids.sorted()) }
 
 test "a hole and a wire link the sides, and nothing else does" {
   loaded = load("""

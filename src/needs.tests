@@ -1,9 +1,9 @@
-import ./links { Index }
 import ./models/cutting { Model }
 import ./samples { faulty_board, load }
+import ./shape_index { Index }
 
 fn needs_of(traced: Board) -> List<NetId?> {
-  find(traced, circuit.find_neighbors(traced, Index.of(traced)))
+  find(traced, circuit.find_neighbors(traced, Index.of(traced.shapes)))
 }
 
 // Only those of the nodes after the two pads.

@@ -1,14 +1,15 @@
 // Plans a board's repair: what to cut, and then what to bridge.
-import ./board { Board, NetId, Shape, ShapeId }
+import ./board { Board, NetId, ShapeId }
 import ./breaks
 import ./circuit { NodeId, has_short, is_called_for }
 import ./cut_steps { CutStep }
 import ./cuts
 import ./findings { Findings }
 import ./groups { GroupId }
-import ./links { Index }
+import ./links
 import ./nearest { Gap }
 import ./routes { Route }
+import ./shape_index { Index }
 
 part proofs/loose
 
@@ -152,7 +153,7 @@ pub fn Plan.of(traced: Board) -> Plan {
     every bridge in result.bridges { bridge.has_right_alternative(result.remaining) }
   }
 
-  neighbors = circuit.find_neighbors(traced, Index.of(traced))
+  neighbors = circuit.find_neighbors(traced, Index.of(traced.shapes))
   choice = cuts.choose(traced, neighbors)
   remaining = circuit.without(traced, Set.of(choice.cuts))
   found = Findings.of(remaining)
@@ -182,15 +183,11 @@ pub fn Plan.of(traced: Board) -> Plan {
 
 fn BridgeStep.is_bare(self) -> Bool { @route.obstacles.is_empty() and @crosses is none }
 
-fn BridgeStep.probe(self, remaining: Board) -> Shape {
-  routes.probe(@route.gap, @route.way, remaining)
-}
-
 spec fn are_apart(bridges: [BridgeStep], remaining: Board) -> Bool {
   every at, bridge in bridges {
     every earlier in bridges[..at] {
       if bridge.is_bare() and earlier.is_bare() and bridge.net != earlier.net {
-        not bridge.probe(remaining).is_in_contact(earlier.probe(remaining))
+        not bridge.route.probe(remaining).is_in_contact(earlier.route.probe(remaining))
       }
     }
   }
@@ -209,8 +206,8 @@ fn settle_warnings(edit bridges: List<BridgeStep>, remaining: Board, group_of: [
     bridges[at].route.gap == bridge.route.gap and bridges[at].alternative == bridge.alternative
   }
 
-  laid = Board { shapes: bridges.map(bridge => bridge.probe(remaining)), wires: [], net_names: [] }
-  index = Index.of(laid)
+  probes = bridges.map(bridge => bridge.route.probe(remaining))
+  index = Index.of(probes)
   with_pads = Set.of(remaining.pads().map(pad => group_of[pad]))  // The other groups are loose.
   var made_live = Map<GroupId, NetId>()  // the loose groups under the bare bridges so far
   spec reported = bridges
@@ -235,7 +232,7 @@ fn settle_warnings(edit bridges: List<BridgeStep>, remaining: Board, group_of: [
     invariant every i in 0..at {
       every j in 0..i {
         if bridges[i].is_bare() and bridges[j].is_bare() and bridges[i].net != bridges[j].net {
-          not laid.shapes[i].is_in_contact(laid.shapes[j])
+          not probes[i].is_in_contact(probes[j])
         }
       }
     }
@@ -245,7 +242,7 @@ fn settle_warnings(edit bridges: List<BridgeStep>, remaining: Board, group_of: [
     bridges[at].route.obstacles = passed.filter(shape => with_pads.has(group_of[shape]))
     if not bridges[at].is_bare() { continue }
 
-    crossed = index.touching(laid, laid.shapes[at]).filter(other => {
+    crossed = index.touching(probes, probes[at]).filter(other => {
       other < at and bridges[other].is_bare() and bridges[other].net != net
     })
 

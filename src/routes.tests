@@ -1,9 +1,10 @@
 import ./samples { load }
+import ./links
 
 // The obstacles between the board's first two shapes.
 fn obstacles(text: Str) -> List<ShapeId> {
   loaded = load(text)
-  index = Index.of(loaded)
+  index = Index.of(loaded.shapes)
   group_of = groups.find(links.find(loaded, index))
   gap = nearest.measure(loaded, 0, 1)
   Route.across(gap, loaded, index, group_of).obstacles

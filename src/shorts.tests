@@ -1,8 +1,10 @@
-import ./links { Index }
 import ./models/contact { are_joined, connections }
 import ./samples { load, random_board }
+import ./shape_index { Index }
 
-fn shorts_of(traced: Board) -> List<Short> { find(traced, links.find(traced, Index.of(traced))) }
+fn shorts_of(traced: Board) -> List<Short> {
+  find(traced, links.find(traced, Index.of(traced.shapes)))
+}
 
 // Shapes 0 to 3 are the pads, and 4 and 5 the rails.
 const rails = """
