@@ -1,4 +1,4 @@
-// All that's worked out about a board.
+// A board's groups, shorts and breaks, from which a diagnosis and a plan's bridges are made.
 import ./board { Board, NetId, ShapeId }
 import ./breaks { Break }
 import ./groups { GroupId }

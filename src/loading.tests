@@ -1,4 +1,5 @@
 import random
+import ./diagnosis { Diagnosis }
 import ./findings { Findings }
 import ./report
 import ./samples { board_lines, load, random_board }
@@ -145,5 +146,5 @@ test "a damaged file is either refused or traced" (position: u16, new_byte: u8) 
     return
   }
 
-  expect report.write_up(loaded, Findings.of(loaded), false).ends_with(".\n")
+  expect report.write_up(loaded, Diagnosis.of(loaded, Findings.of(loaded)), false).ends_with(".\n")
 }

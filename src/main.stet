@@ -3,6 +3,7 @@ import cli
 import io
 import printf
 import ./board { Board, Source }
+import ./diagnosis { Diagnosis }
 import ./findings { Findings }
 import ./loading { Loader }
 import ./overlaps
@@ -52,11 +53,16 @@ fn read_board(files: [cli.FileOrDash]) -> Board {
 
 fn answer(traced: Board, found: Findings, options: Options) -> Text {
   if not options.repair or traced.net_names.is_empty() {
-    return report.write_up(traced, found, options.faults_only)
+    return report.write_up(traced, Diagnosis.of(traced, found), options.faults_only)
   }
 
   plan = Plan.of(traced) catch joined {
-    return report.write_without_plan(traced, found, options.faults_only, joined.nets)
+    return report.write_without_plan(
+      traced,
+      Diagnosis.of(traced, found),
+      options.faults_only,
+      joined.nets,
+    )
   }
 
   report.write_plan(traced, plan)
@@ -76,7 +82,14 @@ fn run(options: Options) -> Outcome {
 
   // The report is made from all that was found, and is printed whole.
   claim before report.write_up(described, shown, _) {
-    any Findings.of(judged) returned verdict { judged == described and identical(verdict, shown) }
+    any Findings.of(judged) returned verdict {
+      any Diagnosis.of(diagnosed, _) returned made {
+        judged == described
+          and diagnosed == described
+          and identical(made, shown)
+          and identical(verdict, shown.found)
+      }
+    }
   }
 
   claim if result is :no_nets or (result is :no_faults | :faults and not options.repair) {

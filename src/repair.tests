@@ -1,39 +1,51 @@
 import random
+import ./board { ShapeId }
+import ./crossings { Crossing }
 import ./cut_steps { Contact }
+import ./findings { Findings }
 import ./models/contact { laid_shape, meet }
 import ./models/cutting { Model }
 import ./samples { load, mendable_board, rotted_board }
+import ./warnings { Warning }
+
+fn BridgeStep.crosses(self) -> Size? {
+  if @warning is some(:crosses(other)) { other.at } else { none }
+}
+
+fn BridgeStep.passes_over(self) -> List<ShapeId> {
+  if @warning is some(:passes_over(shapes)) { shapes } else { [] }
+}
 
 // Each pair of pads is a net, and is given as their two sides and places.
-fn crossings(nets: [(Str, Str)]) -> List<Size?> {
+fn crossed_steps(nets: [(Str, Str)]) -> List<Size?> {
   var text = ""
   for net, (from, to) in nets {
     text.add("pad A{net} {from} 1\npad B{net} {to} 1\nnet N{net} A{net} B{net}\n")
   }
 
-  Plan.of(load(text)).bridges.map(bridge => bridge.crosses)
+  Plan.of(load(text)).bridges.map(bridge => bridge.crosses())
 }
 
 test "bridges only cross on a side that they share, and one through the board is on both" {
   across = ("top 0,0", "top 10,0")
-  expect crossings([across, ("top 5,-4", "top 5,4")]) == [none, 0]
-  expect crossings([across, ("bottom 5,-4", "bottom 5,4")]) == [none, none]
-  expect crossings([across, ("bottom 5,-4", "top 5,4")]) == [none, 0]
-  expect crossings([("top 0,0", "bottom 10,0"), ("bottom 5,-4", "bottom 5,4")]) == [none, 0]
+  expect crossed_steps([across, ("top 5,-4", "top 5,4")]) == [none, 0]
+  expect crossed_steps([across, ("bottom 5,-4", "bottom 5,4")]) == [none, none]
+  expect crossed_steps([across, ("bottom 5,-4", "top 5,4")]) == [none, 0]
+  expect crossed_steps([("top 0,0", "bottom 10,0"), ("bottom 5,-4", "bottom 5,4")]) == [none, 0]
 }
 
 test "a bridge that only meets the end of another touches it" {
   through = ("top 0,0", "bottom 10,0")
-  expect crossings([through, ("bottom 0.5,-4", "bottom 0.5,4")]) == [none, 0]
-  expect crossings([through, ("bottom 0.499995,-4", "bottom 0.499995,4")]) == [none, none]
+  expect crossed_steps([through, ("bottom 0.5,-4", "bottom 0.5,4")]) == [none, 0]
+  expect crossed_steps([through, ("bottom 0.499995,-4", "bottom 0.499995,4")]) == [none, none]
 }
 
 test "a bridge names the first bare bridge that it crosses, and may cross an insulated one" {
   low = ("top 0,0", "top 10,0")
   high = ("top 0,2", "top 10,2")
   upright = ("top 5,6", "top 5,-4")
-  expect crossings([low, high, upright]) == [none, none, 0]
-  expect crossings([low, upright, high]) == [none, 0, none]
+  expect crossed_steps([low, high, upright]) == [none, none, 0]
+  expect crossed_steps([low, upright, high]) == [none, 0, none]
 }
 
 // Three nets' bridges run side by side from x = 0 to 20: at y = 0 and 4 on the top, and at y = 8 on
@@ -45,7 +57,7 @@ fn warnings_over(copper: Str) -> List<List<ShapeId>> {
     text.add("net N{net} A{net} B{net}\n")
   }
 
-  Plan.of(load(text)).bridges.map(bridge => bridge.route.obstacles)
+  Plan.of(load(text)).bridges.map(bridge => bridge.passes_over())
 }
 
 test "a bare bridge makes all of a scrap live, on both sides" {
@@ -74,8 +86,8 @@ test "bridges that cross on a scrap are just said to cross" {
     net N B1 B2
     """))
 
-  expect plan.bridges.map(bridge => bridge.crosses) == [none, 0]
-  expect plan.bridges.all(bridge => bridge.route.obstacles.is_empty())
+  expect plan.bridges.map(bridge => bridge.crosses()) == [none, 0]
+  expect plan.bridges.all(bridge => bridge.passes_over().is_empty())
 }
 
 test "one net's bridges can all be bare on the same scrap" {
@@ -87,7 +99,7 @@ test "one net's bridges can all be bare on the same scrap" {
     net N A B C
     """))
 
-  expect plan.bridges.map(bridge => bridge.is_bare()) == [true, true]
+  expect plan.bridges.map(bridge => bridge.warning is none) == [true, true]
 }
 
 // Takes none of the alternatives, then all of them, and then some.
@@ -106,7 +118,7 @@ fn check_mended_with(plan: Plan, takes_alternative: [Bool]) {
     gap = other_gap else bridge.route.gap
     laid = laid_shape(plan.remaining, bridge.route, 0)
     mended.wires.push(board.Wire { from: gap.from, to: gap.to, source: laid.source })
-    if other_gap is none and bridge.route.obstacles.is_empty() and bridge.crosses is none {
+    if other_gap is none and bridge.warning is none {
       // Its ends are rounded, so this makes sure that it's live.
       mended.wires.push(board.Wire { from: gap.from, to: mended.shapes.size, source: laid.source })
       mended.shapes.push(laid)
@@ -184,12 +196,17 @@ fn check_bridges(plan: Plan) -> Int {
       not_loose
     }
 
-    expect plan.bridges[at]
-      == BridgeStep { net, route: Route { ..route, obstacles }, crosses, alternative }
-    if obstacles.is_empty() and crosses is none { bare.push(at) }
+    warning: Warning? = match crosses {
+      some(other) => :crosses(Crossing { at: other, net: reported[other].0 })
+      none if obstacles.is_empty() => none
+      none => :passes_over(obstacles)
+    }
+
+    expect plan.bridges[at] == BridgeStep { net, route, warning, alternative }
+    if warning is none { bare.push(at) }
   }
 
-  plan.bridges.count(bridge => bridge.crosses is not none)
+  plan.bridges.count(bridge => bridge.crosses() is not none)
 }
 
 test "the bridges are the report's, and are warned as a search of all pairs finds" (seed: u32) {

@@ -1,19 +1,22 @@
-// Puts the findings, or a repair plan, into words.
+// Puts a diagnosis, or a repair plan, into words.
 import ./board { Board, NetId, Shape, ShapeId }
 import ./breaks { Break }
 import ./circuit
-import ./crossings { Crossings }
+import ./crossings { Crossing }
 import ./cut_steps { CutStep }
+import ./diagnosis { Diagnosis }
 import ./findings { Findings }
 import ./groups { GroupId }
 import ./lengths { point_text }
 import ./repair { Plan }
 import ./routes { Route }
 import ./shorts { Short }
+import ./warnings { Advice, Warning }
 
-pub fn write_up(traced: Board, found: Findings, faults_only: Bool) -> Text {
+pub fn write_up(traced: Board, diagnosed: Diagnosis, faults_only: Bool) -> Text {
+  found = diagnosed.found
   listing = if faults_only { "" } else { groups_text(traced, found) }
-  listing + faults_text(traced, found) + summary(traced, found)
+  listing + faults_text(traced, diagnosed) + summary(traced, found)
 }
 
 fn groups_text(traced: Board, found: Findings) -> Text {
@@ -25,10 +28,15 @@ fn groups_text(traced: Board, found: Findings) -> Text {
   text + "\n"
 }
 
-fn faults_text(traced: Board, found: Findings) -> Text {
-  crossed = crossings.find(traced, found.breaks)
-  found.shorts.map(short => short_text(traced, short)).join("")
-    + found.breaks.map(fault => break_text(traced, fault, found.shorted_groups, crossed)).join("")
+fn faults_text(traced: Board, diagnosed: Diagnosis) -> Text {
+  found = diagnosed.found
+  var text = found.shorts.map(short => short_text(traced, short)).join("")
+  bridges = diagnosed.bridges.chunks_by(advice => advice.candidate.net)
+  for at, fault in found.breaks {
+    text.add(break_text(traced, fault, found.shorted_groups, bridges[at]))
+  }
+
+  text
 }
 
 fn summary(traced: Board, found: Findings) -> Text {
@@ -72,7 +80,7 @@ fn break_text(
   traced: Board,
   fault: Break,
   shorted_groups: Set<GroupId>,
-  crossed: Crossings,
+  bridges: [Advice],
 ) -> Text {
   var text = "Net {traced.net_names[fault.net]} is broken into {fault.pieces.size} pieces:\n"
   for index, piece in fault.pieces {
@@ -82,22 +90,21 @@ fn break_text(
     }
   }
 
-  for bridge in fault.bridges {
-    text.add("  Bridge pieces {bridge.from + 1} and {bridge.to + 1} ")
-    text.add(route_text(traced, bridge.route))
-    text.add(crossing_text(traced, crossed, fault.net, bridge.route))
-    if bridge.alternative is some(route) {
-      text.add("  Or bridge them {route_text(traced, route)}")
-      text.add(crossing_text(traced, crossed, fault.net, route))
-    }
-  }
+  for advice in bridges { text.add(advice_text(traced, advice)) }
 
   text + "\n"
 }
 
-fn crossing_text(traced: Board, crossed: Crossings, net: NetId, route: Route) -> Text {
-  other = crossed.get((net, route.gap)) else return ""
-  "    Use insulated wire, as it crosses a bridge of {traced.net_names[other]}\n"
+fn advice_text(traced: Board, advice: Advice) -> Text {
+  candidate = advice.candidate
+  heading = if candidate.is_alternative {
+    "Or bridge them"
+  } else {
+    "Bridge pieces {candidate.bridge.from + 1} and {candidate.bridge.to + 1}"
+  }
+
+  "  {heading} {route_text(traced, candidate.route)}"
+    + warning_text(traced, advice.warning, other => "a bridge of {traced.net_names[other.net]}")
 }
 
 pub fn write_plan(traced: Board, plan: Plan) -> Text {
@@ -108,10 +115,9 @@ pub fn write_plan(traced: Board, plan: Plan) -> Text {
   for index, bridge in plan.bridges {
     text.add("{first_bridge + index}. Bridge {traced.net_names[bridge.net]} ")
     text.add(route_text(plan.remaining, bridge.route))
-    if bridge.crosses is some(other) {
-      text.add("    Use insulated wire, as it crosses step {first_bridge + other}\n")
-    }
-
+    text.add(
+      warning_text(plan.remaining, bridge.warning, other => "step {first_bridge + other.at}")
+    )
     if bridge.alternative is some(route) {
       text.add("  Or bridge it {side_text(plan.remaining, route)}, with insulated wire, ")
       text.add(way_text(plan.remaining, route))
@@ -125,12 +131,12 @@ pub fn write_plan(traced: Board, plan: Plan) -> Text {
 
 pub fn write_without_plan(
   traced: Board,
-  found: Findings,
+  diagnosed: Diagnosis,
   faults_only: Bool,
   joined: (NetId, NetId),
 ) -> Text {
   nets = "{traced.net_names[joined.0]} and {traced.net_names[joined.1]}"
-  write_up(traced, found, faults_only) + "No repair plan, since pads alone join {nets}.\n"
+  write_up(traced, diagnosed, faults_only) + "No repair plan, since pads alone join {nets}.\n"
 }
 
 fn cut_text(traced: Board, cut: CutStep) -> Text {
@@ -155,14 +161,21 @@ fn cut_text(traced: Board, cut: CutStep) -> Text {
 }
 
 fn route_text(traced: Board, route: Route) -> Text {
-  var text = "{side_text(traced, route)}, {way_text(traced, route)}"
-  if route.obstacles.first() is some(first) {
-    others = route.obstacles.size - 1
-    more = if others == 0 { "" } else { " and {others.with_noun("other shape")}" }
-    text.add("    Use insulated wire, as it passes over {shape_text(traced.shapes[first])}{more}\n")
+  "{side_text(traced, route)}, {way_text(traced, route)}"
+}
+
+fn warning_text(traced: Board, warning: Warning?, name_crossed: fn(Crossing) -> Text) -> Text {
+  reason = match warning {
+    none => return ""
+    some(:crosses(other)) => "crosses {name_crossed(other)}"
+    some(:passes_over(shapes)) => {
+      others = shapes.size - 1
+      more = if others == 0 { "" } else { " and {others.with_noun("other shape")}" }
+      "passes over {shape_text(traced.shapes[shapes[0]])}{more}"
+    }
   }
 
-  text
+  "    Use insulated wire, as it {reason}\n"
 }
 
 fn side_text(traced: Board, route: Route) -> Text {

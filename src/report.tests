@@ -27,7 +27,9 @@ test "the first 200 boards have every kind of line between them, and each is rig
   boards = List.filled_by(200, seed => sample_board(u32(seed)))
   for sample in boards { check_report(sample) }
 
-  reports = boards.map(sample => write_up(sample, Findings.of(sample), false)).join("")
+  reports = boards
+    .map(sample => write_up(sample, Diagnosis.of(sample, Findings.of(sample)), false))
+    .join("")
   for phrase in [
     "(no net)", "touches at", "wire (", "Mend its short", "on the top", "on the bottom",
     "through the board", "on either side", "where they overlap", "Or bridge", "Use insulated wire",
@@ -88,7 +90,7 @@ fn Reader.next(edit self, start: Str = "") -> Text {
 fn check_report(traced: Board) {
   found = Findings.of(traced)
   for faults_only in [false, true] {
-    var reader = Reader.of(write_up(traced, found, faults_only))
+    var reader = Reader.of(write_up(traced, Diagnosis.of(traced, found), faults_only))
     if not faults_only { reader.check_groups(traced, found) }
     for short in found.shorts { reader.check_short(traced, short) }
 
@@ -215,9 +217,14 @@ fn check_plan(traced: Board) -> Text {
   for at, bridge in plan.bridges {
     step += 1
     bridge_steps.push(step)
-    reader.check_route(plan.remaining, "{step}. Bridge N{bridge.net}", bridge.route)
-    if bridge.crosses is some(other) {
-      expect reader.next() == "    Use insulated wire, as it crosses step {bridge_steps[other]}"
+    reader.check_way(plan.remaining, "{step}. Bridge N{bridge.net}", bridge.route)
+    match bridge.warning {
+      some(:passes_over(shapes)) => reader.check_warning(plan.remaining, shapes)
+      some(:crosses(other)) => {
+        expect reader.next()
+          == "    Use insulated wire, as it crosses step {bridge_steps[other.at]}"
+      }
+      none => {}
     }
 
     // A plan hides no choice that the report would give.
