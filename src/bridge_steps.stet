@@ -1,11 +1,14 @@
 // What a plan says about each bridge, once its cuts are made.
 import ./board { Board, NetId, ShapeId }
+import ./breaks
 import ./findings { Findings }
 import ./groups { GroupId }
 import ./links
 import ./nearest { Gap }
 import ./routes { Route }
-import ./warnings { Warning, warns_of }
+import ./warnings { Advice, Warning, warns_of }
+
+part proofs/bridge_steps
 
 pub data BridgeStep {
   net: NetId,
@@ -22,14 +25,42 @@ pub fn find(remaining: Board) -> List<BridgeStep> {
   found = Findings.of(remaining)
   candidates =
     warnings.candidates_in(found.breaks).filter(candidate => not candidate.is_alternative)
+  prove every candidate in candidates {
+    breaks.is_alternative(
+      candidate.bridge.alternative?.gap,
+      candidate.route.gap,
+      remaining,
+      found.group_of,
+    )
+  }
+
   loose = find_loose(remaining, found.group_of)
   laid = warnings.advise(candidates, remaining, found.group_of, loose)
-  laid.map(advice => BridgeStep {
-    net: advice.candidate.net,
-    route: advice.candidate.route,
-    warning: advice.warning,
-    alternative: advice.candidate.bridge.alternative,
-  })
+  spec advised = laid
+  steps = steps_from(laid)
+  proof warnings_follow_copper(steps, advised, remaining, found.group_of, loose)
+  proof alternatives_follow_copper(steps, remaining, found.group_of)
+  steps
+}
+
+// This moves the warnings, which can list a great many shapes.
+fn steps_from(take laid: List<Advice>) -> List<BridgeStep> {
+  claim are_from(result, old laid)
+
+  var steps = List<BridgeStep>()
+  for at, advice in take laid {
+    invariant are_from(steps, (old laid)[..at])
+
+    candidate = advice.candidate
+    steps.push(BridgeStep {
+      net: candidate.net,
+      route: candidate.route,
+      warning: advice.warning,
+      alternative: candidate.bridge.alternative,
+    })
+  }
+
+  steps
 }
 
 // For each shape, whether it's connected to no pad.

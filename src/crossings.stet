@@ -16,6 +16,20 @@ pub type Crossings {
 
 pub spec fn Crossings.watches(self, at: Size) -> Bool { @index.has(@probes, at) }
 
+// Whether the later bridge is watched, and would join two nets if both were bare.
+spec fn Crossings.would_short(self, earlier: Size, later: Size) -> Bool {
+  earlier < later < @nets.size
+    and @watches(later)
+    and @nets[later] != @nets[earlier]
+    and @probes[later].is_in_contact(@probes[earlier])
+}
+
+pub spec fn Crossings.has_marked(self, at: Size) -> Bool {
+  every later in 0..@first.size {
+    if @would_short(at, later) { @first[later] is not none }
+  }
+}
+
 // Only the crossings of the bridges at the `watched` positions are looked for.
 pub fn Crossings.new(
   take nets: List<NetId>,
@@ -39,23 +53,14 @@ pub fn Crossings.new(
 pub fn Crossings.lay_bare(edit self, at: Size) {
   proved require at < @nets.size
   claim every i, crossing in old @first { crossing is none or @first[i] == crossing }
-  claim every later in at + 1..@nets.size {
-    if @watches(later) and @nets[later] != @nets[at] and @probes[later].is_in_contact(@probes[at]) {
-      @first[later] is not none
-    }
-  }
+  claim @has_marked(at)
 
   nearby = @index.near(@probes, @probes[at])
   for done, other in nearby {
     invariant @first.size == @nets.size
       and every i, crossing in old @first { crossing is none or @first[i] == crossing }
     invariant every later in nearby[..done] {
-      if at < later < @nets.size
-          and @watches(later)
-          and @nets[later] != @nets[at]
-          and @probes[later].is_in_contact(@probes[at]) {
-        @first[later] is not none
-      }
+      if @would_short(at, later) { @first[later] is not none }
     }
 
     is_open = other > at and @nets[other] != @nets[at] and @first[other] is none

@@ -1,6 +1,7 @@
 // All that the usual report shows. A plan has its own warnings, so these aren't among the findings.
-import ./board { Board }
+import ./board { Board, ShapeId }
 import ./findings { Findings }
+import ./routes { Route }
 import ./warnings { Advice }
 
 pub data Diagnosis {
@@ -9,6 +10,28 @@ pub data Diagnosis {
 }
 
 pub fn Diagnosis.of(traced: Board, found: Findings) -> Diagnosis {
+  claim identical(result.found, found)
+
+  // It has every bridge and every alternative, under its net.
+  claim every fault in found.breaks {
+    every bridge in fault.bridges {
+      every route: Route {
+        if bridge.route == route or bridge.alternative == route {
+          any advice in result.bridges {
+            advice.candidate.net == fault.net and advice.candidate.route == route
+          }
+        }
+      }
+    }
+  }
+
+  // Each is warned of just the copper in its way.
+  claim every advice in result.bridges {
+    every shape: ShapeId {
+      warnings.warns_of(advice.warning, shape) == advice.candidate.route.obstacles.has(shape)
+    }
+  }
+
   // No two nets' bare bridges touch.
   claim warnings.are_apart(result.bridges, traced)
 

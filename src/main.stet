@@ -52,6 +52,13 @@ fn read_board(files: [cli.FileOrDash]) -> Board {
 }
 
 fn answer(traced: Board, found: Findings, options: Options) -> Text {
+  claim if not options.repair or traced.net_names.is_empty() {
+    any report.write_up(_, _, _) returned text { result == text }
+  } else {
+    (any report.write_plan(_, _) returned text { result == text })
+      or any report.write_without_plan(_, _, _, _) returned text { result == text }
+  }
+
   if not options.repair or traced.net_names.is_empty() {
     return report.write_up(traced, Diagnosis.of(traced, found), options.faults_only)
   }

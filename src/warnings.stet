@@ -5,6 +5,8 @@ import ./crossings { Crossing, Crossings }
 import ./groups { GroupId }
 import ./routes { Route }
 
+part proofs/warnings
+
 // A bridge along its own route, or along its alternative.
 pub data Candidate { net: NetId, bridge: read Bridge, route: read Route, is_alternative: Bool }
 
@@ -17,6 +19,20 @@ pub data Advice { candidate: Candidate, warning: Warning? }
 
 // The breaks' bridges and alternatives, in the order that they're printed.
 pub fn candidates_in(faults: [Break]) -> List<Candidate> {
+  claim every candidate in result {
+    any fault in faults { candidate.is_in(fault) }
+  }
+
+  claim every fault in faults {
+    every bridge in fault.bridges {
+      every route: Route {
+        if bridge.route == route or bridge.alternative == route {
+          any candidate in result { candidate.net == fault.net and candidate.route == route }
+        }
+      }
+    }
+  }
+
   var found = List<Candidate>()
   for fault in faults {
     for bridge in fault.bridges {
@@ -46,6 +62,11 @@ pub fn advise(
   var crossed = watch_crossings(candidates, traced, is_loose)
   var live = LiveCopper { group_of }, laid = List<Advice>()
   for at, candidate in candidates {
+    invariant laid.size == at and every i, advice in laid { advice.candidate == candidates[i] }
+    invariant every i in 0..at { names_right_copper(laid, i, group_of, is_loose) }
+    invariant live.is_under(laid)
+    invariant are_apart(laid, traced) and has_marked(crossed, laid)
+
     obstacles = candidate.route.obstacles
     warning = passing_over(obstacles.filter(shape => not is_loose[shape]))
       else crossed.first[at].map(crossing => Warning.crosses(crossing))
@@ -67,6 +88,14 @@ fn passing_over(take shapes: List<ShapeId>) -> Warning? {
 
 // A bridge over copper that isn't loose has its warning already, whatever it crosses.
 fn watch_crossings(candidates: [Candidate], traced: Board, is_loose: [Bool]) -> Crossings {
+  claim result.nets.size == candidates.size and every at, candidate in candidates {
+    result.nets[at] == candidate.net and result.probes[at] == candidate.route.probe(traced)
+  }
+
+  claim every at, candidate in candidates {
+    result.watches(at) or any shape in candidate.route.obstacles { is_loose.get(shape) != true }
+  }
+
   positions = List.filled_by(candidates.size, at => Size(at))
   Crossings(
     candidates.map(candidate => candidate.net),
@@ -83,7 +112,22 @@ fn LiveCopper.would_short(self, shape: ShapeId, net: NetId) -> Bool {
 }
 
 fn LiveCopper.add(edit self, shapes: [ShapeId], net: NetId) {
+  claim every group: GroupId {
+    @nets.get(group)
+      == if shapes.any(shape => @group_of.get(shape) == group) {
+        some(net)
+      } else {
+        (old @nets).get(group)
+      }
+  }
+
   for shape in shapes { @nets[@group_of[shape]] = net }
+}
+
+pub spec fn Candidate.is_in(self, fault: Break) -> Bool {
+  @net == fault.net
+    and fault.bridges.has(@bridge)
+    and if @is_alternative { @bridge.alternative == @route } else { @bridge.route == @route }
 }
 
 pub spec fn warns_of(warning: Warning?, shape: ShapeId) -> Bool {
