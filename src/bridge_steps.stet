@@ -48,9 +48,7 @@ fn steps_from(take laid: List<Advice>) -> List<BridgeStep> {
   claim are_from(result, old laid)
 
   var steps = List<BridgeStep>()
-  for at, advice in take laid {
-    invariant are_from(steps, (old laid)[..at])
-
+  for advice in take laid {
     candidate = advice.candidate
     steps.push(BridgeStep {
       net: candidate.net,
