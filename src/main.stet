@@ -64,12 +64,8 @@ fn answer(traced: Board, found: Findings, options: Options) -> Text {
   }
 
   plan = Plan.of(traced) catch joined {
-    return report.write_without_plan(
-      traced,
-      Diagnosis.of(traced, found),
-      options.faults_only,
-      joined.nets,
-    )
+    diagnosed = Diagnosis.of(traced, found)
+    return report.write_without_plan(traced, diagnosed, options.faults_only, joined.nets)
   }
 
   report.write_plan(traced, plan)

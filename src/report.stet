@@ -31,6 +31,8 @@ fn groups_text(traced: Board, found: Findings) -> Text {
 fn faults_text(traced: Board, diagnosed: Diagnosis) -> Text {
   found = diagnosed.found
   var text = found.shorts.map(short => short_text(traced, short)).join("")
+
+  // Each break is of a different net, and has at least one bridge.
   bridges = diagnosed.bridges.chunks_by(advice => advice.candidate.net)
   for at, fault in found.breaks {
     text.add(break_text(traced, fault, found.shorted_groups, bridges[at]))

@@ -15,6 +15,7 @@ pub type Warning = passes_over(SomeShapes) | crosses(Crossing)
 
 pub type SomeShapes = List<ShapeId> where it.size > 0
 
+// A bridge can be bare if it has no warning.
 pub data Advice { candidate: Candidate, warning: Warning? }
 
 // The breaks' bridges and alternatives, in the order that they're printed.
